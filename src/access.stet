@@ -1,25 +1,26 @@
 // Who is calling, and which rows they may reach. A statement takes each table from one of these
-// functions, and the library adds the owner's condition, so a handler can't forget it.
+// functions, so a handler can't forget to keep a teacher to their own school.
 
+import error
 import json { Json }
 import keys
 import sql { Row }
 import server/auth
-import server/http { MaybeStaff, SignedIn, Staff }
+import server/db { Tx }
+import server/http { SignedIn, Staff }
 import server/row_ids { Id }
 import server/tables
+import server/verbs
 
 // ## Callers
-// A handler's first parameter is a SignedIn, a Staff or a MaybeStaff. For another check, such as a
-// third role or a customer's own key, give a type a line for `verbs.Caller`
-// (`stet doc ROUTES.own`).
+// A handler's first parameter is a User, who is anyone with an account, or an Office.
 
 // In order of rank, since the library knows a role by its number.
-pub type Role = member | staff
+pub type Role = teacher | office
 pub Role is Json
 pub Role is Row
 
-// The first migration adds this account, which is staff.
+// The first migration adds this account, which is in the office.
 const admin_id: Str = "1"
 
 data TokenOwner is Row { id: Int, role: Role }
@@ -31,7 +32,7 @@ pub fn sign_in(request: http.SignInRequest, admin_token: keys.Key) -> auth.SignI
   }
 
   if proof is not none {
-    return auth.by_proof_lookup(proof, _ => :found(copy admin_id, Int(Role.staff)))
+    return auth.by_proof_lookup(proof, _ => :found(copy admin_id, Int(Role.office)))
   }
 
   auth.by_hash(request.bearer(), hash => {
@@ -40,9 +41,37 @@ pub fn sign_in(request: http.SignInRequest, admin_token: keys.Key) -> auth.SignI
   })
 }
 
+pub type Reach = district | school(SchoolId)
+pub check User { pub id: Int, pub reach: Reach }
+
+data Posting is Row { id: Int, role: Role, school_id: SchoolId? }
+
+fn find_user(edit tx: Tx, by: SignedIn<Text>) -> User {
+  account =
+    tx.one<Posting>("select * from {Accounts.readable(by.owner())}") else fail error.forbidden()
+  reach: Reach = match account.role {
+    :office => :district
+    :teacher => :school(account.school_id else panic("a constraint gives each teacher a school"))
+  }
+
+  User { id: account.id, reach }
+}
+
+pub User is verbs.Caller<Text> {
+  checks = ["account"]
+  fn admit(take by: SignedIn<Text>, _given: (), edit tx: Tx) -> User { find_user(edit tx, by) }
+}
+
+pub check Office { pub user: User, staff: Staff<Text> }
+
+pub Office is verbs.Caller<Text> {
+  checks = ["account", "office"]
+  fn admit(take by: Staff<Text>, _given: (), edit tx: Tx) -> Office {
+    Office { user: find_user(edit tx, http.caller_of_staff(by)), staff: by }
+  }
+}
+
 // ## Tables
-// Each has a line that says whose its rows are. Here that's one member's or nobody's. For an
-// organization's, see `stet doc POSTGRES.tables`, and for several parties', `POSTGRES.several`.
 
 pub type Accounts {}
 
@@ -51,8 +80,8 @@ Accounts is tables.OfMember {
   member_column = "id"
 }
 
-pub fn accounts_for_staff(staff: Staff<Text>) -> sql.Writable<Accounts, sql.Everyone> {
-  Accounts.whole().for_staff(staff)
+pub fn accounts(office: Office) -> sql.Writable<Accounts, sql.Everyone> {
+  Accounts.whole().for_staff(office.staff)
 }
 
 pub type Schools {}
@@ -65,4 +94,4 @@ pub Schools is row_ids.Table {
 }
 
 pub fn schools() -> sql.Rows<Schools> { Schools.rows().read_only() }
-pub fn schools_to_edit(_: Staff<Text>) -> sql.Writable<Schools, sql.Everyone> { Schools.rows() }
+pub fn schools_to_edit(_: Office) -> sql.Writable<Schools, sql.Everyone> { Schools.rows() }

@@ -1,17 +1,37 @@
 import keys
 import server/scenarios
-import ./scene { admin, with_server, with_token }
+import ./scene { admin, named, new_school, new_teacher, with_server }
 
 with scenarios
 with Keys, keys.KeyChecks = scene.fake_keys()
 
-test "only staff hand out tokens, and a new token ends the last one" {
+test "only the office hands out tokens, and a new token ends the last one" {
   with_server(() => {
-    _ = admin().post("/accounts", `{"name":"ann","role":"member"}`)
-    ann = with_token("ann", admin().post("/accounts/2/token", "").text_at("token"))
+    ann = new_teacher("ann", new_school("North"))
     expect ann.get("/schools").status() == 200
+    expect ann.post("/schools", named("South")).status() == 403
     expect ann.post("/accounts/2/token", "").status() == 403
     expect admin().post("/accounts/2/token", "").status() == 201
     expect ann.get("/schools").status() == 401
+  })
+}
+
+test "a teacher who has left can't sign in" {
+  with_server(() => {
+    ann = new_teacher("ann", new_school("North"))
+    expect admin().delete("/accounts/2/token").status() == 204
+    expect ann.get("/schools").status() == 401
+    expect admin().get("/accounts").json_at("items.1")
+      == `{"id":2,"name":"ann","role":"teacher","school_id":1}`
+  })
+}
+
+test "a teacher has a school, and the office has none" {
+  with_server(() => {
+    _ = new_school("North")
+    expect admin().post("/accounts", `{"name":"a","role":"teacher"}`).status() == 400
+    expect admin().post("/accounts", `{"name":"a","role":"teacher","school_id":9}`).status() == 404
+    expect admin().post("/accounts", `{"name":"a","role":"office","school_id":1}`).status() == 400
+    expect admin().post("/accounts", `{"name":"a","role":"office"}`).status() == 201
   })
 }

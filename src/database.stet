@@ -21,13 +21,21 @@ pub Migrations is db.Schema {
           name text not null,
           role text not null,
           token_hash bytea unique);
-        insert into account (name, role) values ('admin', 'staff')
+        insert into account (name, role) values ('admin', 'office')
         """,
     ),
     db.step(
       "create_school",
       """
         create table school (id bigserial primary key, name text not null unique)
+        """,
+    ),
+    db.step(
+      "place_teachers",
+      """
+        alter table account
+          add school_id bigint references school,
+          add constraint teacher_has_school check ((role = 'teacher') = (school_id is not null))
         """,
     ),
   ]

@@ -25,3 +25,9 @@ pub fn admin() -> TestClient { with_token("admin", admin_token) }
 pub fn named(name: Str) -> Text { json.object().put("name", name).finish() }
 
 pub fn new_school(name: Str) -> Int { admin().post("/schools", named(name)).int_at("id") }
+
+pub fn new_teacher(name: Str, school: Int) -> TestClient {
+  body = json.object().put("name", name).put("role", "teacher").put("school_id", school).finish()
+  id = admin().post("/accounts", body).int_at("id")
+  with_token(name, admin().post("/accounts/{id}/token", "").text_at("token"))
+}
