@@ -95,3 +95,27 @@ pub Schools is row_ids.Table {
 
 pub fn schools() -> sql.Rows<Schools> { Schools.rows().read_only() }
 pub fn schools_to_edit(_: Office) -> sql.Writable<Schools, sql.Everyone> { Schools.rows() }
+
+pub type Titles {}
+pub type TitleId = Id<Titles>
+Titles is tables.Shared { name = "title" }
+
+pub Titles is row_ids.Table {
+  Key = Int
+  fn column() -> row_ids.Column { Titles.whole().ids_in("id") }
+}
+
+pub fn titles() -> sql.Rows<Titles> { Titles.rows().read_only() }
+pub fn titles_to_edit(_: Office) -> sql.Writable<Titles, sql.Everyone> { Titles.rows() }
+
+pub type Editions {}
+pub type EditionId = Id<Editions>
+Editions is tables.Shared { name = "edition" }
+
+pub Editions is row_ids.Table {
+  Key = Int
+  fn column() -> row_ids.Column { Editions.whole().ids_in("id") }
+}
+
+pub fn editions() -> sql.Rows<Editions> { Editions.rows().read_only() }
+pub fn editions_to_edit(_: Office) -> sql.Writable<Editions, sql.Everyone> { Editions.rows() }

@@ -38,5 +38,18 @@ pub Migrations is db.Schema {
           add constraint teacher_has_school check ((role = 'teacher') = (school_id is not null))
         """,
     ),
+    db.step(
+      "create_catalog",
+      """
+        create table title (id bigserial primary key, name text not null unique);
+        create table edition (
+          id bigserial primary key,
+          title_id bigint not null references title,
+          number bigint not null,
+          price numeric(7, 2) not null check (price > 0),
+          in_print boolean not null,
+          unique (title_id, number))
+        """,
+    ),
   ]
 }

@@ -31,3 +31,15 @@ pub fn new_teacher(name: Str, school: Int) -> TestClient {
   id = admin().post("/accounts", body).int_at("id")
   with_token(name, admin().post("/accounts/{id}/token", "").text_at("token"))
 }
+
+pub fn new_title(name: Str) -> Int { admin().post("/titles", named(name)).int_at("id") }
+
+pub fn new_edition(title: Int, number: Int, price: Int = 50, in_print: Bool = true) -> Int {
+  body = json.object()
+    .put("title_id", title)
+    .put("number", number)
+    .put("price", price)
+    .put("in_print", in_print)
+    .finish()
+  admin().post("/editions", body).int_at("id")
+}

@@ -3,5 +3,11 @@ import server/owned
 
 pub type Name = Text where 1 <= it.char_count() <= 200, not it.is_blank()
 
+pub type Money = Decimal(2)
+pub type Price = Money where 0 < it <= 10_000
+
+// A higher number is a newer edition. It may be the year of publication.
+pub type EditionNumber = Int where 1 <= it <= 9999
+
 // Reads a list's `after` and `limit` from the query string.
 pub type Paging = owned.Wanted<200>

@@ -1,0 +1,82 @@
+// Titles and their editions. Any edition of a title will do for a class that uses that title.
+import error
+import json { Json }
+import sql { Row }
+import server/db { Page, Tx }
+import server/http { Created }
+import server/verbs { Verbs }
+import ./access { EditionId, Office, TitleId, User }
+import ./values { EditionNumber, Name, Paging, Price }
+
+pub fn add_routes(edit router: http.Router<Text>) {
+  router.query("GET /titles", list_titles)
+  router.change("POST /titles", add_title)
+  router.query("GET /editions", list_editions)
+  router.change("POST /editions", add_edition)
+  router.change("PATCH /editions/:id", change_offer)
+}
+
+pub data Title is Json, Row { id: TitleId, name: Text }
+
+pub data Edition is Json, Row {
+  id: EditionId,
+  title_id: TitleId,
+  number: EditionNumber,
+  price: Price,
+  in_print: Bool,
+}
+
+pub fn find_title(edit tx: Tx, id: TitleId) -> Title {
+  tx.find<Title>(access.titles(), id) else fail error.not_found("There's no such title.")
+}
+
+pub fn find_edition(edit tx: Tx, id: EditionId) -> Edition {
+  tx.find<Edition>(access.editions(), id) else fail error.not_found("There's no such edition.")
+}
+
+fn list_titles(_: User, edit tx: Tx, paging: Paging) -> Page<Title> {
+  tx.page<Title>(access.titles(), "id", paging.page())
+}
+
+data NewTitle is Json { name: Name }
+
+fn add_title(office: Office, edit tx: Tx, new: NewTitle) -> Created<Title> {
+  added = tx.execute_one<Title>("""
+    insert into {access.titles_to_edit(office)} (name) values ({new.name})
+    on conflict (name) do nothing returning *
+    """)
+    else fail error.conflict("A title already has that name.", code: "name_taken")
+  Created(added)
+}
+
+data Filter is http.Query { title_id: TitleId? = none }
+
+fn list_editions(_: User, edit tx: Tx, filter: Filter, paging: Paging) -> Page<Edition> {
+  var rows = access.editions()
+  if filter.title_id is some(id) { rows = rows.where("title_id = {id}") }
+  tx.page<Edition>(rows, "id", paging.page())
+}
+
+data NewEdition is Json { title_id: TitleId, number: EditionNumber, price: Price, in_print: Bool }
+
+fn add_edition(office: Office, edit tx: Tx, new: NewEdition) -> Created<Edition> {
+  title = find_title(edit tx, new.title_id)
+  added = tx.execute_one<Edition>("""
+    insert into {access.editions_to_edit(office)} (title_id, number, price, in_print)
+    values ({title.id}, {new.number}, {new.price}, {new.in_print})
+    on conflict (title_id, number) do nothing returning *
+    """)
+    else fail error.conflict("That title already has that edition.", code: "number_taken")
+  Created(added)
+}
+
+// What a publisher can change about an edition.
+data Offer is Json { price: Price, in_print: Bool }
+
+fn change_offer(office: Office, edit tx: Tx, id: EditionId, patch: http.Patch<Offer>) -> Edition {
+  edition = find_edition(edit tx, id)
+  offer = patch.applied_to(Offer { price: edition.price, in_print: edition.in_print })
+  changed = Edition { ..edition, price: offer.price, in_print: offer.in_print }
+  tx.save(access.editions_to_edit(office), edition, changed)
+  changed
+}
