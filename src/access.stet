@@ -119,3 +119,23 @@ pub Editions is row_ids.Table {
 
 pub fn editions() -> sql.Rows<Editions> { Editions.rows().read_only() }
 pub fn editions_to_edit(_: Office) -> sql.Writable<Editions, sql.Everyone> { Editions.rows() }
+
+pub type Classes {}
+pub type ClassId = Id<Classes>
+
+Classes is tables.Shared {
+  name = "class"
+  fixed = ["school_id", "title_id", "year"]
+}
+
+pub Classes is row_ids.Table {
+  Key = Int
+  fn column() -> row_ids.Column { Classes.whole().ids_in("id") }
+}
+
+pub fn classes(user: User) -> sql.Writable<Classes, sql.Everyone> {
+  match user.reach {
+    :district => Classes.rows()
+    :school(id) => Classes.rows().restrict_to("school_id = {id}")
+  }
+}

@@ -34,6 +34,12 @@ pub fn find_edition(edit tx: Tx, id: EditionId) -> Edition {
   tx.find<Edition>(access.editions(), id) else fail error.not_found("There's no such edition.")
 }
 
+pub fn editions_newest_first(edit tx: Tx, title_id: TitleId) -> List<Edition> {
+  tx.all<Edition>(
+    "select * from {access.editions()} where title_id = {title_id} order by number desc"
+  )
+}
+
 fn list_titles(_: User, edit tx: Tx, paging: Paging) -> Page<Title> {
   tx.page<Title>(access.titles(), "id", paging.page())
 }

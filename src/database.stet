@@ -51,5 +51,22 @@ pub Migrations is db.Schema {
           unique (title_id, number))
         """,
     ),
+    db.step(
+      "create_class",
+      """
+        alter table edition add unique (title_id, id);
+        create table class (
+          id bigserial primary key,
+          school_id bigint not null references school,
+          title_id bigint not null references title,
+          year bigint not null,
+          name text not null,
+          students bigint not null check (students >= 0),
+          edition_id bigint,
+          foreign key (title_id, edition_id) references edition (title_id, id),
+          unique (school_id, year, title_id, name));
+        create index class_by_year on class (year, title_id, id)
+        """,
+    ),
   ]
 }

@@ -12,6 +12,7 @@ import server/http
 import ./access { Role }
 import ./accounts
 import ./catalog
+import ./classes
 import ./database
 import ./schools
 
@@ -19,6 +20,7 @@ fn add_routes(edit router: http.Router<Text>) {
   accounts.add_routes(edit router)
   schools.add_routes(edit router)
   catalog.add_routes(edit router)
+  classes.add_routes(edit router)
   router.health("/healthz", () => true)
 }
 

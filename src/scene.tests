@@ -43,3 +43,17 @@ pub fn new_edition(title: Int, number: Int, price: Int = 50, in_print: Bool = tr
     .finish()
   admin().post("/editions", body).int_at("id")
 }
+
+pub fn class_body(name: Str, school: Int, title: Int, year: Int, students: Int) -> Text {
+  json.object()
+    .put("name", name)
+    .put("school_id", school)
+    .put("title_id", title)
+    .put("year", year)
+    .put("students", students)
+    .finish()
+}
+
+pub fn new_class(name: Str, school: Int, title: Int, year: Int = 2027, students: Int = 30) -> Int {
+  admin().post("/classes", class_body(name, school, title, year, students)).int_at("id")
+}

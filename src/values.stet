@@ -9,5 +9,10 @@ pub type Price = Money where 0 < it <= 10_000
 // A higher number is a newer edition. It may be the year of publication.
 pub type EditionNumber = Int where 1 <= it <= 9999
 
+// A school year goes by the calendar year in which it begins.
+pub type Year = Int where 1 <= it <= 9999
+
+pub type Students = Int where 0 <= it <= 10_000
+
 // Reads a list's `after` and `limit` from the query string.
 pub type Paging = owned.Wanted<200>

@@ -1,0 +1,48 @@
+import keys
+import server/scenarios
+import ./scene {
+  admin, class_body, new_class, new_edition, new_school, new_teacher, new_title, with_server,
+}
+
+with scenarios
+with Keys, keys.KeyChecks = scene.fake_keys()
+
+test "the office enters, corrects and deletes a class" {
+  with_server(() => {
+    body = class_body("7A", new_school("North"), new_title("Algebra"), 2027, 30)
+    expect admin().post("/classes", body).text_at("code") == "no_edition"
+    _ = new_edition(1, 1)
+    expect admin().post("/classes", body).status() == 201
+    expect admin().post("/classes", body).text_at("code") == "name_taken"
+    other = new_class("7B", 1, 1)
+    expect admin().patch("/classes/{other}", `{"name":"7A"}`).status() == 409
+    expect admin().patch("/classes/1", `{"students":-1}`).status() == 400
+    expect admin().patch("/classes/1", `{"students":28}`).status() == 200
+    expect admin().delete("/classes/{other}").status() == 204
+    expect admin().get("/classes?year=2027&title_id=1").json_at("items")
+      == `[{"id":1,"school_id":1,"title_id":1,"year":2027,"name":"7A","students":28}]`
+    expect admin().get("/classes?year=2026").int_at("items.size") == 0
+  })
+}
+
+test "a class can only be given an edition of its own title" {
+  with_server(() => {
+    for name in ["Algebra", "Biology"] { _ = new_edition(new_title(name), 1) }
+    _ = new_class("7A", new_school("North"), 1)
+    expect admin().patch("/classes/1", `{"edition_id":2}`).text_at("code") == "other_title"
+    expect admin().patch("/classes/1", `{"edition_id":1}`).int_at("edition_id") == 1
+    expect admin().patch("/classes/1", `{"edition_id":null}`).status() == 200
+    expect not admin().get("/classes").contains("edition_id")
+  })
+}
+
+test "a teacher sees their own school's classes, and can't change a size" {
+  with_server(() => {
+    _ = new_edition(new_title("Algebra"), 1)
+    for name in ["North", "South"] { _ = new_class("7A", new_school(name), 1) }
+    ann = new_teacher("ann", 1)
+    expect ann.get("/classes").int_at("items.size") == 1
+    expect ann.get("/classes?school_id=2").int_at("items.size") == 0
+    expect ann.patch("/classes/1", `{"students":99}`).status() == 403
+  })
+}
