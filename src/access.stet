@@ -44,6 +44,10 @@ pub fn sign_in(request: http.SignInRequest, admin_token: keys.Key) -> auth.SignI
 pub type Reach = district | school(SchoolId)
 pub check User { pub id: Int, pub reach: Reach }
 
+pub fn User.reaches(self, school_id: SchoolId) -> Bool {
+  @reach == :district or @reach == :school(school_id)
+}
+
 data Posting is Row { id: Int, role: Role, school_id: SchoolId? }
 
 fn find_user(edit tx: Tx, by: SignedIn<Text>) -> User {
@@ -137,5 +141,31 @@ pub fn classes(user: User) -> sql.Writable<Classes, sql.Everyone> {
   match user.reach {
     :district => Classes.rows()
     :school(id) => Classes.rows().restrict_to("school_id = {id}")
+  }
+}
+
+// package.stet lets only ledger.stet edit the tables below, so every change to a count is recorded.
+
+pub type Shelves {}
+Shelves is tables.Shared { name = "shelf" }
+
+pub fn shelves(user: User) -> sql.Rows<Shelves> { shelves_to_edit(user).read_only() }
+
+pub fn shelves_to_edit(user: User) -> sql.Writable<Shelves, sql.Everyone> {
+  match user.reach {
+    :district => Shelves.rows()
+    :school(id) => Shelves.rows().restrict_to("school_id = {id}")
+  }
+}
+
+pub type Movements {}
+Movements is tables.Shared { name = "movement" }
+
+pub fn movements(user: User) -> sql.Rows<Movements> { movements_to_edit(user).read_only() }
+
+pub fn movements_to_edit(user: User) -> sql.Writable<Movements, sql.Everyone> {
+  match user.reach {
+    :district => Movements.rows()
+    :school(id) => Movements.rows().restrict_to("(from_school_id = {id} or to_school_id = {id})")
   }
 }

@@ -68,5 +68,36 @@ pub Migrations is db.Schema {
         create index class_by_year on class (year, title_id, id)
         """,
     ),
+    db.step(
+      "create_shelf",
+      """
+        create type wear as enum ('new', 'good', 'fair', 'poor');
+        create table shelf (
+          school_id bigint not null references school,
+          edition_id bigint not null references edition,
+          wear wear not null,
+          copies bigint not null check (copies > 0),
+          primary key (school_id, edition_id, wear));
+        create index shelf_by_edition on shelf (edition_id)
+        """,
+    ),
+    db.step(
+      "create_movement",
+      """
+        create table movement (
+          id bigserial primary key,
+          kind text not null,
+          edition_id bigint not null references edition,
+          copies bigint not null check (copies > 0),
+          from_school_id bigint references school,
+          from_wear wear,
+          to_school_id bigint references school,
+          to_wear wear,
+          recorded_by bigint not null references account,
+          recorded_at timestamptz not null default now());
+        create index movement_from_school on movement (from_school_id, id);
+        create index movement_to_school on movement (to_school_id, id)
+        """,
+    ),
   ]
 }

@@ -14,13 +14,17 @@ import ./accounts
 import ./catalog
 import ./classes
 import ./database
+import ./ledger
 import ./schools
+import ./shelves
 
 fn add_routes(edit router: http.Router<Text>) {
   accounts.add_routes(edit router)
   schools.add_routes(edit router)
   catalog.add_routes(edit router)
   classes.add_routes(edit router)
+  ledger.add_routes(edit router)
+  shelves.add_routes(edit router)
   router.health("/healthz", () => true)
 }
 

@@ -57,3 +57,21 @@ pub fn class_body(name: Str, school: Int, title: Int, year: Int, students: Int) 
 pub fn new_class(name: Str, school: Int, title: Int, year: Int = 2027, students: Int = 30) -> Int {
   admin().post("/classes", class_body(name, school, title, year, students)).int_at("id")
 }
+
+// The body of a request about some copies. `more` has any other members, as JSON.
+pub fn books(edition: Int, copies: Int, wear: Str = "good", more: Str = "") -> Text {
+  body = json.object().put("edition_id", edition).put("wear", wear).put("copies", copies).finish()
+  if more.is_empty() { body } else { body.replace("}", ",{more}}") }
+}
+
+pub fn receive(school: Int, edition: Int, copies: Int, wear: Str = "good") {
+  expect admin().post("/schools/{school}/receipts", books(edition, copies, wear)).status() == 201
+}
+
+// Each pile in a list of shelves or loans, as in "30 good".
+pub fn piles(path: Str) -> List<Text> {
+  reply = admin().get(path)
+  List.filled_by(reply.int_at("items.size"), i => {
+    "{reply.int_at("items.{i}.copies")} {reply.text_at("items.{i}.wear")}"
+  })
+}

@@ -1,0 +1,89 @@
+// The record of every book that arrives, moves or leaves. Counts change only through `record`.
+import error
+import json { Json }
+import sql { Row }
+import server/db { Page, Tx }
+import server/http { Created }
+import server/row
+import server/verbs { Verbs }
+import ./access { EditionId, SchoolId, User }
+import ./values { Copies, Paging, Wear }
+
+pub fn add_routes(edit router: http.Router<Text>) { router.query("GET /movements", list_movements) }
+
+pub type Kind = received | transferred | worn_out | lost
+pub Kind is Json
+pub Kind is Row
+
+// Why copies are written off.
+pub table Reason | kind: Kind {
+  worn_out       | :worn_out
+  lost           | :lost
+}
+
+pub Reason is Json
+
+// Where some copies of an edition are kept.
+pub data Pile { school_id: SchoolId, wear: Wear }
+
+// An end that's none is outside the district's stock.
+pub data Movement { kind: Kind, edition_id: EditionId, copies: Copies, from: Pile?, to: Pile? }
+
+pub data Entry is Json, Row {
+  id: Int,
+  kind: Kind,
+  edition_id: EditionId,
+  copies: Int,
+  from_school_id: SchoolId?,
+  from_wear: Wear?,
+  to_school_id: SchoolId?,
+  to_wear: Wear?,
+  recorded_by: Int,
+  recorded_at: Moment,
+}
+
+// Fails with 409 if the pile that the copies come from has too few.
+pub fn record(edit tx: Tx, user: User, movement: Movement) -> Created<Entry> {
+  Movement { kind, edition_id, copies, from, to } = movement
+  if from is some(pile) { take_from_shelf(edit tx, user, edition_id, pile, copies) }
+  if to is some(pile) { add_to_shelf(edit tx, user, edition_id, pile, copies) }
+
+  Created(row.required(tx.execute_one<Entry>("""
+    insert into {access.movements_to_edit(user)} (
+      kind, edition_id, copies, recorded_by,
+      from_school_id, from_wear,
+      to_school_id, to_wear)
+    values (
+      {kind}, {edition_id}, {copies}, {user.id},
+      {from?.school_id}, {from?.wear},
+      {to?.school_id}, {to?.wear})
+    returning *
+    """)))
+}
+
+fn take_from_shelf(edit tx: Tx, user: User, edition_id: EditionId, pile: Pile, copies: Copies) {
+  shelf = access.shelves_to_edit(user)
+    .where("school_id = {pile.school_id} and edition_id = {edition_id} and wear = {pile.wear}")
+  left = copies_left(tx.one<Size>("select copies from {shelf}"), copies)
+    else fail error.conflict("The shelf doesn't have that many.", code: "not_on_shelf")
+  if left == 0 {
+    tx.execute("delete from {shelf}")
+  } else {
+    tx.execute("update {shelf} set copies = {left}")
+  }
+}
+
+// An empty pile has no row, so its count is none.
+fn copies_left(count: Size?, taken: Copies) -> Size? { Size.of((count else 0) - taken) }
+
+fn add_to_shelf(edit tx: Tx, user: User, edition_id: EditionId, pile: Pile, copies: Copies) {
+  tx.execute("""
+    insert into {access.shelves_to_edit(user)} (school_id, edition_id, wear, copies)
+    values ({pile.school_id}, {edition_id}, {pile.wear}, {copies})
+    on conflict (school_id, edition_id, wear) do update set copies = shelf.copies + excluded.copies
+    """)
+}
+
+fn list_movements(user: User, edit tx: Tx, paging: Paging) -> Page<Entry> {
+  tx.page<Entry>(access.movements(user), "id desc", paging.page())
+}
