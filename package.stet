@@ -7,5 +7,5 @@ limits src/main.stet
 
   // One file says which rows a statement can reach. Plain SQL can reach any (stet doc POSTGRES).
   only src/access may use server/tables
-  only src/ledger may use src/access.shelves_to_edit, src/access.movements_to_edit
+  only src/ledger may use src/access.shelves_to_edit, src/access.loans_to_edit, src/access.movements_to_edit
   nobody may use db.unchecked

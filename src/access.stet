@@ -158,6 +158,18 @@ pub fn shelves_to_edit(user: User) -> sql.Writable<Shelves, sql.Everyone> {
   }
 }
 
+pub type Loans {}
+Loans is tables.Shared { name = "loan" }
+
+pub fn loans(user: User) -> sql.Rows<Loans> { loans_to_edit(user).read_only() }
+
+pub fn loans_to_edit(user: User) -> sql.Writable<Loans, sql.Everyone> {
+  match user.reach {
+    :district => Loans.rows()
+    :school(id) => Loans.rows().restrict_to("school_id = {id}")
+  }
+}
+
 pub type Movements {}
 Movements is tables.Shared { name = "movement" }
 

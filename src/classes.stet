@@ -79,10 +79,28 @@ fn change_class(office: Office, edit tx: Tx, id: ClassId, patch: http.Patch<Deta
   })
 
   if edition_id is some(wanted) { check_title(edit tx, class, wanted) }
+  if edition_id != class.edition_id and holds_books(edit tx, office.user, id) {
+    fail error.conflict("The class has to return its books first.", code: "books_on_loan")
+  }
 
   changed = Class { ..copy class, name, students, edition_id }
   tx.save(access.classes(office.user), class, changed)
   changed
+}
+
+fn holds_books(edit tx: Tx, user: User, id: ClassId) -> Bool {
+  tx.one<Int>("select 1 from {access.loans(user)} where class_id = {id} limit 1") is not none
+}
+
+// Gives the class this edition if it has none yet, and fails with 409 if it has another.
+pub fn settle_edition(edit tx: Tx, user: User, class: Class, edition_id: EditionId) {
+  if class.edition_id == edition_id { return }
+  if class.edition_id is not none {
+    fail error.conflict("The class uses another edition.", code: "other_edition")
+  }
+
+  check_title(edit tx, class, edition_id)
+  tx.save(access.classes(user), class, Class { ..copy class, edition_id })
 }
 
 fn check_title(edit tx: Tx, class: Class, edition_id: EditionId) {
@@ -91,6 +109,7 @@ fn check_title(edit tx: Tx, class: Class, edition_id: EditionId) {
   }
 }
 
+// Once a class has been handed books, the ledger refers to it, and the reply is a 409.
 fn delete_class(office: Office, edit tx: Tx, id: ClassId) {
   tx.must_change("delete from {access.classes(office.user)} where id = {id}")
 }

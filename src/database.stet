@@ -99,5 +99,27 @@ pub Migrations is db.Schema {
         create index movement_to_school on movement (to_school_id, id)
         """,
     ),
+    // The foreign key keeps each class to one edition, whichever route or program writes.
+    db.step(
+      "create_loan",
+      """
+        alter table class add unique (id, school_id, edition_id);
+        create table loan (
+          class_id bigint not null,
+          school_id bigint not null,
+          edition_id bigint not null,
+          wear wear not null,
+          copies bigint not null check (copies > 0),
+          primary key (class_id, wear),
+          constraint one_edition_per_class foreign key (class_id, school_id, edition_id)
+            references class (id, school_id, edition_id));
+        create index loan_by_school on loan (school_id, class_id, wear);
+        alter table movement
+          add from_class_id bigint references class,
+          add to_class_id bigint references class;
+        create index movement_from_class on movement (from_class_id);
+        create index movement_to_class on movement (to_class_id)
+        """,
+    ),
   ]
 }

@@ -6,12 +6,12 @@ import server/db { Page, Tx }
 import server/http { Created }
 import server/row
 import server/verbs { Verbs }
-import ./access { EditionId, SchoolId, User }
+import ./access { ClassId, EditionId, SchoolId, User }
 import ./values { Copies, Paging, Wear }
 
 pub fn add_routes(edit router: http.Router<Text>) { router.query("GET /movements", list_movements) }
 
-pub type Kind = received | transferred | worn_out | lost
+pub type Kind = received | transferred | handed_out | returned | worn_out | lost
 pub Kind is Json
 pub Kind is Row
 
@@ -23,8 +23,9 @@ pub table Reason | kind: Kind {
 
 pub Reason is Json
 
-// Where some copies of an edition are kept.
-pub data Pile { school_id: SchoolId, wear: Wear }
+// Where some copies of an edition are: on a school's shelf, or on loan to one of its classes. Those
+// on loan go by the wear that they had when they were handed out.
+pub data Pile { school_id: SchoolId, class_id: ClassId? = none, wear: Wear }
 
 // An end that's none is outside the district's stock.
 pub data Movement { kind: Kind, edition_id: EditionId, copies: Copies, from: Pile?, to: Pile? }
@@ -35,8 +36,10 @@ pub data Entry is Json, Row {
   edition_id: EditionId,
   copies: Int,
   from_school_id: SchoolId?,
+  from_class_id: ClassId?,
   from_wear: Wear?,
   to_school_id: SchoolId?,
+  to_class_id: ClassId?,
   to_wear: Wear?,
   recorded_by: Int,
   recorded_at: Moment,
@@ -45,18 +48,29 @@ pub data Entry is Json, Row {
 // Fails with 409 if the pile that the copies come from has too few.
 pub fn record(edit tx: Tx, user: User, movement: Movement) -> Created<Entry> {
   Movement { kind, edition_id, copies, from, to } = movement
-  if from is some(pile) { take_from_shelf(edit tx, user, edition_id, pile, copies) }
-  if to is some(pile) { add_to_shelf(edit tx, user, edition_id, pile, copies) }
+  if from is some(pile) {
+    match pile.class_id {
+      none => take_from_shelf(edit tx, user, edition_id, pile, copies)
+      some(_) => take_from_loan(edit tx, user, edition_id, pile, copies)
+    }
+  }
+
+  if to is some(pile) {
+    match pile.class_id {
+      none => add_to_shelf(edit tx, user, edition_id, pile, copies)
+      some(_) => add_to_loan(edit tx, user, edition_id, pile, copies)
+    }
+  }
 
   Created(row.required(tx.execute_one<Entry>("""
     insert into {access.movements_to_edit(user)} (
       kind, edition_id, copies, recorded_by,
-      from_school_id, from_wear,
-      to_school_id, to_wear)
+      from_school_id, from_class_id, from_wear,
+      to_school_id, to_class_id, to_wear)
     values (
       {kind}, {edition_id}, {copies}, {user.id},
-      {from?.school_id}, {from?.wear},
-      {to?.school_id}, {to?.wear})
+      {from?.school_id}, {from?.class_id}, {from?.wear},
+      {to?.school_id}, {to?.class_id}, {to?.wear})
     returning *
     """)))
 }
@@ -73,6 +87,18 @@ fn take_from_shelf(edit tx: Tx, user: User, edition_id: EditionId, pile: Pile, c
   }
 }
 
+fn take_from_loan(edit tx: Tx, user: User, edition_id: EditionId, pile: Pile, copies: Copies) {
+  loan = access.loans_to_edit(user)
+    .where("class_id = {pile.class_id} and edition_id = {edition_id} and wear = {pile.wear}")
+  left = copies_left(tx.one<Size>("select copies from {loan}"), copies)
+    else fail error.conflict("The class doesn't have that many on loan.", code: "not_on_loan")
+  if left == 0 {
+    tx.execute("delete from {loan}")
+  } else {
+    tx.execute("update {loan} set copies = {left}")
+  }
+}
+
 // An empty pile has no row, so its count is none.
 fn copies_left(count: Size?, taken: Copies) -> Size? { Size.of((count else 0) - taken) }
 
@@ -81,6 +107,14 @@ fn add_to_shelf(edit tx: Tx, user: User, edition_id: EditionId, pile: Pile, copi
     insert into {access.shelves_to_edit(user)} (school_id, edition_id, wear, copies)
     values ({pile.school_id}, {edition_id}, {pile.wear}, {copies})
     on conflict (school_id, edition_id, wear) do update set copies = shelf.copies + excluded.copies
+    """)
+}
+
+fn add_to_loan(edit tx: Tx, user: User, edition_id: EditionId, pile: Pile, copies: Copies) {
+  tx.execute("""
+    insert into {access.loans_to_edit(user)} (class_id, school_id, edition_id, wear, copies)
+    values ({pile.class_id}, {pile.school_id}, {edition_id}, {pile.wear}, {copies})
+    on conflict (class_id, wear) do update set copies = loan.copies + excluded.copies
     """)
 }
 

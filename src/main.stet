@@ -15,6 +15,7 @@ import ./catalog
 import ./classes
 import ./database
 import ./ledger
+import ./loans
 import ./schools
 import ./shelves
 
@@ -25,6 +26,7 @@ fn add_routes(edit router: http.Router<Text>) {
   classes.add_routes(edit router)
   ledger.add_routes(edit router)
   shelves.add_routes(edit router)
+  loans.add_routes(edit router)
   router.health("/healthz", () => true)
 }
 

@@ -1,0 +1,117 @@
+import keys
+import tasks
+import server/scenarios { TestClient }
+import ./scene {
+  admin, books, new_class, new_edition, new_school, new_teacher, new_title, piles, with_server,
+}
+
+with scenarios
+with Keys, keys.KeyChecks = scene.fake_keys()
+
+// North has 30 good copies of edition 1, and classes 1 and 2. Returns a teacher there.
+fn set_up() -> TestClient {
+  (north, _, algebra) = (new_school("North"), new_school("South"), new_title("Algebra"))
+  for number in [1, 2] { _ = new_edition(algebra, number) }
+  for name in ["7A", "7B"] { _ = new_class(name, north, algebra) }
+  scene.receive(north, 1, 30)
+  new_teacher("ann", north)
+}
+
+test "books are handed out, and then returned more worn, worn out or lost" {
+  with_server(() => {
+    ann = set_up()
+    expect ann.post("/classes/1/handouts", books(1, 28)).status() == 201
+    expect piles("/shelves") == ["2 good"] and piles("/loans") == ["28 good"]
+    expect ann.post("/classes/1/returns", books(1, 20, more: `"wear_now":"fair"`)).status() == 201
+    for reason in [`"reason":"worn_out"`, `"reason":"lost"`] {
+      expect ann.post("/classes/1/write-offs", books(1, 4, more: reason)).status() == 201
+    }
+
+    expect piles("/shelves") == ["2 good", "20 fair"] and piles("/loans") == []
+    expect ann.get("/movements").int_at("items.size") == 5
+    expect admin().delete("/classes/1").status() == 409
+  })
+}
+
+test "a class can only return what it was handed" {
+  with_server(() => {
+    (ann, now) = (set_up(), `"wear_now":"good"`)
+    _ = ann.post("/classes/1/handouts", books(1, 10))
+    for body in [books(1, 11, "good", now), books(2, 1, "good", now), books(1, 1, "new", now)] {
+      expect ann.post("/classes/1/returns", body).text_at("code") == "not_on_loan"
+    }
+
+    expect ann.post("/classes/2/returns", books(1, 1, "good", now)).status() == 409
+    expect piles("/shelves") == ["20 good"] and piles("/loans") == ["10 good"]
+  })
+}
+
+test "a class never holds two editions" {
+  with_server(() => {
+    ann = set_up()
+    scene.receive(1, 2, 30)
+    expect ann.post("/classes/1/handouts", books(2, 31)).status() == 409  // This settles nothing.
+    expect ann.post("/classes/1/handouts", books(1, 10)).status() == 201
+    expect ann.post("/classes/1/handouts", books(2, 10)).text_at("code") == "other_edition"
+    for body in [`{"edition_id":2}`, `{"edition_id":null}`] {
+      expect admin().patch("/classes/1", body).text_at("code") == "books_on_loan"
+    }
+
+    _ = ann.post("/classes/1/returns", books(1, 10, more: `"wear_now":"good"`))
+    expect admin().patch("/classes/1", `{"edition_id":2}`).status() == 200
+    expect ann.post("/classes/1/handouts", books(2, 10)).status() == 201
+  })
+}
+
+test "when two editions are handed to a class at once, it gets one" {
+  with_server(() => {
+    ann = set_up()
+    scene.receive(1, 2, 30)
+    statuses = tasks.map_index(2, i => ann.post("/classes/1/handouts", books(i + 1, 9)).status())
+    expect statuses.sorted() == [201, 409] and piles("/loans") == ["9 good"]
+  })
+}
+
+test "books on loan can't be transferred" {
+  with_server(() => {
+    _ = set_up().post("/classes/1/handouts", books(1, 25))
+    south = `"to_school_id":2`
+    expect admin().post("/schools/1/transfers", books(1, 6, more: south)).status() == 409
+    expect admin().post("/schools/1/transfers", books(1, 5, more: south)).status() == 201
+  })
+}
+
+test "when two classes and a transfer want the same pile at once, one gets it" {
+  with_server(() => {
+    ann = set_up()
+    statuses = tasks.map_index(3, i => if i == 0 {
+      admin().post("/schools/1/transfers", books(1, 20, more: `"to_school_id":2`)).status()
+    } else {
+      ann.post("/classes/{i}/handouts", books(1, 20)).status()
+    })
+
+    expect statuses.sorted() == [201, 409, 409]
+    expect piles("/shelves?school_id=1") == ["10 good"]
+    expect piles("/shelves?school_id=2") + piles("/loans") == ["20 good"]
+  })
+}
+
+test "a retry doesn't hand books out twice, even if a reply is lost" {
+  with_server(() => {
+    ann = set_up().with_header("idempotency-key", "k")
+    _ = simulate(only: [:lost_reply], () => ann.post("/classes/1/handouts", books(1, 10)))
+    expect ann.post("/classes/1/handouts", books(1, 10)).status() == 201
+    expect piles("/shelves") == ["20 good"] and piles("/loans") == ["10 good"]
+  })
+}
+
+test "a teacher can't reach another school's loans" {
+  with_server(() => {
+    _ = set_up().post("/classes/1/handouts", books(1, 10))
+    bo = new_teacher("bo", 2)
+    expect bo.get("/loans?class_id=1").int_at("items.size") == 0
+    expect bo.post("/classes/1/handouts", books(1, 1)).status() == 404
+    expect bo.post("/classes/1/returns", books(1, 1, more: `"wear_now":"good"`)).status() == 404
+    expect bo.post("/classes/1/write-offs", books(1, 1, more: `"reason":"lost"`)).status() == 404
+  })
+}
