@@ -14,6 +14,7 @@ import ./accounts
 import ./catalog
 import ./classes
 import ./database
+import ./forecast
 import ./ledger
 import ./loans
 import ./schools
@@ -27,6 +28,7 @@ fn add_routes(edit router: http.Router<Text>) {
   ledger.add_routes(edit router)
   shelves.add_routes(edit router)
   loans.add_routes(edit router)
+  forecast.add_routes(edit router)
   router.health("/healthz", () => true)
 }
 

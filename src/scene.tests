@@ -68,6 +68,12 @@ pub fn receive(school: Int, edition: Int, copies: Int, wear: Str = "good") {
   expect admin().post("/schools/{school}/receipts", books(edition, copies, wear)).status() == 201
 }
 
+// The school receives these copies, and hands them straight to its class.
+pub fn lend(school: Int, class: Int, edition: Int, copies: Int, wear: Str = "good") {
+  receive(school, edition, copies, wear)
+  expect admin().post("/classes/{class}/handouts", books(edition, copies, wear)).status() == 201
+}
+
 // Each pile in a list of shelves or loans, as in "30 good".
 pub fn piles(path: Str) -> List<Text> {
   reply = admin().get(path)

@@ -1,0 +1,43 @@
+// Estimates how many of the copies on loan will come back usable.
+import ../values { Wear }
+
+// A share of some copies, in thousandths.
+pub type Rate = Int where 0 <= it <= 1000
+
+// These are guesses, for a district that has no history yet.
+table assumed_rate(wear: Wear) -> Rate {
+  :new  => 970
+  :good => 920
+  :fair => 800
+  :poor => 500
+}
+
+// The guess counts for as much as this many real loans, so that one careless class can't swing it.
+const assumed_loans = 100
+
+// What became of the copies that were handed out at one wear, in classes that have none left.
+pub data History { returned: Size = 0, written_off: Size = 0 }
+
+pub fn rate(wear: Wear, history: History) -> Rate {
+  claim if history.written_off == 0 { result >= assumed_rate(wear) }
+  claim if history.returned == 0 { result <= assumed_rate(wear) }
+
+  thousandths = assumed_rate(wear) * assumed_loans + history.returned * 1000
+  thousandths / (assumed_loans + history.returned + history.written_off)
+}
+
+pub data Due { copies: Size, rate: Rate }
+
+// This rounds down, since a student can't be given part of a book.
+pub fn expected_back(loans: [Due]) -> Size {
+  claim result <= loans.sum(loan => loan.copies)
+
+  loans.sum(loan => loan.copies * loan.rate) / 1000
+}
+
+expect rate(:good, History {}) == 920
+expect rate(:good, History { returned: 50, written_off: 50 }) == 710
+expect rate(:poor, History { returned: 90_000, written_off: 10_000 }) == 899
+expect expected_back([]) == 0
+expect expected_back([Due { copies: 1, rate: 970 }]) == 0
+expect expected_back([Due { copies: 30, rate: 920 }, Due { copies: 1, rate: 500 }]) == 28

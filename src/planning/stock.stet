@@ -1,0 +1,11 @@
+// The books that a plan has to work with.
+import json { Json }
+import ../access { EditionId, SchoolId }
+
+// One edition at one school.
+pub data Place is Json { school_id: SchoolId, edition_id: EditionId }
+
+// `expected_back` is the part of `on_loan` that should be back and usable when the year begins.
+pub data Holding is Json { on_shelf: Size = 0, on_loan: Size = 0, expected_back: Size = 0 }
+
+pub type Stock = Map<Place, Holding>
