@@ -9,3 +9,10 @@ pub data Place is Json { school_id: SchoolId, edition_id: EditionId }
 pub data Holding is Json { on_shelf: Size = 0, on_loan: Size = 0, expected_back: Size = 0 }
 
 pub type Stock = Map<Place, Holding>
+
+pub spec fn on_shelf(stock: Stock, place: Place) -> Int { stock.get(place)?.on_shelf else 0 }
+
+// All that a school can count on having of an edition.
+pub spec fn available(stock: Stock, place: Place) -> Int {
+  on_shelf(stock, place) + (stock.get(place)?.expected_back else 0)
+}

@@ -1,0 +1,321 @@
+// Finds the copies for classes whose editions have been chosen. Each class draws first on its own
+// school, then on other schools' shelves, and last on the publisher.
+import json { Json }
+import ../access { ClassId, EditionId, SchoolId }
+import ../values { Price, Students }
+import ./stock { Place, Stock, available, on_shelf }
+
+pub data Edition { id: EditionId, price: Price, in_print: Bool }
+
+// `in_hand` is how many of the students have already been handed a copy.
+pub data Need { class_id: ClassId, school_id: SchoolId, students: Students, in_hand: Students }
+  where in_hand <= students
+
+pub data Choice { need: Need, edition: Edition }
+
+// Where each of a class's copies comes from.
+pub data Allotment is Json {
+  class_id: ClassId,
+  school_id: SchoolId,
+  edition_id: EditionId,
+  students: Size,
+  in_hand: Size,
+  from_school: Size,
+  transferred: Size = 0,
+  purchased: Size = 0,
+  short: Size,
+}
+
+pub data Transfer is Json {
+  edition_id: EditionId,
+  from_school_id: SchoolId,
+  to_school_id: SchoolId,
+  copies: Size,
+}
+
+pub data Purchase is Json { school_id: SchoolId, edition_id: EditionId, price: Price, copies: Size }
+
+pub data Supply is Json {
+  classes: List<Allotment>,
+  transfers: List<Transfer>,
+  purchases: List<Purchase>,
+}
+
+pub fn Allotment.place(self) -> Place { Place { school_id: @school_id, edition_id: @edition_id } }
+pub fn Purchase.place(self) -> Place { Place { school_id: @school_id, edition_id: @edition_id } }
+
+pub fn Transfer.from(self) -> Place {
+  Place { school_id: @from_school_id, edition_id: @edition_id }
+}
+
+pub fn Transfer.to(self) -> Place { Place { school_id: @to_school_id, edition_id: @edition_id } }
+
+// ## Terms for the claims
+
+pub spec fn accounts_for(class: Allotment, need: Need) -> Bool {
+  class.class_id == need.class_id
+    and class.school_id == need.school_id
+    and class.students == need.students
+    and class.in_hand == need.in_hand
+    and class.in_hand + class.from_school + class.transferred + class.purchased + class.short
+      == need.students
+}
+
+spec fn follows(classes: [Allotment], choices: [Choice]) -> Bool {
+  classes.size == choices.size and every i in 0..classes.size {
+    accounts_for(classes[i], choices[i].need) and classes[i].edition_id == choices[i].edition.id
+  }
+}
+
+pub spec fn sent(transfers: [Transfer], place: Place) -> Int {
+  transfers.sum(transfer => if transfer.from() == place { transfer.copies } else { 0 })
+}
+
+spec fn received(transfers: [Transfer], place: Place) -> Int {
+  transfers.sum(transfer => if transfer.to() == place { transfer.copies } else { 0 })
+}
+
+spec fn ordered(purchases: [Purchase], place: Place) -> Int {
+  purchases.sum(purchase => if purchase.place() == place { purchase.copies } else { 0 })
+}
+
+spec fn promised_own(classes: [Allotment], place: Place) -> Int {
+  classes.sum(class => if class.place() == place { class.from_school } else { 0 })
+}
+
+spec fn promised_transferred(classes: [Allotment], place: Place) -> Int {
+  classes.sum(class => if class.place() == place { class.transferred } else { 0 })
+}
+
+spec fn promised_purchased(classes: [Allotment], place: Place) -> Int {
+  classes.sum(class => if class.place() == place { class.purchased } else { 0 })
+}
+
+// No copy is promised twice, and the lists bring each school just what its classes were promised.
+pub spec fn is_backed(supply: Supply, books: Stock) -> Bool {
+  every place: Place {
+    promised_own(supply.classes, place) + sent(supply.transfers, place) <= available(books, place)
+      and promised_transferred(supply.classes, place) == received(supply.transfers, place)
+      and promised_purchased(supply.classes, place) == ordered(supply.purchases, place)
+  }
+}
+
+// ## Finding the copies
+
+// If there are too few copies to go around, the earlier classes get them.
+pub fn find(books: Stock, choices: [Choice], may_trade: Bool) -> Supply {
+  claim result.classes.size == choices.size
+  claim every i, choice in choices {
+    accounts_for(result.classes[i], choice.need)
+      and result.classes[i].edition_id == choice.edition.id
+      and (result.classes[i].short == 0 or not choice.edition.in_print)
+  }
+
+  claim is_backed(result, books)
+  claim every place: Place { sent(result.transfers, place) <= on_shelf(books, place) }
+  claim every purchase in result.purchases {
+    any choice in choices { is_on_sale(purchase, choice.edition) }
+  }
+
+  var left = copy books
+  var classes = draw_on_own_schools(edit left, choices)
+  transfers: List<Transfer> = if may_trade { trade(edit classes, edit left) } else { [] }
+  purchases = buy(edit classes, choices)
+  Supply { classes, transfers, purchases }
+}
+
+pub spec fn is_on_sale(purchase: Purchase, edition: Edition) -> Bool {
+  edition.id == purchase.edition_id and edition.in_print and edition.price == purchase.price
+}
+
+fn draw_on_own_schools(edit left: Stock, choices: [Choice]) -> List<Allotment> {
+  claim follows(result, choices)
+  claim every place: Place {
+    promised_own(result, place) + available(left, place) == available(old left, place)
+      and on_shelf(left, place) <= on_shelf(old left, place)
+      and promised_transferred(result, place) == 0
+      and promised_purchased(result, place) == 0
+  }
+
+  var classes = List<Allotment>()
+  for at, choice in choices {
+    invariant follows(classes, choices[..at])
+    invariant every place: Place {
+      promised_own(classes, place) + available(left, place) == available(old left, place)
+        and on_shelf(left, place) <= on_shelf(old left, place)
+        and promised_transferred(classes, place) == 0
+        and promised_purchased(classes, place) == 0
+    }
+
+    Need { class_id, school_id, students, in_hand } = choice.need
+    edition_id = choice.edition.id
+    from_school = draw(edit left, Place { school_id, edition_id }, students - in_hand)
+    short = students - in_hand - from_school
+    classes.push(Allotment {
+      class_id,
+      school_id,
+      edition_id,
+      students,
+      in_hand,
+      from_school,
+      short,
+    })
+  }
+
+  classes
+}
+
+// The expected returns go first. They can't be transferred, so that leaves the most to trade.
+fn draw(edit left: Stock, from: Place, wanted: Size) -> Size {
+  claim result == min(wanted, available(old left, from))
+  claim every place: Place {
+    available(left, place) == available(old left, place) - (if place == from { result } else { 0 })
+      and on_shelf(left, place) <= on_shelf(old left, place)
+  }
+
+  edit holding = left.get(from) else return 0
+  returning = min(wanted, holding.expected_back)
+  shelved = min(wanted - returning, holding.on_shelf)
+  holding.expected_back -= returning
+  holding.on_shelf -= shelved
+  returning + shelved
+}
+
+// What trading has done to the classes and the shelves is just what the transfers say.
+spec fn is_traded(
+  classes: [Allotment],
+  left: Stock,
+  transfers: [Transfer],
+  first_classes: [Allotment],
+  first_left: Stock,
+) -> Bool {
+  classes.size == first_classes.size
+    and every i in 0..classes.size { only_gained_transfers(classes[i], first_classes[i]) }
+    and every place: Place {
+      sent(transfers, place) + on_shelf(left, place) == on_shelf(first_left, place)
+        and promised_transferred(classes, place)
+          == promised_transferred(first_classes, place) + received(transfers, place)
+        and promised_own(classes, place) == promised_own(first_classes, place)
+        and promised_purchased(classes, place) == promised_purchased(first_classes, place)
+    }
+}
+
+spec fn only_gained_transfers(class: Allotment, was: Allotment) -> Bool {
+  class == Allotment { ..was, transferred: class.transferred, short: class.short }
+    and class.transferred + class.short == was.transferred + was.short
+}
+
+// The largest spare piles go first, which makes for fewer and larger transfers.
+fn trade(edit classes: List<Allotment>, edit left: Stock) -> List<Transfer> {
+  claim is_traded(classes, left, result, old classes, old left)
+
+  var transfers = List<Transfer>()
+  piles = left.entry_list().sorted_by(pile => -pile.value.on_shelf)
+  for pile in piles {
+    invariant is_traded(classes, left, transfers, old classes, old left)
+
+    for at in 0..classes.size {
+      invariant is_traded(classes, left, transfers, old classes, old left)
+
+      if classes[at].short == 0 or classes[at].edition_id != pile.key.edition_id { continue }
+      copies = take_from_shelf(edit left, pile.key, classes[at].short)
+      if copies == 0 { break }
+      class = classes[at]
+      classes[at] = Allotment {
+        ..class,
+        transferred: class.transferred + copies,
+        short: class.short - copies,
+      }
+
+      add_transfer(edit transfers, Transfer {
+        edition_id: class.edition_id,
+        from_school_id: pile.key.school_id,
+        to_school_id: class.school_id,
+        copies,
+      })
+    }
+  }
+
+  transfers
+}
+
+fn take_from_shelf(edit left: Stock, from: Place, wanted: Size) -> Size {
+  claim result == min(wanted, on_shelf(old left, from))
+  claim every place: Place {
+    on_shelf(left, place) == on_shelf(old left, place) - (if place == from { result } else { 0 })
+  }
+
+  edit holding = left.get(from) else return 0
+  copies = min(wanted, holding.on_shelf)
+  holding.on_shelf -= copies
+  copies
+}
+
+fn add_transfer(edit transfers: List<Transfer>, new: Transfer) {
+  claim every place: Place {
+    sent(transfers, place) == sent(old transfers, place) + sent([new], place)
+      and received(transfers, place) == received(old transfers, place) + received([new], place)
+  }
+
+  match transfers.find_where(line => line.from() == new.from() and line.to() == new.to()) {
+    some(at) => transfers[at].copies += new.copies
+    none => transfers.push(new)
+  }
+}
+
+fn buy(edit classes: List<Allotment>, choices: [Choice]) -> List<Purchase> {
+  proved require follows(classes, choices)
+  claim follows(classes, choices)
+  claim every i, choice in choices { classes[i].short == 0 or not choice.edition.in_print }
+  claim every purchase in result {
+    any choice in choices { is_on_sale(purchase, choice.edition) }
+  }
+
+  claim is_bought(classes, result, old classes)
+
+  var purchases = List<Purchase>()
+  for at, choice in choices {
+    invariant follows(classes, choices) and is_bought(classes, purchases, old classes)
+    invariant every i in 0..at { classes[i].short == 0 or not choices[i].edition.in_print }
+    invariant every purchase in purchases {
+      any other in choices { is_on_sale(purchase, other.edition) }
+    }
+
+    class = classes[at]
+    if class.short == 0 or not choice.edition.in_print { continue }
+    classes[at] = Allotment { ..class, purchased: class.purchased + class.short, short: 0 }
+    add_purchase(edit purchases, Purchase {
+      school_id: class.school_id,
+      edition_id: class.edition_id,
+      price: choice.edition.price,
+      copies: class.short,
+    })
+  }
+
+  purchases
+}
+
+// What buying has done to the classes is just what the purchases say.
+spec fn is_bought(classes: [Allotment], purchases: [Purchase], first_classes: [Allotment]) -> Bool {
+  every place: Place {
+    promised_purchased(classes, place)
+        == promised_purchased(first_classes, place) + ordered(purchases, place)
+      and promised_own(classes, place) == promised_own(first_classes, place)
+      and promised_transferred(classes, place) == promised_transferred(first_classes, place)
+  }
+}
+
+fn add_purchase(edit purchases: List<Purchase>, new: Purchase) {
+  claim every place: Place {
+    ordered(purchases, place) == ordered(old purchases, place) + ordered([new], place)
+  }
+
+  claim every line in purchases {
+    (old purchases).has(line) or (line.edition_id == new.edition_id and line.price == new.price)
+  }
+
+  match purchases.find_where(line => line.place() == new.place() and line.price == new.price) {
+    some(at) => purchases[at].copies += new.copies
+    none => purchases.push(new)
+  }
+}
