@@ -100,6 +100,25 @@ pub spec fn is_backed(supply: Supply, books: Stock) -> Bool {
   }
 }
 
+// The copies at a place that are neither promised to its classes nor sent away.
+spec fn unused(supply: Supply, books: Stock, place: Place) -> Int {
+  available(books, place) - promised_own(supply.classes, place) - sent(supply.transfers, place)
+}
+
+// No class buys or goes short while a copy of its edition is unused, at its school or on any shelf.
+pub spec fn wastes_nothing(supply: Supply, books: Stock) -> Bool {
+  every class in supply.classes {
+    if class.purchased + class.short > 0 {
+      unused(supply, books, class.place()) == 0 and every place: Place {
+        if place.edition_id == class.edition_id {
+          unused(supply, books, place) == 0
+            or sent(supply.transfers, place) == on_shelf(books, place)
+        }
+      }
+    }
+  }
+}
+
 // ## Finding the copies
 
 // If there are too few copies to go around, the earlier classes get them.
@@ -112,6 +131,7 @@ pub fn find(books: Stock, choices: [Choice], may_trade: Bool) -> Supply {
   }
 
   claim is_backed(result, books)
+  claim if may_trade { wastes_nothing(result, books) }
   claim every place: Place { sent(result.transfers, place) <= on_shelf(books, place) }
   claim every purchase in result.purchases {
     any choice in choices { is_on_sale(purchase, choice.edition) }
@@ -128,24 +148,30 @@ pub spec fn is_on_sale(purchase: Purchase, edition: Edition) -> Bool {
   edition.id == purchase.edition_id and edition.in_print and edition.price == purchase.price
 }
 
-fn draw_on_own_schools(edit left: Stock, choices: [Choice]) -> List<Allotment> {
-  claim follows(result, choices)
-  claim every place: Place {
-    promised_own(result, place) + available(left, place) == available(old left, place)
-      and on_shelf(left, place) <= on_shelf(old left, place)
-      and promised_transferred(result, place) == 0
-      and promised_purchased(result, place) == 0
-  }
-
-  var classes = List<Allotment>()
-  for at, choice in choices {
-    invariant follows(classes, choices[..at])
-    invariant every place: Place {
-      promised_own(classes, place) + available(left, place) == available(old left, place)
-        and on_shelf(left, place) <= on_shelf(old left, place)
+spec fn is_drawn(classes: [Allotment], left: Stock, books: Stock) -> Bool {
+  uses_returns_first(left, books)
+    and every class in classes { class.short == 0 or available(left, class.place()) == 0 }
+    and every class in classes { class.purchased == 0 }
+    and every place: Place {
+      promised_own(classes, place) + available(left, place) == available(books, place)
         and promised_transferred(classes, place) == 0
         and promised_purchased(classes, place) == 0
     }
+}
+
+spec fn uses_returns_first(left: Stock, books: Stock) -> Bool {
+  every place: Place {
+    on_shelf(left, place) == on_shelf(books, place)
+      or available(left, place) == on_shelf(left, place) < on_shelf(books, place)
+  }
+}
+
+fn draw_on_own_schools(edit left: Stock, choices: [Choice]) -> List<Allotment> {
+  claim follows(result, choices) and is_drawn(result, left, old left)
+
+  var classes = List<Allotment>()
+  for at, choice in choices {
+    invariant follows(classes, choices[..at]) and is_drawn(classes, left, old left)
 
     Need { class_id, school_id, students, in_hand } = choice.need
     edition_id = choice.edition.id
@@ -170,8 +196,9 @@ fn draw(edit left: Stock, from: Place, wanted: Size) -> Size {
   claim result == min(wanted, available(old left, from))
   claim every place: Place {
     available(left, place) == available(old left, place) - (if place == from { result } else { 0 })
-      and on_shelf(left, place) <= on_shelf(old left, place)
   }
+
+  claim uses_returns_first(left, old left)
 
   edit holding = left.get(from) else return 0
   returning = min(wanted, holding.expected_back)
@@ -205,20 +232,35 @@ spec fn only_gained_transfers(class: Allotment, was: Allotment) -> Bool {
     and class.transferred + class.short == was.transferred + was.short
 }
 
+spec fn has_no_taker(place: Place, left: Stock, classes: [Allotment]) -> Bool {
+  on_shelf(left, place) == 0
+    or every class in classes { class.short == 0 or class.edition_id != place.edition_id }
+}
+
+fn largest_shelves_first(books: Stock) -> List<Place> {
+  claim every place, _ in books { result.has(place) }
+
+  books.entry_list().sorted_by(pile => -pile.value.on_shelf).map(pile => pile.key)
+}
+
 // The largest spare piles go first, which makes for fewer and larger transfers.
 fn trade(edit classes: List<Allotment>, edit left: Stock) -> List<Transfer> {
   claim is_traded(classes, left, result, old classes, old left)
+  claim every place: Place { has_no_taker(place, left, classes) }
 
   var transfers = List<Transfer>()
-  piles = left.entry_list().sorted_by(pile => -pile.value.on_shelf)
-  for pile in piles {
+  sources = largest_shelves_first(left)
+  for done, source in sources {
     invariant is_traded(classes, left, transfers, old classes, old left)
+    invariant every place in sources[..done] { has_no_taker(place, left, classes) }
 
     for at in 0..classes.size {
       invariant is_traded(classes, left, transfers, old classes, old left)
+      invariant every place in sources[..done] { has_no_taker(place, left, classes) }
+      invariant has_no_taker(source, left, classes[..at])
 
-      if classes[at].short == 0 or classes[at].edition_id != pile.key.edition_id { continue }
-      copies = take_from_shelf(edit left, pile.key, classes[at].short)
+      if classes[at].short == 0 or classes[at].edition_id != source.edition_id { continue }
+      copies = take_from_shelf(edit left, source, classes[at].short)
       if copies == 0 { break }
       class = classes[at]
       classes[at] = Allotment {
@@ -229,7 +271,7 @@ fn trade(edit classes: List<Allotment>, edit left: Stock) -> List<Transfer> {
 
       add_transfer(edit transfers, Transfer {
         edition_id: class.edition_id,
-        from_school_id: pile.key.school_id,
+        from_school_id: source.school_id,
         to_school_id: class.school_id,
         copies,
       })
@@ -297,12 +339,16 @@ fn buy(edit classes: List<Allotment>, choices: [Choice]) -> List<Purchase> {
 
 // What buying has done to the classes is just what the purchases say.
 spec fn is_bought(classes: [Allotment], purchases: [Purchase], first_classes: [Allotment]) -> Bool {
-  every place: Place {
-    promised_purchased(classes, place)
-        == promised_purchased(first_classes, place) + ordered(purchases, place)
-      and promised_own(classes, place) == promised_own(first_classes, place)
-      and promised_transferred(classes, place) == promised_transferred(first_classes, place)
-  }
+  classes.size == first_classes.size
+    and every i, was in first_classes {
+      classes[i].purchased + classes[i].short == was.purchased + was.short
+    }
+    and every place: Place {
+      promised_purchased(classes, place)
+          == promised_purchased(first_classes, place) + ordered(purchases, place)
+        and promised_own(classes, place) == promised_own(first_classes, place)
+        and promised_transferred(classes, place) == promised_transferred(first_classes, place)
+    }
 }
 
 fn add_purchase(edit purchases: List<Purchase>, new: Purchase) {
