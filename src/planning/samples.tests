@@ -18,3 +18,44 @@ pub fn pile(school: Int, edition: Int, on_shelf: Size, returning: Size = 0) -> (
   place = Place { school_id: SchoolId(school), edition_id: EditionId(edition) }
   (place, Holding { on_shelf, on_loan: returning * 2, expected_back: returning })
 }
+
+// ## Generated districts
+// The ranges are small, so that classes compete for the same piles and prices tie.
+
+pub type Third = Int where 0 <= it <= 2
+pub type Few = Int where 0 <= it <= 40
+
+pub data SampleClass { school: Third, students: Few, in_hand: Few, edition: Third, is_fixed: Bool }
+pub data SamplePile { school: Third, edition: Third, on_shelf: Few, returning: Few }
+pub data SampleOffer { price: Third, is_in_print: Bool }
+pub data Sample { offers: [SampleOffer; 3], piles: List<SamplePile>, classes: List<SampleClass> }
+
+// An edition's id is its position.
+pub fn Sample.editions(self) -> List<Edition> {
+  List.filled_by(3, i => {
+    prices: [Price; 3] = [0.01, 50, 80]
+    Edition { id: EditionId(i), price: prices[@offers[i].price], in_print: @offers[i].is_in_print }
+  })
+}
+
+pub fn Sample.books(self) -> stock.Stock {
+  Map.of(@piles, it => pile(it.school, it.edition, it.on_shelf, it.returning))
+}
+
+// Only a class whose edition is fixed can have books in hand.
+pub fn Sample.needs(self) -> List<Need> {
+  List.filled_by(@classes.size, i => {
+    class = @classes[i]
+    in_hand = if class.is_fixed { min(class.in_hand, class.students) } else { 0 }
+    need(i, class.school, class.students, in_hand)
+  })
+}
+
+// The copies short, the cents spent and the copies transferred, counted from a plan's own lists.
+pub fn measure(found: supply.Supply) -> (Int, Int, Int) {
+  (
+    found.classes.sum(class => class.short),
+    found.purchases.sum(line => line.copies * line.price.units),
+    found.transfers.sum(line => line.copies),
+  )
+}
