@@ -1,0 +1,173 @@
+// Chooses the editions. Packing classes into piles is NP-hard, so a small problem gets an exact
+// search and a large one gets simulated annealing. Nothing here can break one of a plan's rules,
+// since supply.stet keeps those for any choice. The same input always gives the same answer.
+import random
+import ../access { SchoolId }
+import ./demand { Cost, Demand }
+import ./stock { Stock }
+import ./supply { Edition, Need }
+
+// `edition` is a position in the list of editions.
+pub data Pick { need: Need, edition: Size, is_fixed: Bool }
+
+// This is always enough for ten classes and three editions.
+const exact_steps = 100_000
+const most_exact_classes = 24
+
+const least_annealing_steps = 200_000
+const annealing_steps_per_class = 1000
+const temperatures = 50
+
+// Changes the editions that aren't fixed, if that lowers the cost. `editions` has the newest first.
+pub fn improve(edit picks: [Pick], editions: [Edition], books: Stock) {
+  var search = Search(picks, editions, books)
+  if not search.try_everything() { search.anneal(editions) }
+  for i, class in search.classes { picks[class.position].edition = search.best[i] }
+}
+
+// The cheapest edition that's in print, or the newest if none is.
+pub fn default_edition(editions: [Edition]) -> Size {
+  editions.find_min_by(it => if it.in_print { (0, it.price.units) } else { (1, 0) })
+    else panic("a class can't be entered until its title has an edition")
+}
+
+// A class that's free to change. `position` is that of its Pick.
+data Class { position: Size, school: Size, copies: Int, edition: Size }
+
+type Search {
+  demand: Demand,
+  classes: List<Class>,
+  candidates: List<Size>,
+  best: List<Size>,
+  best_cost: Cost,
+}
+
+fn Search.new(picks: [Pick], editions: [Edition], books: Stock) -> Search {
+  var schools = Map<SchoolId, Size>()
+  school_of = picks.map(pick => schools.get_or_insert(pick.need.school_id, schools.size))
+
+  var total = Demand(editions, schools.keys(), books), classes = List<Class>()
+  for position, pick in picks {
+    (school, copies) = (school_of[position], pick.need.students - pick.need.in_hand)
+    total.add(school, pick.edition, copies)
+    if not pick.is_fixed {
+      classes.push(Class { position, school, copies, edition: pick.edition })
+    }
+  }
+
+  classes.sort_by(class => -class.copies)  // The exact search then meets its dead ends sooner.
+  Search {
+    best: classes.map(class => class.edition),
+    best_cost: total.cost,
+    candidates: worth_trying(editions, books),
+    demand: total,
+    classes,
+  }
+}
+
+// An edition of which there's no copy can't beat the default.
+fn worth_trying(editions: [Edition], books: Stock) -> List<Size> {
+  var positions: List<Size> = [default_edition(editions)]
+  for position, edition in editions {
+    if books.any((place, _) => place.edition_id == edition.id) { positions.push_unique(position) }
+  }
+
+  positions
+}
+
+fn Search.keep_if_best(edit self) {
+  if @demand.cost >= @best_cost { return }
+  @best_cost = @demand.cost
+  for i, class in @classes { @best[i] = class.edition }
+}
+
+// Returns the edition that the class had.
+fn Search.switch(edit self, at: Size, edition: Size) -> Size {
+  edit class = @classes[at]
+  @demand.add(class.school, class.edition, -class.copies)
+  @demand.add(class.school, edition, class.copies)
+  replace(edit class.edition, edition)
+}
+
+// ## The exact search
+
+// Returns false if it gave up.
+fn Search.try_everything(edit self) -> Bool {
+  if @classes.size > most_exact_classes { return false }
+
+  var steps_left = exact_steps
+  for class in @classes { @demand.add(class.school, class.edition, -class.copies) }
+  @branch(0, edit steps_left)
+  for class in @classes { @demand.add(class.school, class.edition, class.copies) }
+  steps_left > 0
+}
+
+// The classes before `at` have been added. No edition is free of charge, so adding another class
+// never lowers the cost, and a branch that's already no better than the best can be dropped.
+fn Search.branch(edit self, at: Size, edit steps_left: Int) {
+  if steps_left == 0 or @demand.cost >= @best_cost { return }
+  steps_left -= 1
+  if at == @classes.size { return @keep_if_best() }
+
+  (school, copies) = (@classes[at].school, @classes[at].copies)
+  for i in 0..@candidates.size {
+    edition = @candidates[i]
+    @classes[at].edition = edition
+    @demand.add(school, edition, copies)
+    @branch(at + 1, edit steps_left)
+    @demand.add(school, edition, -copies)
+  }
+}
+
+// ## Annealing
+
+// Annealing needs a cost as one number. These weights only steer it, and the best choice that it
+// passes through is still judged by Cost's own order.
+fn energy(cost: Cost, book_cents: F64) -> F64 {
+  F64(cost.short) * 3.0
+    + F64(cost.cents) / book_cents
+    + F64(cost.transferred) * 0.05
+    + F64(cost.age) * 0.0001
+}
+
+fn Search.anneal(edit self, editions: [Edition]) {
+  book_cents = F64(editions[default_edition(editions)].price.units)
+  steps = max(least_annealing_steps, @classes.size * annealing_steps_per_class) / temperatures
+  var rng = random.new(1), temperature = 5.0
+  for _ in 0..temperatures {
+    for _ in 0..steps {
+      limit = energy(@demand.cost, book_cents) + temperature * rng.float()
+      @try_move(edit rng, cost => energy(cost, book_cents) <= limit)
+    }
+
+    temperature *= 0.9
+  }
+
+  // Go back to the best choice, and finish with moves that make it no worse.
+  for at in 0..@classes.size { _ = @switch(at, @best[at]) }
+  for _ in 0..steps * 5 {
+    limit = @best_cost
+    @try_move(edit rng, cost => cost <= limit)
+  }
+}
+
+// Gives one class another edition, or has two classes swap theirs.
+fn Search.try_move(edit self, edit rng: random.Rng, accepts: fn(Cost) -> Bool) {
+  (first, second) = (rng.below(@classes.size), rng.below(@classes.size))
+  is_swap = rng.below(2) == 0
+  edition = if is_swap {
+    @classes[second].edition
+  } else {
+    @candidates[rng.below(@candidates.size)]
+  }
+
+  if edition == @classes[first].edition { return }
+
+  previous = @switch(first, edition)
+  if is_swap { _ = @switch(second, previous) }
+  @keep_if_best()
+  if accepts(@demand.cost) { return }
+
+  if is_swap { _ = @switch(second, edition) }
+  _ = @switch(first, previous)
+}

@@ -1,0 +1,82 @@
+import ./samples { Sample, in_print, measure, need, out_of_print, pile }
+import ./supply { Choice }
+
+fn cost_of(picks: [Pick], editions: [Edition], books: Stock) -> (Int, Int, Int) {
+  choices = picks.map(pick => Choice { need: pick.need, edition: editions[pick.edition] })
+  measure(supply.find(books, choices, may_trade: true))
+}
+
+fn picks_of(sample: Sample) -> List<Pick> {
+  needs = sample.needs()
+  List.filled_by(needs.size, i => {
+    Pick {
+      need: needs[i],
+      edition: sample.classes[i].edition,
+      is_fixed: sample.classes[i].is_fixed,
+    }
+  })
+}
+
+// Counts through every choice, and builds the full lists for each.
+fn least_cost(picks: [Pick], editions: [Edition], books: Stock) -> (Int, Int, Int)? {
+  List
+    .filled_by(3.pow(picks.size), number => {
+      var tried = copy picks
+      for i in 0..tried.size {
+        if not tried[i].is_fixed { tried[i].edition = number / 3.pow(i) % 3 }
+      }
+
+      cost_of(tried, editions, books)
+    })
+    .min()
+}
+
+test "a few classes get the best choice that there is" (sample: Sample) {
+  (editions, books) = (sample.editions(), sample.books())
+  var picks = picks_of(sample)
+  picks.truncate(5)
+  least = least_cost(picks, editions, books)
+  improve(edit picks, editions, books)
+  expect cost_of(picks, editions, books) == least
+}
+
+test "annealing never ends worse than it began" (sample: Sample) {
+  (editions, books) = (sample.editions(), sample.books())
+  var picks = List.filled(9, picks_of(sample)).flat_map(same => same)
+  before = cost_of(picks, editions, books)
+  improve(edit picks, editions, books)
+  expect cost_of(picks, editions, books) <= before
+}
+
+test "a tie goes to the newer edition" {
+  var picks = [Pick { need: need(1, 1, 30), edition: 1, is_fixed: false }]
+  improve(edit picks, [in_print(2), in_print(1)], Map.of_pairs([pile(1, 1, 30), pile(1, 2, 30)]))
+  expect picks[0].edition == 0
+}
+
+expect default_edition([in_print(3, 80), in_print(2, 60), out_of_print(1)]) == 1
+
+// A district that has just enough books, if the search finds the editions that they were dealt for.
+// About one class in four has its books at another school. Also returns how many copies that is.
+fn dealt_district(seed: u64, classes: Size) -> (List<Pick>, Stock, Int) {
+  var rng = random.new(seed), picks = List<Pick>(), books = Stock(), misplaced = 0
+  for i in 0..classes {
+    (school, students) = (i / 5, rng.between(18, 34))
+    keeper = if rng.below(4) == 0 { rng.below(classes / 5) } else { school }
+    if keeper != school { misplaced += students }
+    (place, nothing) = pile(keeper, rng.below(3), 0)
+    books.get_or_insert(place, nothing).on_shelf += students
+    picks.push(Pick { need: need(i, school, students), edition: 0, is_fixed: false })
+  }
+
+  (picks, books, misplaced)
+}
+
+test "a large district with just enough books buys none" {
+  editions = [in_print(0), out_of_print(1), out_of_print(2)]
+  (dealt, books, misplaced) = dealt_district(u64(each(1..4)), each(100, 500))
+  var picks = copy dealt
+  improve(edit picks, editions, books)
+  (short, cents, transferred) = cost_of(picks, editions, books)
+  expect short == 0 and cents == 0 and transferred <= misplaced
+}
