@@ -1,0 +1,133 @@
+// The plan for one title in one year, beside what each school would do alone.
+import json { Json }
+import ../access { EditionId, SchoolId }
+import ../values { Money }
+import ./search { Pick }
+import ./stock { Place, Stock }
+import ./supply { Choice, Edition, Need, Supply }
+
+// A class, and the edition that it has to keep, if it has been given one.
+pub data Request { need: Need, edition_id: EditionId? }
+
+// `editions` has the newest first.
+pub data Problem { editions: List<Edition>, books: Stock, requests: List<Request> }
+
+pub data Plan { together: Supply, alone: Supply }
+
+pub fn make(problem: Problem) -> Plan {
+  // Each class has one edition, and each of its students has a copy or is counted as short.
+  claim result.together.classes.size == problem.requests.size
+  claim every i, class in result.together.classes {
+    supply.accounts_for(class, problem.requests[i].need)
+      and (problem.requests[i].edition_id else class.edition_id) == class.edition_id
+      and any edition in problem.editions {
+        edition.id == class.edition_id and (class.short == 0 or not edition.in_print)
+      }
+  }
+
+  claim supply.is_backed(result.together, problem.books)
+  claim supply.wastes_nothing(result.together, problem.books)
+
+  // A school sends only what's on its shelf, and so nothing that's on loan.
+  claim every place: Place {
+    supply.sent(result.together.transfers, place) <= stock.on_shelf(problem.books, place)
+  }
+
+  // Neither the district nor a school alone buys an edition that's out of print.
+  claim buys_in_print(result.together, problem.editions)
+  claim buys_in_print(result.alone, problem.editions)
+
+  (editions, books) = (problem.editions, problem.books)
+  picks_alone = choose_alone(problem)
+  picks = choose_together(problem, picks_alone)
+
+  // A class's own edition is read from its request, so that the claims needn't trust the search.
+  choices = List.filled_by(problem.requests.size, i => {
+    request = problem.requests[i]
+    position = request.fixed_position(editions) else picks[i].edition
+    Choice { need: request.need, edition: editions[position] }
+  })
+
+  choices_alone =
+    picks_alone.map(pick => Choice { need: pick.need, edition: editions[pick.edition] })
+  Plan {
+    together: supply.find(books, choices, may_trade: true),
+    alone: supply.find(books, choices_alone, may_trade: false),
+  }
+}
+
+spec fn buys_in_print(found: Supply, editions: [Edition]) -> Bool {
+  every purchase in found.purchases {
+    any edition in editions { supply.is_on_sale(purchase, edition) }
+  }
+}
+
+fn Request.fixed_position(self, editions: [Edition]) -> Size? {
+  id = try @edition_id
+  editions.find_where(edition => edition.id == id)
+    else panic("a foreign key keeps a class to the editions of its title")
+}
+
+// Each school does the best that it can with its own books. It's only tied to an edition by books
+// that it has handed out. Holding it to the district's choices would exaggerate the savings.
+fn choose_alone(problem: Problem) -> List<Pick> {
+  default = search.default_edition(problem.editions)
+  var picks = problem.requests.map(request => {
+    fixed = if request.need.in_hand > 0 { request.fixed_position(problem.editions) } else { none }
+    Pick { need: request.need, edition: fixed else default, is_fixed: fixed is not none }
+  })
+
+  var schools = Map<SchoolId, School>()
+  for i, pick in picks {
+    schools.get_or_insert(pick.need.school_id, School {}).positions.push(i)
+  }
+
+  for place, holding in problem.books {
+    if edit schools.get(place.school_id) is some(school) { school.books[place] = holding }
+  }
+
+  for _, school in schools {
+    var own = school.positions.map(position => picks[position])
+    search.improve(edit own, problem.editions, school.books)
+    for i, position in school.positions { picks[position] = own[i] }
+  }
+
+  picks
+}
+
+// One school's part of a problem. `positions` are those of its requests.
+data School { positions: List<Size> = [], books: Stock = Map() }
+
+// This starts from what the schools chose alone, so it's no worse unless editions are fixed.
+fn choose_together(problem: Problem, take picks: List<Pick>) -> List<Pick> {
+  for i, request in problem.requests {
+    if request.fixed_position(problem.editions) is some(edition) {
+      picks[i] = Pick { need: request.need, edition, is_fixed: true }
+    }
+  }
+
+  search.improve(edit picks, problem.editions, problem.books)
+  picks
+}
+
+pub data Totals is Json {
+  cost: Money,
+  cost_alone: Money,
+  savings: Money,
+  short: Int,
+  short_alone: Int,
+}
+
+pub fn totals(plans: [Plan]) -> Totals {
+  cost = plans.sum(plan => cost_of(plan.together))
+  cost_alone = plans.sum(plan => cost_of(plan.alone))
+  Totals {
+    cost,
+    cost_alone,
+    savings: cost_alone - cost,
+    short: plans.sum(plan => plan.together.classes.sum(class => class.short)),
+    short_alone: plans.sum(plan => plan.alone.classes.sum(class => class.short)),
+  }
+}
+
+fn cost_of(found: Supply) -> Money { found.purchases.sum(line => line.price * line.copies) }

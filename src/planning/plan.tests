@@ -1,0 +1,56 @@
+import ./samples { Sample, in_print, measure, need, out_of_print, pile }
+
+fn free(class: Need) -> Request { Request { need: class, edition_id: none } }
+
+// Alone, each school has to top up its pile of edition 2, which takes 20 copies and 10.
+fn split_district(editions: [Edition]) -> Problem {
+  Problem {
+    editions: copy editions,
+    books: Map.of_pairs([pile(1, 1, 20), pile(1, 2, 10), pile(2, 1, 10), pile(2, 2, 20)]),
+    requests: [free(need(1, 1, 30)), free(need(2, 2, 30))],
+  }
+}
+
+test "two schools swap their smaller piles, and buy nothing" {
+  plan = make(split_district([in_print(2), out_of_print(1)]))
+  expect plan.together.classes.map(class => class.edition_id.value) == [1, 2]
+  expect plan.together.transfers.map(line => line.copies) == [10, 10]
+  expect totals([plan])
+    == Totals { cost: 0, cost_alone: 1500, savings: 1500, short: 0, short_alone: 0 }
+}
+
+test "with nothing in print, trading saves students from going without" {
+  plan = make(split_district([out_of_print(2), out_of_print(1)]))
+  expect totals([plan]) == Totals { cost: 0, cost_alone: 0, savings: 0, short: 0, short_alone: 20 }
+}
+
+test "an edition that the office fixed badly shows as a loss" {
+  var problem = split_district([in_print(3, 100), in_print(2), out_of_print(1)])
+  problem.requests[0].edition_id = EditionId(3)
+  expect totals([make(problem)]).savings == -1500
+}
+
+test "an empty class at a school with no books still gets an edition" {
+  plan =
+    make(Problem { editions: [out_of_print(1)], books: Map(), requests: [free(need(1, 1, 0))] })
+  expect plan.together.classes.size == 1 and measure(plan.together) == (0, 0, 0)
+}
+
+test "a plan that's free to choose is no worse than each school alone" (sample: Sample) {
+  needs = sample.needs()
+  requests = List.filled_by(needs.size, i => {
+    held = EditionId(sample.classes[i].edition)
+    Request { need: needs[i], edition_id: if needs[i].in_hand > 0 { held } else { none } }
+  })
+
+  sums = totals([make(Problem { editions: sample.editions(), books: sample.books(), requests })])
+  expect sums.short <= sums.short_alone
+  expect sums.savings >= 0 or sums.short < sums.short_alone
+}
+
+test "nobody goes short while an edition can be bought" (sample: Sample) {
+  requests = sample.needs().map(class => free(Need { ..class, in_hand: 0 }))
+  editions = sample.editions() + [in_print(3, 10_000)]
+  sums = totals([make(Problem { editions, books: sample.books(), requests })])
+  expect sums.short == 0 and sums.savings >= 0
+}
