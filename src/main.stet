@@ -17,6 +17,7 @@ import ./database
 import ./forecast
 import ./ledger
 import ./loans
+import ./plans
 import ./schools
 import ./shelves
 
@@ -29,6 +30,7 @@ fn add_routes(edit router: http.Router<Text>) {
   shelves.add_routes(edit router)
   loans.add_routes(edit router)
   forecast.add_routes(edit router)
+  plans.add_routes(edit router)
   router.health("/healthz", () => true)
 }
 

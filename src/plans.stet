@@ -1,0 +1,103 @@
+// A plan is worked out from the current counts each time it's asked for, and its lists are never
+// stored. So they can't name books that have since been lent, or have gone out of print.
+import json { Json }
+import sql { Row }
+import server/db { Tx }
+import server/http
+import server/verbs { Verbs }
+import ./access { ClassId, EditionId, Office, SchoolId, TitleId }
+import ./catalog { Title }
+import ./forecast
+import ./planning/plan { Plan, Problem, Request, Totals }
+import ./planning/supply { Allotment, Edition, Need, Purchase, Transfer }
+import ./values { Students, Year }
+
+pub fn add_routes(edit router: http.Router<Text>) { router.read("GET /plans/:year", show_plan) }
+
+data Filter is http.Query { title_id: TitleId? }
+
+data TitleReport is Json {
+  title: Title,
+  totals: Totals,
+  classes: List<Allotment>,
+  transfers: List<Transfer>,
+  purchases: List<Purchase>,
+  purchases_alone: List<Purchase>,
+}
+
+data Report is Json { year: Year, totals: Totals, titles: List<TitleReport> }
+
+fn show_plan(office: Office, request: http.Request, year: Year, filter: Filter) -> Report {
+  problems = db.snapshot(tx => read_problems(edit tx, office, year, filter))
+  request.compute(() => {
+    plans = problems.map(((_, problem)) => plan.make(problem))
+    titles = List.filled_by(plans.size, i => report_title(problems[i].0, plans[i]))
+    Report { year, totals: plan.totals(plans), titles }
+  })
+}
+
+fn report_title(title: Title, made: Plan) -> TitleReport {
+  TitleReport {
+    title,
+    totals: plan.totals([made]),
+    classes: made.together.classes,
+    transfers: made.together.transfers,
+    purchases: made.together.purchases,
+    purchases_alone: made.alone.purchases,
+  }
+}
+
+fn classes_of(
+  edit tx: Tx,
+  office: Office,
+  year: Year,
+  filter: Filter,
+) -> sql.Writable<access.Classes, sql.Everyone> {
+  rows = access.classes(office.user).where("year = {year}")
+  title = catalog.find_title(edit tx, filter.title_id else return rows)
+  rows.where("title_id = {title.id}")
+}
+
+fn read_problems(
+  edit tx: Tx,
+  office: Office,
+  year: Year,
+  filter: Filter,
+) -> List<(Title, Problem)> {
+  classes = classes_of(edit tx, office, year, filter)
+  titles = tx.all<Title>(
+    "select * from {access.titles()} where id in (select title_id from {classes}) order by id"
+  )
+  titles.map(title => (copy title, read_problem(edit tx, office, title.id, year)))
+}
+
+data ClassSize is Row {
+  id: ClassId,
+  school_id: SchoolId,
+  edition_id: EditionId?,
+  students: Students,
+  in_hand: Students,
+}
+
+fn read_problem(edit tx: Tx, office: Office, id: TitleId, year: Year) -> Problem {
+  // A class may hold spare copies, but those serve no student.
+  classes = tx.all<ClassSize>("""
+    select id, school_id, edition_id, students, least(students, (
+      select coalesce(sum(loan.copies), 0)::bigint from {access.loans(office.user)}
+      where loan.class_id = class.id)) as in_hand
+    from {access.classes(office.user)}
+    where title_id = {id} and year = {year} order by school_id, id
+    """)
+  Problem {
+    editions: catalog.editions_newest_first(edit tx, id).map(edition => {
+      Edition { id: edition.id, price: edition.price, in_print: edition.in_print }
+    }),
+    books: forecast.read_stock(edit tx, office, id, year),
+    requests: classes.map(class => class.request()),
+  }
+}
+
+fn ClassSize.request(self) -> Request {
+  need = Need { class_id: @id, school_id: @school_id, students: @students, in_hand: @in_hand }
+  Request { need, edition_id: @edition_id }
+}
