@@ -1,5 +1,6 @@
 // A plan is worked out from the current counts each time it's asked for, and its lists are never
 // stored. So they can't name books that have since been lent, or have gone out of print.
+import error
 import json { Json }
 import sql { Row }
 import server/db { Tx }
@@ -12,7 +13,13 @@ import ./planning/plan { Plan, Problem, Request, Totals }
 import ./planning/supply { Allotment, Edition, Need, Purchase, Transfer }
 import ./values { Students, Year }
 
-pub fn add_routes(edit router: http.Router<Text>) { router.read("GET /plans/:year", show_plan) }
+pub fn add_routes(edit router: http.Router<Text>) {
+  router.read("GET /plans/:year", show_plan)
+
+  // The search runs before the transaction, so that it holds up nobody else's writes.
+  router.change_after("POST /plans/:year/assignments", propose, assign)
+  router.change("DELETE /plans/:year/assignments", release)
+}
 
 data Filter is http.Query { title_id: TitleId? }
 
@@ -46,6 +53,61 @@ fn report_title(title: Title, made: Plan) -> TitleReport {
     purchases_alone: made.alone.purchases,
   }
 }
+
+// ## Assigning the editions
+
+type Proposal = Map<EditionId, List<ClassId>>
+data Changed is Json { classes: Int }
+
+fn propose(
+  office: Office,
+  take _: http.CallKey,
+  request: http.Request,
+  year: Year,
+  filter: Filter,
+) -> Proposal {
+  var proposal = Proposal()
+  for title in show_plan(office, request, year, filter).titles {
+    for class in title.classes {
+      proposal.get_or_insert(class.edition_id, []).push(class.class_id)
+    }
+  }
+
+  proposal
+}
+
+// Later plans keep these editions, so their lists show what's still to be moved and bought.
+fn assign(office: Office, edit tx: Tx, proposal: Proposal) -> Changed {
+  var classes = 0
+  for edition_id, ids in proposal {
+    assigned = tx.execute_and_count("""
+      update {access.classes(office.user)} set edition_id = {edition_id}
+      where id = any({ids}) and (edition_id is null or edition_id = {edition_id})
+      """)
+    if assigned != ids.size {
+      fail error.conflict(
+        "A class changed while the plan was made. Try again.",
+        code: "plan_changed",
+      )
+    }
+
+    classes += assigned
+  }
+
+  Changed { classes }
+}
+
+// Lets the next plan choose afresh, except for the classes that hold books.
+fn release(office: Office, edit tx: Tx, year: Year, filter: Filter) -> Changed {
+  rows = classes_of(edit tx, office, year, filter)
+  classes = tx.execute_and_count("""
+    update {rows} set edition_id = null where edition_id is not null
+    and not exists (select 1 from {access.loans(office.user)} where loan.class_id = class.id)
+    """)
+  Changed { classes }
+}
+
+// ## Reading a plan's inputs
 
 fn classes_of(
   edit tx: Tx,

@@ -1,4 +1,5 @@
 import keys
+import tasks
 import server/scenarios { Reply }
 import ./scene {
   admin, books, lend, new_class, new_edition, new_school, new_title, receive, with_server,
@@ -92,5 +93,59 @@ test "a plan covers every title that has a class that year, or just one" {
     expect admin().get("/plans/2027?title_id={biology}").json_at("totals.cost") == "300.00"
     expect admin().get("/plans/2027?title_id=9").status() == 404
     expect admin().get("/plans/9999").json_at("titles") == "[]"
+  })
+}
+
+test "carrying out a plan puts a copy in every student's hands" {
+  with_server(() => {
+    set_up()
+    proposed = get_plan().body
+    expect admin().post("/plans/2027/assignments", "").int_at("classes") == 2
+    expect get_plan().body == proposed
+    expect admin().post("/classes/1/handouts", books(2, 1)).text_at("code") == "other_edition"
+
+    _ = admin().post("/schools/2/transfers", books(1, 10, more: `"to_school_id":1`))
+    expect get_plan().int_at("titles.0.transfers.size") == 1
+    _ = admin().post("/schools/1/transfers", books(2, 6, more: `"to_school_id":2`))
+    receive(2, 2, 4)
+    for id in [1, 2] {
+      expect admin().post("/classes/{id}/handouts", books(id, 30)).status() == 201
+    }
+
+    reply = get_plan()
+    expect reply.json_at("titles.0.transfers") == "[]"
+      and reply.json_at("titles.0.purchases") == "[]"
+    expect reply.int_at("totals.short") == 0
+  })
+}
+
+test "releasing the assignments spares a class that holds books, and other years" {
+  with_server(() => {
+    set_up()
+    _ = admin().patch("/classes/{new_class("7A", 1, 1, year: 2028)}", `{"edition_id":2}`)
+    _ = admin().post("/plans/2027/assignments", "")
+    _ = admin().post("/classes/1/handouts", books(1, 1))
+    expect admin().delete("/plans/2027/assignments").int_at("classes") == 1
+    classes = admin().get("/classes")
+    expect [0, 1, 2].map(i => classes.json_at("items.{i}").contains("edition_id"))
+      == [true, false, true]
+  })
+}
+
+test "a hand-out that races an assignment never leaves a class with the wrong books" {
+  with_server(() => {
+    set_up()
+    statuses = tasks.map_index(2, i => if i == 0 {
+      admin().post("/plans/2027/assignments", "").status()
+    } else {
+      admin().post("/classes/1/handouts", books(2, 6)).status()
+    })
+
+    edition = admin().get("/classes").int_at("items.0.edition_id")
+    if statuses[1] == 201 {
+      expect edition == 2 and scene.piles("/loans") == ["6 good"] and statuses[0] is 200 | 409
+    } else {
+      expect edition == 1 and scene.piles("/loans") == [] and statuses == [200, 409]
+    }
   })
 }
