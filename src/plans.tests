@@ -133,11 +133,13 @@ test "releasing the assignments spares a class that holds books, and other years
 }
 
 test "a hand-out that races an assignment never leaves a class with the wrong books" {
+  delay = each(0ms, 5ms, 20ms, 1s)
   with_server(() => {
     set_up()
     statuses = tasks.map_index(2, i => if i == 0 {
       admin().post("/plans/2027/assignments", "").status()
     } else {
+      scenarios.wait(delay)
       admin().post("/classes/1/handouts", books(2, 6)).status()
     })
 
