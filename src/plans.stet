@@ -14,10 +14,14 @@ import ./planning/supply { Allotment, Edition, Need, Purchase, Transfer }
 import ./values { Students, Year }
 
 pub fn add_routes(edit router: http.Router<Text>) {
-  router.read("GET /plans/:year", show_plan)
+  // The largest districts take some seconds of CPU time, which is more than other routes may use.
+  router.with(http.Options { time_limit: 2m }, slow => {
+    slow.read("GET /plans/:year", show_plan)
 
-  // The search runs before the transaction, so that it holds up nobody else's writes.
-  router.change_after("POST /plans/:year/assignments", propose, assign)
+    // The search runs before the transaction, so that it holds up nobody else's writes.
+    slow.change_after("POST /plans/:year/assignments", propose, assign)
+  })
+
   router.change("DELETE /plans/:year/assignments", release)
 }
 

@@ -1,0 +1,140 @@
+#!/usr/bin/env python3
+"""Enters a large district through the built server, checks its plan, and carries the plan out.
+
+SCHOOLS, TITLES, EDITIONS and CLASSES set the size. CLASSES is for each school and title.
+"""
+import collections
+import http.client
+import json
+import os
+import random
+import subprocess
+import threading
+import time
+from concurrent.futures import ThreadPoolExecutor
+
+SCHOOLS = int(os.environ.get("SCHOOLS", 60))
+TITLES = int(os.environ.get("TITLES", 4))
+EDITIONS = int(os.environ.get("EDITIONS", 3))
+CLASSES = int(os.environ.get("CLASSES", 5))
+TOKEN = "a-token-for-this-script"
+local = threading.local()
+rng = random.Random(1)
+
+
+def call(method, path, body=None):
+    if not hasattr(local, "connection"):
+        local.connection = http.client.HTTPConnection("127.0.0.1", int(os.environ["PORT"]), 60)
+    headers = {"authorization": f"Bearer {TOKEN}", "content-type": "application/json"}
+    local.connection.request(method, path, body and json.dumps(body), headers)
+    reply = local.connection.getresponse()
+    text = reply.read()
+    assert reply.status in (200, 201), (method, path, body, reply.status, text)
+    return json.loads(text)
+
+
+def post_all(requests):
+    with ThreadPoolExecutor(8) as pool:
+        return list(pool.map(lambda request: call("POST", *request), requests))
+
+
+def timed(method, path):
+    began = time.monotonic()
+    with ThreadPoolExecutor(1) as pool:  # A new thread has a connection that hasn't been left idle.
+        reply = pool.submit(call, method, path).result()
+    print(f"{method} {path} took {time.monotonic() - began:.2f} s")
+    return reply
+
+
+def books(edition_id, copies, **more):
+    return dict(edition_id=edition_id, wear="good", copies=copies, **more)
+
+
+def enter_district():
+    """Returns the editions by id, and the count on each shelf."""
+    schools = post_all(("/schools", dict(name=f"School {i}")) for i in range(SCHOOLS))
+    titles = post_all(("/titles", dict(name=f"Title {i}")) for i in range(TITLES))
+
+    # Only a title's newest edition is in print, and for the second title not even that.
+    editions = post_all(
+        ("/editions", dict(title_id=title["id"], number=number, price=60 + number,
+                           in_print=number == EDITIONS and i != 1))
+        for i, title in enumerate(titles) for number in range(1, EDITIONS + 1))
+
+    def add_classes(year, count):
+        return post_all(
+            ("/classes", dict(school_id=school["id"], title_id=title["id"], year=year,
+                              name=f"Class {i}", students=rng.randint(18, 34)))
+            for i in range(count) for title in titles for school in schools)
+
+    add_classes(2027, CLASSES)
+    shelves = {(school["id"], edition["id"]): 1 + rng.randrange(38 * CLASSES // EDITIONS)
+               for edition in editions for school in schools}
+    owned, handouts = dict(shelves), []
+    for borrower in add_classes(2026, 1):
+        edition = rng.choice([it for it in editions if it["title_id"] == borrower["title_id"]])
+        owned[borrower["school_id"], edition["id"]] += 30
+        handouts.append((f"/classes/{borrower['id']}/handouts", books(edition["id"], 30)))
+    post_all((f"/schools/{school}/receipts", books(edition, copies))
+             for (school, edition), copies in owned.items())
+    post_all(handouts)
+    return {edition["id"]: edition for edition in editions}, shelves
+
+
+def lines(plan, name):
+    return [line for title in plan["titles"] for line in title[name]]
+
+
+def check_rules(plan, editions, shelves):
+    classes = lines(plan, "classes")
+    assert len(classes) == len({it["class_id"] for it in classes}) == SCHOOLS * TITLES * CLASSES
+    for it in classes:
+        sources = ("in_hand", "from_school", "transferred", "purchased", "short")
+        assert sum(it[source] for source in sources) == it["students"]
+
+    sent = collections.Counter()
+    for it in lines(plan, "transfers"):
+        sent[it["from_school_id"], it["edition_id"]] += it["copies"]
+    assert all(copies <= shelves[place] for place, copies in sent.items())
+
+    bought = [(editions[it["edition_id"]], it["copies"]) for it in lines(plan, "purchases")]
+    assert all(edition["in_print"] for edition, _ in bought)
+    assert plan["totals"]["cost"] == sum(edition["price"] * copies for edition, copies in bought)
+    assert plan["totals"]["savings"] > 0
+
+
+def carry_out(plan):
+    timed("POST", "/plans/2027/assignments")
+    post_all((f"/schools/{it['from_school_id']}/transfers",
+              books(it["edition_id"], it["copies"], to_school_id=it["to_school_id"]))
+             for it in lines(plan, "transfers"))
+    post_all((f"/schools/{it['school_id']}/receipts", books(it["edition_id"], it["copies"]))
+             for it in lines(plan, "purchases"))
+
+    after = timed("GET", "/plans/2027")
+    assert lines(after, "transfers") == lines(after, "purchases") == []
+    assert after["totals"]["short"] == plan["totals"]["short"]
+
+
+def wait_until_ready():
+    for _ in range(600):
+        try:
+            return timed("GET", "/schools")
+        except ConnectionError:
+            time.sleep(0.1)
+    raise SystemExit("the server didn't start")
+
+
+with open("server.log", "w") as log:
+    settings = dict(os.environ, ADMIN_TOKEN=TOKEN)
+    server = subprocess.Popen([os.environ["PROGRAM"]], env=settings, stderr=log)
+    try:
+        wait_until_ready()
+        editions, shelves = enter_district()
+        plan = timed("GET", "/plans/2027")
+        print(plan["totals"])
+        check_rules(plan, editions, shelves)
+        carry_out(plan)
+    finally:
+        server.terminate()
+        server.wait()
