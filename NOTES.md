@@ -8,6 +8,9 @@
   once the books are back. Order late.
 - **What does a transfer cost?** The spec gives no figure, so it's taken to be free. A plan will move
   many books to save buying one.
+- **How many books come back usable?** The starting rates are guesses: 97% of those handed out new,
+  92% of good, 80% of fair and 50% of poor. A plan adds no margin, and may send a school's shelf away
+  while its own classes count on returns. Make it again once they're in.
 
 ## Rules that must always hold
 1. My class gets one edition, never a mix.
@@ -17,5 +20,31 @@
 4. We're never told to buy an edition that's out of print.
 5. Trading never leaves the district worse off than each school buying alone, as long as the plan is
    free to choose the editions.
-6. No book appears or vanishes without a record, and nothing is recorded twice by a retry.
+6. No book appears or vanishes without a record, and nothing is recorded twice by a retry that
+   has an idempotency key.
 7. A teacher sees and changes only the books and classes of their own school.
+
+## Other rules
+- Any edition of a title will do for a class, at any wear short of worn out. Classes in one school may
+  get different editions.
+- Books are counted in piles, and lent to a class. No student or single copy is recorded.
+- Any teacher may record for any class at their school.
+- A class's first hand-out fixes its edition. Only the office can change it, and only while the class
+  holds no books.
+- A class may be handed more copies than it has students. The spares stay on loan.
+- A class can't be entered until its title has an edition, or deleted once it has been handed books.
+- A record is never edited. A mistake is put right by another, such as a return or a receipt.
+- A title's return rates blend the starting guess, which counts as 100 loans, with the history of its
+  classes that have no books left on loan. The estimate is rounded down for each school and edition.
+- Only loans to the previous year's classes are expected back. Older ones aren't counted on.
+- If there are too few copies, a school's own classes come first, and then the schools and classes
+  that were entered earliest.
+- A class keeps an assigned edition that goes out of print, and is reported short, until the office
+  frees it.
+- Posting the assignments makes the plan again, so it differs from the one last shown only if the
+  data has changed.
+- A school buying alone picks its own best editions, apart from books that are already handed out. So
+  the savings are those still to be made from today's counts, and are negative if the assigned editions
+  cost more than that.
+- Money is in one currency, with two places. A price is at most 10,000, a class has at most 10,000
+  students, and one request records at most 100,000 copies.

@@ -1,4 +1,98 @@
 # One Edition per Classroom
 
-An HTTP service on Postgres that tracks a school district's textbooks by edition and wear, and
-trades piles between schools so that each class can use a single edition.
+An HTTP service on Postgres that tracks a school district's textbooks by edition and wear. From next
+year's class sizes and an estimate of the returns, it assigns one edition to each class, and lists
+the transfers and purchases, with the savings over each school buying alone.
+
+## Running it
+
+Build it with `stet build`. It needs Postgres 14 or later.
+
+    export ADMIN_TOKEN=$(openssl rand -hex 16)
+    kit/bin/with-database tmp/main &
+
+That starts a development database. In production, set `DATABASE_URL` and run the program itself.
+`HOST` and `PORT` default to 127.0.0.1 and 8080, and `HOSTS` lists the names that it answers to.
+
+    api() { curl -s "127.0.0.1:8080$1" -H "Authorization: Bearer $ADMIN_TOKEN" ${2:+--json "$2"}; echo; }
+    api /schools '{"name":"North"}'
+    api /schools '{"name":"South"}'
+    api /titles '{"name":"Algebra"}'
+    api /editions '{"title_id":1,"number":1,"price":40,"in_print":false}'
+    api /editions '{"title_id":1,"number":2,"price":50,"in_print":true}'
+    api /schools/1/receipts '{"edition_id":1,"wear":"good","copies":20}'
+    api /schools/2/receipts '{"edition_id":1,"wear":"fair","copies":10}'
+    api /classes '{"school_id":1,"title_id":1,"year":2027,"name":"7A","students":30}'
+    api /plans/2027
+
+The plan moves South's 10 copies to North, and saves the 1500.00 that North would have spent alone.
+
+## Routes
+
+Every caller sends a bearer token. A write that's sent again with the same `idempotency-key` header
+is done once. Lists take `limit`, and `after` for the last page's `next`. Below, *books* stands for
+`edition_id`, `wear` (`new`, `good`, `fair` or `poor`) and `copies`.
+
+| Teachers, for their own school, and the office | Body or filters |
+|-|-|
+| `POST /classes/:id/handouts` | books |
+| `POST /classes/:id/returns` | books, with the wear that they went out with, and `wear_now` |
+| `POST /classes/:id/write-offs`, `/schools/:id/write-offs` | books, and `reason`: `worn_out` or `lost` |
+| `GET /classes` | `school_id`, `title_id`, `year` |
+| `GET /shelves` | `school_id`, `edition_id` |
+| `GET /loans` | `school_id`, `class_id` |
+| `GET /movements` | Every record, with the newest first |
+| `GET /schools`, `/titles`, `/editions` | The whole district's. Editions take `title_id` |
+
+| The office | Body or filters |
+|-|-|
+| `POST /schools`, `/titles` | `name` |
+| `POST /editions` | `title_id`, `number`, `price`, `in_print` |
+| `PATCH /editions/:id` | `price`, `in_print` |
+| `GET`, `POST /accounts` | `name`, `role` (`teacher` or `office`), and a teacher's `school_id` |
+| `POST`, `DELETE /accounts/:id/token` | Issues a new token, or revokes it |
+| `POST /classes` | `school_id`, `title_id`, `year` (in which it begins), `name`, `students` |
+| `PATCH`, `DELETE /classes/:id` | `name`, `students`, `edition_id` (null lets the plan choose) |
+| `POST /schools/:id/receipts` | books that were counted, delivered or found |
+| `POST /schools/:id/transfers` | books, and `to_school_id` |
+| `GET /titles/:id/forecasts/:year` | The return rates, and what each school can expect back |
+| `GET /plans/:year` | `title_id` |
+| `POST`, `DELETE /plans/:year/assignments` | `title_id`. Gives the classes the plan's editions, or frees those that hold no books |
+
+`GET /healthz` needs no token.
+
+## A plan
+
+A plan is made afresh from the current counts. It aims for the fewest students without a book, then
+the least money, then the fewest copies moved, and then newer editions. For each class, `students` is
+`in_hand + from_school + transferred + purchased + short`, where `from_school` includes the returns
+that its own school expects. Once the assignments are posted, classes keep their editions, and the
+lists shrink as transfers and deliveries are recorded.
+
+The search is exact for up to ten classes of a title with three editions. Beyond that it may miss the
+best choice, for the district or for a school alone. A plan for 50,000 classes in 500 schools took
+3 seconds, and one for 32,000 classes in 100 very large schools took 20.
+
+## What's proved, and what's tested
+
+Proved of each title's plan, for any counts and whichever editions the search picks (the claims are
+at the top of `make`, in src/planning/plan.stet):
+- Each class has one edition, and keeps one that it was given. Each student has a copy or is counted
+  as short, and a class is only short if its edition is out of print.
+- No copy is promised twice, and the transfers and purchases bring each school just what its classes
+  were promised.
+- A school is never asked to send more than is on its shelf, so nothing that's on loan.
+- Only editions that are in print are bought, at their listed price.
+- No class buys or goes short while a copy of its edition is unused, at its school or on any shelf.
+
+It's also proved that the estimate never expects more copies back than the loans that it's given.
+
+The database checks on every write that a class holds only one edition, and that no count is negative.
+
+Only tested:
+- Reading a plan's counts from the database, adding up its savings, and writing the reply.
+- That a plan is always made, that the search chooses well, and that a plan which is free to choose
+  is no worse than each school alone. Small cases are compared with trying every choice.
+- That the counts match the ledger under overlapping requests, that books on loan can't be
+  transferred, and that a retry with a key records nothing twice.
+- That a teacher reaches only their own school.
