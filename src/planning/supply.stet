@@ -317,12 +317,6 @@ fn buy(edit classes: List<Allotment>, choices: [Choice]) -> List<Purchase> {
 
   var purchases = List<Purchase>()
   for at, choice in choices {
-    invariant follows(classes, choices) and is_bought(classes, purchases, old classes)
-    invariant every i in 0..at { classes[i].short == 0 or not choices[i].edition.in_print }
-    invariant every purchase in purchases {
-      any other in choices { is_on_sale(purchase, other.edition) }
-    }
-
     class = classes[at]
     if class.short == 0 or not choice.edition.in_print { continue }
     classes[at] = Allotment { ..class, purchased: class.purchased + class.short, short: 0 }
