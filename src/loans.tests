@@ -1,6 +1,7 @@
 import keys
 import tasks
 import server/scenarios { TestClient }
+import server/test_db
 import ./scene {
   admin, books, new_class, new_edition, new_school, new_teacher, new_title, piles, with_server,
 }
@@ -113,5 +114,20 @@ test "a teacher can't reach another school's loans" {
     expect bo.post("/classes/1/handouts", books(1, 1)).status() == 404
     expect bo.post("/classes/1/returns", books(1, 1, more: `"wear_now":"good"`)).status() == 404
     expect bo.post("/classes/1/write-offs", books(1, 1, more: `"reason":"lost"`)).status() == 404
+  })
+}
+
+test "the database itself refuses a second edition, or a negative count" {
+  with_server(() => {
+    _ = set_up().post("/classes/1/handouts", books(1, 10))
+    with db.Pool = db.new_pool(), db.Db = test_db.of_scene() {
+      db.transaction(tx => tx.execute("insert into loan values (1, 1, 1, 'fair', 5)"))
+      expect db.transaction(tx => tx.execute("insert into loan values (1, 1, 2, 'new', 5)")) fails _
+      expect db.transaction(tx => tx.execute("update class set edition_id = 2")) fails _
+      expect db.transaction(tx => tx.execute("update shelf set copies = -1")) fails _
+      expect db.transaction(tx => tx.execute("update loan set copies = -1")) fails _
+    }
+
+    expect piles("/shelves") == ["20 good"] and piles("/loans") == ["10 good", "5 fair"]
   })
 }
