@@ -114,6 +114,8 @@ fn Search.branch(edit self, at: Size, edit steps_left: Int) {
     edition = @candidates[i]
     @classes[at].edition = edition
     @demand.add(school, edition, copies)
+
+    // allow(may-not-terminate): each level adds one class, and there are at most most_exact_classes.
     @branch(at + 1, edit steps_left)
     @demand.add(school, edition, -copies)
   }
