@@ -22,15 +22,34 @@ pub fn rate(wear: Wear, history: History) -> Rate {
   claim if history.written_off == 0 { result >= assumed_rate(wear) }
   claim if history.returned == 0 { result <= assumed_rate(wear) }
 
+  // It's never rosier than both the guess and the history, or gloomier than both.
+  spec loans = history.returned + history.written_off
+  claim result <= assumed_rate(wear) or result * loans <= history.returned * 1000
+  claim result >= assumed_rate(wear) or (result + 1) * loans > history.returned * 1000
+
   thousandths = assumed_rate(wear) * assumed_loans + history.returned * 1000
   thousandths / (assumed_loans + history.returned + history.written_off)
 }
 
 pub data Due { copies: Size, rate: Rate }
 
+// The copies that should come back, in thousandths of a book.
+pub spec fn thousandths_back(loans: [Due]) -> Int { loans.sum(loan => loan.copies * loan.rate) }
+
 // This rounds down, since a student can't be given part of a book.
 pub fn expected_back(loans: [Due]) -> Size {
+  claim result * 1000 <= thousandths_back(loans) < (result + 1) * 1000
   claim result <= loans.sum(loan => loan.copies)
+
+  // If each loan has at least some rate, so does the estimate, to within a book.
+  claim every least: Rate {
+    if loans.all(loan => loan.rate >= least) {
+      (result + 1) * 1000 > least * loans.sum(loan => loan.copies)
+    }
+  } by {
+    sum_le(loans, loan => least * loan.copies, loan => loan.copies * loan.rate)
+    sum_scaled(loans, least, loan => loan.copies, loan => least * loan.copies)
+  }
 
   loans.sum(loan => loan.copies * loan.rate) / 1000
 }
