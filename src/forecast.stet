@@ -36,10 +36,11 @@ pub fn read_stock(edit tx: Tx, office: Office, id: TitleId, year: Year) -> Stock
 
 data Outcome is Row { wear: Wear, returned: Size, written_off: Size }
 
-// Returns a rate for each wear, in the order of `Wear.all`. A class that still has books is left
-// out. It reports its losses all year and its returns at the end, so it would look far too
-// careless.
+// A class that still has books is left out. It reports its losses all year and its returns at the
+// end, so it would look far too careless.
 fn read_rates(edit tx: Tx, office: Office, id: TitleId) -> List<ReturnRate> {
+  claim if succeeds { is_in_order_of_wear(result) }
+
   outcomes = tx.all<Outcome>("""
     select movement.from_wear as wear,
       coalesce(sum(movement.copies) filter (where kind = 'returned'), 0)::bigint as returned,
@@ -72,6 +73,8 @@ fn stock_at_rates(
   year: Year,
   rates: [ReturnRate],
 ) -> Stock {
+  proved require is_in_order_of_wear(rates)
+
   shelved = tx.all<Count>("""
     select shelf.* from {access.shelves(office.user)}
     join {access.editions()} on edition.id = shelf.edition_id
@@ -85,25 +88,100 @@ fn stock_at_rates(
   tally(shelved, lent, year, rates)
 }
 
+spec fn shelved_at(shelved: [Count], place: Place) -> Int {
+  shelved.sum(count => if count.place() == place { count.copies } else { 0 })
+}
+
+spec fn lent_at(lent: [Lent], place: Place) -> Int {
+  lent.sum(loan => if loan.count.place() == place { loan.count.copies } else { 0 })
+}
+
+spec fn has_counts(books: Stock, shelved: [Count], lent: [Lent]) -> Bool {
+  every place: Place {
+    stock.on_shelf(books, place) == shelved_at(shelved, place)
+      and stock.on_loan(books, place) == lent_at(lent, place)
+  }
+}
+
+spec fn is_due(loan: Lent, place: Place, year: Year) -> Bool {
+  loan.count.place() == place and loan.year + 1 == year
+}
+
+spec fn due_at(lent: [Lent], place: Place, year: Year) -> Int {
+  lent.sum(loan => if is_due(loan, place, year) { loan.count.copies } else { 0 })
+}
+
+spec fn rate_for(rates: [ReturnRate], wear: Wear) -> Int {
+  rates.first_where(rate => rate.wear == wear)?.usable_per_thousand else 0
+}
+
+spec fn thousandths_due(lent: [Lent], place: Place, year: Year, rates: [ReturnRate]) -> Int {
+  lent.sum(loan => {
+    if is_due(loan, place, year) { loan.count.copies * rate_for(rates, loan.count.wear) } else { 0 }
+  })
+}
+
+spec fn is_in_order_of_wear(rates: [ReturnRate]) -> Bool {
+  rates.size == Wear.all.size and every i, rate in rates { Int(rate.wear) == i }
+}
+
 // Only the loans of the year before are due. An older one is overdue, and can't be counted on.
 fn tally(shelved: [Count], lent: [Lent], year: Year, rates: [ReturnRate]) -> Stock {
+  proved require is_in_order_of_wear(rates)
+
+  // No loan adds to the count that a plan may transfer.
+  claim has_counts(result, shelved, lent)
+
+  // A school expects back its own loans of the year before, each at the rate for its wear.
+  claim every place: Place {
+    stock.expected_back(result, place) == thousandths_due(lent, place, year, rates) / 1000
+  }
+
+  claim every place: Place {
+    stock.expected_back(result, place) <= due_at(lent, place, year)
+  }
+
   var holdings = Stock(), due = Map<Place, List<Due>>()
-  for count in shelved {
+  for at, count in shelved {
+    invariant has_counts(holdings, shelved[..at], [])
+    invariant every place: Place { stock.expected_back(holdings, place) == 0 }
+
     holdings.get_or_insert(count.place(), Holding {}).on_shelf += count.copies
   }
 
-  for loan in lent {
+  for at, loan in lent {
+    invariant has_counts(holdings, shelved, lent[..at])
+    invariant every place: Place { stock.expected_back(holdings, place) == 0 }
+    invariant every place: Place {
+      returns.thousandths_back(listed(due, place))
+          == thousandths_due(lent[..at], place, year, rates)
+        and listed(due, place).sum(it => it.copies) == due_at(lent[..at], place, year)
+    }
+
     count = loan.count
     holdings.get_or_insert(count.place(), Holding {}).on_loan += count.copies
     if loan.year == year - 1 {
       rate = rates[Int(count.wear)].usable_per_thousand
+      prove rate == rate_for(rates, count.wear)
       due.get_or_insert(count.place(), []).push(Due { copies: count.copies, rate })
     }
   }
 
   for place, loans in due {
+    invariant has_counts(holdings, shelved, lent)
+    invariant every other: Place {
+      stock.expected_back(holdings, other)
+        == if _rest.has(other) { 0 } else { returns.thousandths_back(listed(due, other)) / 1000 }
+    }
+
+    invariant every other: Place {
+      stock.expected_back(holdings, other) <= due_at(lent, other, year)
+    }
+
     holdings.get_or_insert(place, Holding {}).expected_back = returns.expected_back(loans)
   }
 
   holdings
 }
+
+spec fn listed(due: Map<Place, List<Due>>, place: Place) -> [Due] { due.get(place) else [] }

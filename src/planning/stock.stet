@@ -11,8 +11,13 @@ pub data Holding is Json { on_shelf: Size = 0, on_loan: Size = 0, expected_back:
 pub type Stock = Map<Place, Holding>
 
 pub spec fn on_shelf(stock: Stock, place: Place) -> Int { stock.get(place)?.on_shelf else 0 }
+pub spec fn on_loan(stock: Stock, place: Place) -> Int { stock.get(place)?.on_loan else 0 }
+
+pub spec fn expected_back(stock: Stock, place: Place) -> Int {
+  stock.get(place)?.expected_back else 0
+}
 
 // All that a school can count on having of an edition.
 pub spec fn available(stock: Stock, place: Place) -> Int {
-  on_shelf(stock, place) + (stock.get(place)?.expected_back else 0)
+  on_shelf(stock, place) + expected_back(stock, place)
 }
