@@ -28,6 +28,9 @@ pub fn make(problem: Problem) -> Plan {
   claim supply.is_backed(result.together, problem.books)
   claim supply.wastes_nothing(result.together, problem.books)
 
+  // No school sends a copy to itself, or sends one that its own class then has to do without.
+  claim supply.sends_only_spares(result.together.classes, result.together.transfers)
+
   // A school sends only what's on its shelf, and so nothing that's on loan.
   claim every place: Place {
     supply.sent(result.together.transfers, place) <= stock.on_shelf(problem.books, place)

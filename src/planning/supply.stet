@@ -119,6 +119,20 @@ pub spec fn wastes_nothing(supply: Supply, books: Stock) -> Bool {
   }
 }
 
+// Each transfer takes some copies to another school, from one whose own classes of that edition
+// have all that they need without a transfer or a purchase.
+pub spec fn sends_only_spares(classes: [Allotment], transfers: [Transfer]) -> Bool {
+  every transfer in transfers {
+    transfer.copies > 0
+      and transfer.from_school_id != transfer.to_school_id
+      and every class in classes { class.place() != transfer.from() or is_served_at_home(class) }
+  }
+}
+
+spec fn is_served_at_home(class: Allotment) -> Bool {
+  class.transferred + class.purchased + class.short == 0
+}
+
 // ## Finding the copies
 
 // If there are too few copies to go around, the earlier classes get them.
@@ -133,6 +147,7 @@ pub fn find(books: Stock, choices: [Choice], may_trade: Bool) -> Supply {
   claim is_backed(result, books)
   claim if may_trade { wastes_nothing(result, books) }
   claim every place: Place { sent(result.transfers, place) <= on_shelf(books, place) }
+  claim sends_only_spares(result.classes, result.transfers)
   claim every purchase in result.purchases {
     any choice in choices { is_on_sale(purchase, choice.edition) }
   }
@@ -151,7 +166,7 @@ pub spec fn is_on_sale(purchase: Purchase, edition: Edition) -> Bool {
 spec fn is_drawn(classes: [Allotment], left: Stock, books: Stock) -> Bool {
   uses_returns_first(left, books)
     and every class in classes { class.short == 0 or available(left, class.place()) == 0 }
-    and every class in classes { class.purchased == 0 }
+    and every class in classes { class.purchased == 0 and class.transferred == 0 }
     and every place: Place {
       promised_own(classes, place) + available(left, place) == available(books, place)
         and promised_transferred(classes, place) == 0
@@ -243,19 +258,38 @@ fn largest_shelves_first(books: Stock) -> List<Place> {
   books.entry_list().sorted_by(pile => -pile.value.on_shelf).map(pile => pile.key)
 }
 
+spec fn has_only_spares(left: Stock, classes: [Allotment]) -> Bool {
+  every class in classes {
+    is_served_at_home(class) or on_shelf(left, class.place()) == 0
+  }
+}
+
+// Each transfer takes some copies to another school, from a shelf that had some.
+spec fn leave_shelves(transfers: [Transfer], shelves: Stock) -> Bool {
+  every line in transfers {
+    line.copies > 0
+      and line.from_school_id != line.to_school_id
+      and on_shelf(shelves, line.from()) > 0
+  }
+}
+
 // The largest spare piles go first, which makes for fewer and larger transfers.
 fn trade(edit classes: List<Allotment>, edit left: Stock) -> List<Transfer> {
+  proved require has_only_spares(left, classes)
   claim is_traded(classes, left, result, old classes, old left)
+  claim leave_shelves(result, old left)
   claim every place: Place { has_no_taker(place, left, classes) }
 
   var transfers = List<Transfer>()
   sources = largest_shelves_first(left)
   for done, source in sources {
     invariant is_traded(classes, left, transfers, old classes, old left)
+    invariant leave_shelves(transfers, old left)
     invariant every place in sources[..done] { has_no_taker(place, left, classes) }
 
     for at in 0..classes.size {
       invariant is_traded(classes, left, transfers, old classes, old left)
+      invariant leave_shelves(transfers, old left)
       invariant every place in sources[..done] { has_no_taker(place, left, classes) }
       invariant has_no_taker(source, left, classes[..at])
 
@@ -299,6 +333,11 @@ fn add_transfer(edit transfers: List<Transfer>, new: Transfer) {
       and received(transfers, place) == received(old transfers, place) + received([new], place)
   }
 
+  claim every line in transfers {
+    (old transfers).has(line)
+      or (line.from() == new.from() and line.to() == new.to() and line.copies >= new.copies)
+  }
+
   match transfers.find_where(line => line.from() == new.from() and line.to() == new.to()) {
     some(at) => transfers[at].copies += new.copies
     none => transfers.push(new)
@@ -336,6 +375,7 @@ spec fn is_bought(classes: [Allotment], purchases: [Purchase], first_classes: [A
   classes.size == first_classes.size
     and every i, was in first_classes {
       classes[i].purchased + classes[i].short == was.purchased + was.short
+        and classes[i].transferred == was.transferred
     }
     and every place: Place {
       promised_purchased(classes, place)
