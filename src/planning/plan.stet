@@ -4,7 +4,7 @@ import ../access { EditionId, SchoolId }
 import ../values { Money }
 import ./search { Pick }
 import ./stock { Place, Stock }
-import ./supply { Choice, Edition, Need, Supply }
+import ./supply { Allotment, Choice, Edition, Need, Supply }
 
 // A class, and the edition that it has to keep, if it has been given one.
 pub data Request { need: Need, edition_id: EditionId? }
@@ -15,17 +15,8 @@ pub data Problem { editions: List<Edition>, books: Stock, requests: List<Request
 pub data Plan { together: Supply, alone: Supply }
 
 pub fn make(problem: Problem) -> Plan {
-  // Each class has one edition, and each of its students has a copy or is counted as short.
-  claim result.together.classes.size == problem.requests.size
-  claim every i, class in result.together.classes {
-    supply.accounts_for(class, problem.requests[i].need)
-      and (problem.requests[i].edition_id else class.edition_id) == class.edition_id
-      and any edition in problem.editions {
-        edition.id == class.edition_id and (class.short == 0 or not edition.in_print)
-      }
-  }
-
-  claim supply.is_backed(result.together, problem.books)
+  claim serves(result.together, problem)
+  claim every i, request in problem.requests { keeps_edition(result.together.classes[i], request) }
   claim supply.wastes_nothing(result.together, problem.books)
 
   // No school sends a copy to itself, or sends one that its own class then has to do without.
@@ -36,27 +27,53 @@ pub fn make(problem: Problem) -> Plan {
     supply.sent(result.together.transfers, place) <= stock.on_shelf(problem.books, place)
   }
 
-  // Neither the district nor a school alone buys an edition that's out of print.
-  claim buys_in_print(result.together, problem.editions)
-  claim buys_in_print(result.alone, problem.editions)
+  // Alone, the schools serve the same students by the same rules, but from their own books. A class
+  // that has been handed some keeps their edition.
+  claim serves(result.alone, problem) and supply.has_no_trade(result.alone)
+  claim every i, request in problem.requests {
+    request.need.in_hand == 0 or keeps_edition(result.alone.classes[i], request)
+  }
 
   (editions, books) = (problem.editions, problem.books)
   picks_alone = choose_alone(problem)
   picks = choose_together(problem, picks_alone)
 
-  // A class's own edition is read from its request, so that the claims needn't trust the search.
+  // A class's size and own edition are read from its request, so that the claims needn't trust the
+  // search.
   choices = List.filled_by(problem.requests.size, i => {
     request = problem.requests[i]
     position = request.fixed_position(editions) else picks[i].edition
     Choice { need: request.need, edition: editions[position] }
   })
 
-  choices_alone =
-    picks_alone.map(pick => Choice { need: pick.need, edition: editions[pick.edition] })
+  choices_alone = List.filled_by(problem.requests.size, i => {
+    request = problem.requests[i]
+    position = request.position_in_hand(editions) else picks_alone[i].edition
+    Choice { need: request.need, edition: editions[position] }
+  })
+
   Plan {
     together: supply.find(books, choices, may_trade: true),
     alone: supply.find(books, choices_alone, may_trade: false),
   }
+}
+
+// The rules that hold with or without trading. Each class has one edition of the title, and each of
+// its students has a copy, or is counted as short of one that's out of print.
+pub spec fn serves(found: Supply, problem: Problem) -> Bool {
+  found.classes.size == problem.requests.size
+    and every i, class in found.classes {
+      supply.accounts_for(class, problem.requests[i].need) and any edition in problem.editions {
+        edition.id == class.edition_id and (class.short == 0 or not edition.in_print)
+      }
+    }
+    and supply.is_backed(found, problem.books)
+    and supply.uses_own_books_first(found.classes, problem.books)
+    and buys_in_print(found, problem.editions)
+}
+
+spec fn keeps_edition(class: Allotment, request: Request) -> Bool {
+  (request.edition_id else class.edition_id) == class.edition_id
 }
 
 spec fn buys_in_print(found: Supply, editions: [Edition]) -> Bool {
@@ -71,12 +88,16 @@ fn Request.fixed_position(self, editions: [Edition]) -> Size? {
     else panic("a foreign key keeps a class to the editions of its title")
 }
 
+fn Request.position_in_hand(self, editions: [Edition]) -> Size? {
+  if @need.in_hand > 0 { @fixed_position(editions) } else { none }
+}
+
 // Each school does the best that it can with its own books. It's only tied to an edition by books
 // that it has handed out. Holding it to the district's choices would exaggerate the savings.
 fn choose_alone(problem: Problem) -> List<Pick> {
   default = search.default_edition(problem.editions)
   var picks = problem.requests.map(request => {
-    fixed = if request.need.in_hand > 0 { request.fixed_position(problem.editions) } else { none }
+    fixed = request.position_in_hand(problem.editions)
     Pick { need: request.need, edition: fixed else default, is_fixed: fixed is not none }
   })
 

@@ -129,6 +129,18 @@ pub spec fn sends_only_spares(classes: [Allotment], transfers: [Transfer]) -> Bo
   }
 }
 
+// No class gets a transfer, buys or goes short until its school's classes have all of its copies.
+pub spec fn uses_own_books_first(classes: [Allotment], books: Stock) -> Bool {
+  every class in classes {
+    is_served_at_home(class)
+      or promised_own(classes, class.place()) == available(books, class.place())
+  }
+}
+
+pub spec fn has_no_trade(supply: Supply) -> Bool {
+  supply.transfers.is_empty() and every class in supply.classes { class.transferred == 0 }
+}
+
 spec fn is_served_at_home(class: Allotment) -> Bool {
   class.transferred + class.purchased + class.short == 0
 }
@@ -145,7 +157,8 @@ pub fn find(books: Stock, choices: [Choice], may_trade: Bool) -> Supply {
   }
 
   claim is_backed(result, books)
-  claim if may_trade { wastes_nothing(result, books) }
+  claim uses_own_books_first(result.classes, books)
+  claim if may_trade { wastes_nothing(result, books) } else { has_no_trade(result) }
   claim every place: Place { sent(result.transfers, place) <= on_shelf(books, place) }
   claim sends_only_spares(result.classes, result.transfers)
   claim every purchase in result.purchases {
