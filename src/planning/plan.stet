@@ -4,7 +4,7 @@ import ../access { EditionId, SchoolId }
 import ../values { Money }
 import ./search { Pick }
 import ./stock { Place, Stock }
-import ./supply { Allotment, Choice, Edition, Need, Supply }
+import ./supply { Allotment, Choice, Edition, Need, Supply, cents_spent, copies_short }
 
 // A class, and the edition that it has to keep, if it has been given one.
 pub data Request { need: Need, edition_id: EditionId? }
@@ -142,7 +142,20 @@ pub data Totals is Json {
   short_alone: Int,
 }
 
+pub spec fn adds_up(sums: Totals, plans: [Plan]) -> Bool {
+  sums.cost.units == plans.sum(plan => cents_spent(plan.together.purchases))
+    and sums.cost_alone.units == plans.sum(plan => cents_spent(plan.alone.purchases))
+    and sums.savings.units == sums.cost_alone.units - sums.cost.units
+    and sums.short == plans.sum(plan => copies_short(plan.together.classes))
+    and sums.short_alone == plans.sum(plan => copies_short(plan.alone.classes))
+}
+
 pub fn totals(plans: [Plan]) -> Totals {
+  claim adds_up(result, plans)
+
+  // Nobody is told that they'd save more than they would have spent.
+  claim result.savings <= result.cost_alone
+
   cost = plans.sum(plan => cost_of(plan.together))
   cost_alone = plans.sum(plan => cost_of(plan.alone))
   Totals {
@@ -154,4 +167,8 @@ pub fn totals(plans: [Plan]) -> Totals {
   }
 }
 
-fn cost_of(found: Supply) -> Money { found.purchases.sum(line => line.price * line.copies) }
+fn cost_of(found: Supply) -> Money {
+  claim result.units == cents_spent(found.purchases)
+
+  found.purchases.sum(line => line.price * line.copies)
+}

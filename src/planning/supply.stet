@@ -91,6 +91,12 @@ spec fn promised_purchased(classes: [Allotment], place: Place) -> Int {
   classes.sum(class => if class.place() == place { class.purchased } else { 0 })
 }
 
+pub spec fn cents_spent(purchases: [Purchase]) -> Int {
+  purchases.sum(purchase => purchase.price.units * purchase.copies)
+}
+
+pub spec fn copies_short(classes: [Allotment]) -> Int { classes.sum(class => class.short) }
+
 // No copy is promised twice, and the lists bring each school just what its classes were promised.
 pub spec fn is_backed(supply: Supply, books: Stock) -> Bool {
   every place: Place {
