@@ -34,12 +34,16 @@ pub fn make(problem: Problem) -> Plan {
     request.need.in_hand == 0 or keeps_edition(result.alone.classes[i], request)
   }
 
-  (editions, books) = (problem.editions, problem.books)
-  picks_alone = choose_alone(problem)
-  picks = choose_together(problem, picks_alone)
+  claim if problem.is_free_to_choose() { is_no_worse(result) }
 
-  // A class's size and own edition are read from its request, so that the claims needn't trust the
-  // search.
+  picks_alone = choose_alone(problem)
+  supply_picks(problem, choose_together(problem, picks_alone), picks_alone)
+}
+
+// The claims needn't trust the search. A class's size and own edition are read from its request,
+// and picks that do worse than the schools alone give way to the schools' own.
+fn supply_picks(problem: Problem, picks: [Pick], picks_alone: [Pick]) -> Plan {
+  (editions, books) = (problem.editions, problem.books)
   choices = List.filled_by(problem.requests.size, i => {
     request = problem.requests[i]
     position = request.fixed_position(editions) else picks[i].edition
@@ -48,14 +52,27 @@ pub fn make(problem: Problem) -> Plan {
 
   choices_alone = List.filled_by(problem.requests.size, i => {
     request = problem.requests[i]
-    position = request.position_in_hand(editions) else picks_alone[i].edition
+    position = request.position_alone(editions) else picks_alone[i].edition
     Choice { need: request.need, edition: editions[position] }
   })
 
-  Plan {
-    together: supply.find(books, choices, may_trade: true),
-    alone: supply.find(books, choices_alone, may_trade: false),
+  alone = supply.find(books, choices_alone, may_trade: false)
+  var together = supply.find(books, choices, may_trade: true)
+  if problem.is_free_to_choose() and burden(together) > burden(alone) {
+    together = supply.find(books, choices_alone, may_trade: true)
   }
+
+  Plan { together, alone }
+}
+
+fn burden(found: Supply) -> (Int, Int) { (shortage_of(found), cost_of(found).units) }
+
+// Trading leaves fewer students without a book, or else as many and costs no more.
+pub spec fn is_no_worse(plan: Plan) -> Bool {
+  (short, short_alone) = (copies_short(plan.together.classes), copies_short(plan.alone.classes))
+  short < short_alone
+    or (short == short_alone
+      and cents_spent(plan.together.purchases) <= cents_spent(plan.alone.purchases))
 }
 
 // The rules that hold with or without trading. Each class has one edition of the title, and each of
@@ -88,8 +105,20 @@ fn Request.fixed_position(self, editions: [Edition]) -> Size? {
     else panic("a foreign key keeps a class to the editions of its title")
 }
 
-fn Request.position_in_hand(self, editions: [Edition]) -> Size? {
-  if @need.in_hand > 0 { @fixed_position(editions) } else { none }
+// Whether the class would keep its edition even if its school bought alone. One with no students
+// may hold spare copies, and its edition costs nothing.
+fn Request.is_committed(self) -> Bool { @need.in_hand > 0 or @need.students == 0 }
+
+fn Request.position_alone(self, editions: [Edition]) -> Size? {
+  if @is_committed() { @fixed_position(editions) } else { none }
+}
+
+pub fn Problem.is_free_to_choose(self) -> Bool {
+  claim result == every request in @requests {
+    request.edition_id is none or request.need.in_hand > 0 or request.need.students == 0
+  }
+
+  @requests.all(request => request.edition_id is none or request.is_committed())
 }
 
 // Each school does the best that it can with its own books. It's only tied to an edition by books
@@ -97,7 +126,7 @@ fn Request.position_in_hand(self, editions: [Edition]) -> Size? {
 fn choose_alone(problem: Problem) -> List<Pick> {
   default = search.default_edition(problem.editions)
   var picks = problem.requests.map(request => {
-    fixed = request.position_in_hand(problem.editions)
+    fixed = request.position_alone(problem.editions)
     Pick { need: request.need, edition: fixed else default, is_fixed: fixed is not none }
   })
 
@@ -150,11 +179,16 @@ pub spec fn adds_up(sums: Totals, plans: [Plan]) -> Bool {
     and sums.short_alone == plans.sum(plan => copies_short(plan.alone.classes))
 }
 
+pub spec fn shows_no_loss(sums: Totals) -> Bool {
+  sums.short < sums.short_alone or (sums.short == sums.short_alone and sums.savings >= 0)
+}
+
 pub fn totals(plans: [Plan]) -> Totals {
   claim adds_up(result, plans)
 
   // Nobody is told that they'd save more than they would have spent.
   claim result.savings <= result.cost_alone
+  claim if every plan in plans { is_no_worse(plan) } { shows_no_loss(result) }
 
   cost = plans.sum(plan => cost_of(plan.together))
   cost_alone = plans.sum(plan => cost_of(plan.alone))
@@ -162,8 +196,8 @@ pub fn totals(plans: [Plan]) -> Totals {
     cost,
     cost_alone,
     savings: cost_alone - cost,
-    short: plans.sum(plan => plan.together.classes.sum(class => class.short)),
-    short_alone: plans.sum(plan => plan.alone.classes.sum(class => class.short)),
+    short: plans.sum(plan => shortage_of(plan.together)),
+    short_alone: plans.sum(plan => shortage_of(plan.alone)),
   }
 }
 
@@ -171,4 +205,10 @@ fn cost_of(found: Supply) -> Money {
   claim result.units == cents_spent(found.purchases)
 
   found.purchases.sum(line => line.price * line.copies)
+}
+
+fn shortage_of(found: Supply) -> Int {
+  claim result == copies_short(found.classes)
+
+  found.classes.sum(class => class.short)
 }

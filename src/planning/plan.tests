@@ -30,6 +30,19 @@ test "an edition that the office fixed badly shows as a loss" {
   expect totals([make(problem)]).savings == -1500
 }
 
+test "picks that do worse than the schools alone give way to theirs, which still trade" {
+  problem = split_district([in_print(3, 100), in_print(2), out_of_print(1)])
+  alone = choose_alone(problem)
+  plan = supply_picks(problem, alone.map(pick => Pick { ..pick, edition: 0 }), alone)
+  expect plan.together.classes.map(class => class.edition_id.value) == [2, 2]
+  expect totals([plan]).savings == 0
+
+  var stocked = copy problem
+  stocked.books[pile(3, 2, 0).0] = pile(3, 2, 4).1
+  traded = supply_picks(stocked, alone.map(pick => Pick { ..pick, edition: 0 }), alone)
+  expect totals([traded]).savings == 200
+}
+
 test "an empty class at a school with no books still gets an edition" {
   plan =
     make(Problem { editions: [out_of_print(1)], books: Map(), requests: [free(need(1, 1, 0))] })

@@ -151,6 +151,34 @@ spec fn is_served_at_home(class: Allotment) -> Bool {
   class.transferred + class.purchased + class.short == 0
 }
 
+spec fn place_of(choice: Choice) -> Place {
+  Place { school_id: choice.need.school_id, edition_id: choice.edition.id }
+}
+
+spec fn wanted_at(choices: [Choice], place: Place) -> Int {
+  choices.sum(it => if place_of(it) == place { it.need.students - it.need.in_hand } else { 0 })
+}
+
+// The copies that a class can't get at its own school, once the classes before it have had theirs.
+spec fn lacking(books: Stock, choices: [Choice], i: Int) -> Int {
+  choice = choices.get(i) else return 0
+  left = max(available(books, place_of(choice)) - wanted_at(choices[..i], place_of(choice)), 0)
+  max(choice.need.students - choice.need.in_hand - left, 0)
+}
+
+pub spec fn cents_without_trade(books: Stock, choices: [Choice]) -> Int {
+  range_list(0, choices.size).sum(i => {
+    edition = choices[i].edition
+    if edition.in_print { edition.price.units * lacking(books, choices, i) } else { 0 }
+  })
+}
+
+pub spec fn short_without_trade(books: Stock, choices: [Choice]) -> Int {
+  range_list(0, choices.size).sum(i => {
+    if choices[i].edition.in_print { 0 } else { lacking(books, choices, i) }
+  })
+}
+
 // ## Finding the copies
 
 // If there are too few copies to go around, the earlier classes get them.
@@ -171,9 +199,19 @@ pub fn find(books: Stock, choices: [Choice], may_trade: Bool) -> Supply {
     any choice in choices { is_on_sale(purchase, choice.edition) }
   }
 
+  // For the same editions, trading never adds to the bill or to the shortage.
+  claim cents_spent(result.purchases) <= cents_without_trade(books, choices)
+  claim copies_short(result.classes) <= short_without_trade(books, choices)
+  claim may_trade or cents_spent(result.purchases) == cents_without_trade(books, choices)
+  claim may_trade or copies_short(result.classes) == short_without_trade(books, choices)
+
   var left = copy books
   var classes = draw_on_own_schools(edit left, choices)
   transfers: List<Transfer> = if may_trade { trade(edit classes, edit left) } else { [] }
+  prove every i, class in classes {
+    class.transferred + class.short == lacking(books, choices, i)
+  }
+
   purchases = buy(edit classes, choices)
   Supply { classes, transfers, purchases }
 }
@@ -202,10 +240,15 @@ spec fn uses_returns_first(left: Stock, books: Stock) -> Bool {
 
 fn draw_on_own_schools(edit left: Stock, choices: [Choice]) -> List<Allotment> {
   claim follows(result, choices) and is_drawn(result, left, old left)
+  claim every i, class in result { class.short == lacking(old left, choices, i) }
 
   var classes = List<Allotment>()
   for at, choice in choices {
     invariant follows(classes, choices[..at]) and is_drawn(classes, left, old left)
+    invariant every i, class in classes { class.short == lacking(old left, choices, i) }
+    invariant every place: Place {
+      available(left, place) == max(available(old left, place) - wanted_at(choices[..at], place), 0)
+    }
 
     Need { class_id, school_id, students, in_hand } = choice.need
     edition_id = choice.edition.id
@@ -372,9 +415,15 @@ fn buy(edit classes: List<Allotment>, choices: [Choice]) -> List<Purchase> {
   }
 
   claim is_bought(classes, result, old classes)
+  claim cents_spent(result) == cents_to_buy(old classes, choices, choices.size)
+  claim every i, choice in choices { choice.edition.in_print or classes[i] == (old classes)[i] }
 
   var purchases = List<Purchase>()
   for at, choice in choices {
+    invariant cents_spent(purchases) == cents_to_buy(old classes, choices, at)
+    invariant classes.size == choices.size
+    invariant every i in at..choices.size { classes[i] == (old classes)[i] }
+
     class = classes[at]
     if class.short == 0 or not choice.edition.in_print { continue }
     classes[at] = Allotment { ..class, purchased: class.purchased + class.short, short: 0 }
@@ -387,6 +436,16 @@ fn buy(edit classes: List<Allotment>, choices: [Choice]) -> List<Purchase> {
   }
 
   purchases
+}
+
+// What it costs to buy all that the first `count` classes are short of, where that's in print.
+spec fn cents_to_buy(classes: [Allotment], choices: [Choice], count: Int) -> Int {
+  require count <= classes.size, count <= choices.size
+
+  range_list(0, count).sum(i => {
+    edition = choices[i].edition
+    if edition.in_print { edition.price.units * classes[i].short } else { 0 }
+  })
 }
 
 // What buying has done to the classes is just what the purchases say.
@@ -409,6 +468,7 @@ fn add_purchase(edit purchases: List<Purchase>, new: Purchase) {
     ordered(purchases, place) == ordered(old purchases, place) + ordered([new], place)
   }
 
+  claim cents_spent(purchases) == cents_spent(old purchases) + new.price.units * new.copies
   claim every line in purchases {
     (old purchases).has(line) or (line.edition_id == new.edition_id and line.price == new.price)
   }
