@@ -10,7 +10,7 @@ import ./access { ClassId, EditionId, Office, SchoolId, TitleId }
 import ./catalog { Title }
 import ./forecast
 import ./planning/plan { Plan, Problem, Request, Totals }
-import ./planning/supply { Allotment, Edition, Need, Purchase, Transfer }
+import ./planning/supply { Allotment, Edition, Need, Purchase, Transfer, cents_spent, copies_short }
 import ./values { Students, Year }
 
 pub fn add_routes(edit router: http.Router<Text>) {
@@ -40,11 +40,37 @@ data Report is Json { year: Year, totals: Totals, titles: List<TitleReport> }
 
 fn show_plan(office: Office, request: http.Request, year: Year, filter: Filter) -> Report {
   problems = db.snapshot(tx => read_problems(edit tx, office, year, filter))
-  request.compute(() => {
-    plans = problems.map(((_, problem)) => plan.make(problem))
-    titles = List.filled_by(plans.size, i => report_title(problems[i].0, plans[i]))
-    Report { year, totals: plan.totals(plans), titles }
-  })
+  request.compute(() => report(year, problems))
+}
+
+fn report(year: Year, problems: [(Title, Problem)]) -> Report {
+  // The office is shown each title's own plan, and the totals of the lists that it's shown.
+  claim result.titles.size == problems.size
+  claim every i, part in result.titles {
+    part.title == problems[i].0 and shows(part, plan.make(problems[i].1))
+  }
+
+  claim result.totals.cost.units == result.titles.sum(part => cents_spent(part.purchases))
+  claim result.totals.cost_alone.units
+    == result.titles.sum(part => cents_spent(part.purchases_alone))
+  claim result.totals.savings == result.totals.cost_alone - result.totals.cost
+  claim result.totals.short == result.titles.sum(part => copies_short(part.classes))
+  claim result.totals.short_alone == result.titles.sum(part => part.totals.short_alone)
+  claim if problems.all(((_, problem)) => problem.is_free_to_choose()) {
+    plan.shows_no_loss(result.totals)
+  }
+
+  plans = problems.map(((_, problem)) => plan.make(problem))
+  titles = List.filled_by(plans.size, i => report_title(problems[i].0, plans[i]))
+  Report { year, totals: plan.totals(plans), titles }
+}
+
+spec fn shows(part: TitleReport, made: Plan) -> Bool {
+  part.classes == made.together.classes
+    and part.transfers == made.together.transfers
+    and part.purchases == made.together.purchases
+    and part.purchases_alone == made.alone.purchases
+    and plan.adds_up(part.totals, [made])
 }
 
 fn report_title(title: Title, made: Plan) -> TitleReport {
