@@ -1,4 +1,5 @@
-import ./samples { Sample, in_print, measure, need, out_of_print, pile }
+import ./model
+import ./samples { Sample, SampleClass, in_print, measure, need, out_of_print, pile }
 
 fn free(class: Need) -> Request { Request { need: class, edition_id: none } }
 
@@ -59,6 +60,27 @@ test "a plan that's free to choose is no worse than each school alone" (sample: 
   sums = totals([make(Problem { editions: sample.editions(), books: sample.books(), requests })])
   expect sums.short <= sums.short_alone
   expect sums.savings >= 0 or sums.short < sums.short_alone
+}
+
+// A poor choice by a school alone would keep every claim, and overstate the savings.
+test "each school alone makes the best of its own books, whatever the office assigned" (seed: u64) {
+  sample = model.tight_sample(seed, free: 10)
+  needs = sample.needs()
+  requests = List.filled_by(needs.size, i => {
+    Request { need: needs[i], edition_id: EditionId(sample.classes[i].edition) }
+  })
+
+  bests = [0, 1, 2].map(school => model.best_score(Sample {
+    offers: sample.offers,
+    piles: sample.piles.filter(it => it.school == school),
+    classes: sample.classes
+      .filter(it => it.school == school)
+      .map(it => SampleClass { ..it, is_fixed: it.is_fixed and it.in_hand > 0 }),
+  }))
+
+  sums = totals([make(Problem { editions: sample.editions(), books: sample.books(), requests })])
+  expect sums.short_alone == bests.sum(best => best.0)
+  expect sums.cost_alone.units == bests.sum(best => best.1)
 }
 
 test "nobody goes short while an edition can be bought" (sample: Sample) {

@@ -1,3 +1,4 @@
+import ./model
 import ./samples { Sample, in_print, measure, need, out_of_print, pile }
 import ./supply { Choice }
 
@@ -39,6 +40,22 @@ test "a few classes get the best choice that there is" (sample: Sample) {
   improve(edit picks, editions, books)
   expect cost_of(picks, editions, books) == least
 }
+
+test "ten free classes of three editions get the best choice, from the exact search" (seed: u64) {
+  set_time_limit(2m)
+  sample = model.tight_sample(seed, free: 10)
+  (editions, books) = (sample.editions(), sample.books())
+  var picks = picks_of(sample), search = Search(picks, editions, books)
+  expect search.try_everything()  // Annealing would often find it too.
+
+  improve(edit picks, editions, books)
+  (short, cents, transferred) = cost_of(picks, editions, books)
+  age = picks.sum(pick => pick.edition * (pick.need.students - pick.need.in_hand))
+  expect (short, cents, transferred, age) == model.best_score(sample)
+}
+
+// There are steps for every branch of ten classes, even if none could be dropped.
+expect List.filled_by(11, depth => 3.pow(depth)).sum() < exact_steps
 
 test "annealing never ends worse than it began" (sample: Sample) {
   (editions, books) = (sample.editions(), sample.books())
