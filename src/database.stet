@@ -1,8 +1,11 @@
 // The tables. `stet test` checks every statement in the program against them.
+import sql
 import server/db
 import server/idempotency_sql
 
 pub type Migrations {}
+
+const hold_counts_to_ledger: Sql = embed "hold_counts_to_ledger.sql"
 
 // At startup the server runs any of these that it hasn't run before. To change a table, add a step
 // at the end, and never edit one that has run. For a rule that spans rows, such as a total, add a
@@ -121,5 +124,7 @@ pub Migrations is db.Schema {
         create index movement_to_class on movement (to_class_id)
         """,
     ),
+    // Older builds keep this rule too, so it's safe to go back to one.
+    db.step("hold_counts_to_ledger", hold_counts_to_ledger).ignorable(),
   ]
 }

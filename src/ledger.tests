@@ -3,7 +3,9 @@ import random
 import tasks
 import server/scenarios
 import server/test_db
-import ./scene { admin, books, with_server }
+import ./database { Migrations }
+import ./main
+import ./scene { admin, books, piles, try_sql, with_server }
 
 with scenarios
 with Keys, keys.KeyChecks = scene.fake_keys()
@@ -55,5 +57,126 @@ test "the counts match the ledger, after many requests that overlap" {
     expect test_db.rows(discrepancies) == []
     expect test_db.rows("select id from movement").size == recorded
     expect test_db.rows("select distinct kind from movement").size == Kind.all.size
+  })
+}
+
+// ## What the database refuses by itself
+
+// Of edition 1, school 1 has 20 good copies on its shelf and 10 with class 1. There's also a second
+// school, edition and class.
+fn set_up() {
+  title = scene.new_title("Algebra")
+  for name in ["North", "South"] { _ = scene.new_school(name) }
+  for number in [1, 2] { _ = scene.new_edition(title, number) }
+  for name in ["7A", "7B"] { _ = scene.new_class(name, 1, title) }
+  _ = admin().patch("/classes/2", `{"edition_id":1}`)
+  scene.receive(1, 1, 20)
+  scene.lend(1, 1, 1, 10)
+}
+
+fn five_arrive() -> sql.Statement {
+  """
+    insert into movement (kind, edition_id, copies, to_school_id, to_wear, recorded_by)
+    values ('received', 1, 5, 1, 'good', 1)
+    """
+}
+
+fn class_loses_ten() -> sql.Statement {
+  """
+    insert into movement (kind, edition_id, copies, from_school_id, from_class_id, from_wear, recorded_by)
+    values ('lost', 1, 10, 1, 1, 'good', 1)
+    """
+}
+
+// Only the ledger's triggers raise a plain exception.
+const breaks_ledger: Str = "P0001"
+
+test "a count can't change without a record" {
+  with_server(() => {
+    set_up()
+    writes: List<sql.Statement> = [
+      "insert into shelf values (2, 1, 'good', 5)",
+      "update shelf set copies = 21",
+      "update shelf set school_id = 2",
+      "update shelf set edition_id = 2",
+      "update shelf set wear = 'new'",
+      "delete from shelf",
+      "insert into loan values (1, 1, 1, 'fair', 5)",
+      "update loan set copies = 9",
+      "update loan set class_id = 2",
+      "update loan set wear = 'new'",
+      "delete from loan",
+    ]
+    for write in writes {
+      expect try_sql([write]) == breaks_ledger
+      expect try_sql(["set constraints all immediate", write]) == breaks_ledger
+    }
+
+    expect try_sql(["update shelf set copies = 25", "update loan set copies = 5"]) == breaks_ledger
+    expect piles("/shelves") == ["20 good"] and piles("/loans") == ["10 good"]
+  })
+}
+
+test "a record can't be changed, and no table of books can be emptied" {
+  with_server(() => {
+    set_up()
+    writes: List<sql.Statement> = [
+      "update movement set copies = copies + 1",
+      "update movement set recorded_at = now()",
+      "delete from movement",
+      "truncate movement",
+      "truncate shelf",
+      "truncate loan",
+    ]
+    for write in writes { expect try_sql([write]) == breaks_ledger }
+  })
+}
+
+test "a record is only taken along with the very change that it describes" {
+  with_server(() => {
+    set_up()
+    expect try_sql([five_arrive()]) == breaks_ledger
+    expect try_sql([class_loses_ten()]) == breaks_ledger
+    expect try_sql([five_arrive(), "update shelf set copies = 24"]) == breaks_ledger
+    expect try_sql([five_arrive(), "update loan set copies = 15"]) == breaks_ledger
+    expect try_sql([five_arrive(), five_arrive(), "update shelf set copies = 25"]) == breaks_ledger
+    undone: sql.Statement = """
+      do $$ begin update shelf set copies = 25; raise 'undo'; exception when others then end $$
+      """
+    expect try_sql([undone, five_arrive()]) == breaks_ledger
+
+    expect try_sql([five_arrive(), "update shelf set copies = 25"]) == "saved"
+    expect try_sql(["delete from loan", class_loses_ten()]) == "saved"
+    expect piles("/shelves") == ["25 good"] and piles("/loans") == []
+    expect test_db.rows(discrepancies) == []
+  })
+}
+
+test "the server only starts on an older database if its counts match its ledger" {
+  is_right = each(true, false)
+  before = 10  // The steps before hold_counts_to_ledger.
+  shelf: Sql = if is_right {
+    "insert into shelf values (1, 1, 'good', 5)"
+  } else {
+    "insert into shelf values (1, 1, 'fair', 5)"
+  }
+
+  inserts: List<Sql> = [
+    "insert into school (name) values ('North')",
+    "insert into title (name) values ('Algebra')",
+    "insert into edition (title_id, number, price, in_print) values (1, 1, 50, true)",
+    five_arrive().as_sql(),
+    shelf,
+  ]
+  test_db.run(main.main, Migrations.steps[..before], autostart: false, inserts: inserts, () => {
+    if is_right {
+      scenarios.start([])
+      scenarios.wait(5s)
+      scene.receive(1, 1, 2)
+      expect piles("/shelves") == ["7 good"]
+    } else {
+      ended = scenarios.run_command("")
+      expect ended.exit_code == 2 and ended.stderr.contains("hold_counts_to_ledger")
+    }
   })
 }

@@ -1,9 +1,9 @@
 import keys
 import tasks
 import server/scenarios { TestClient }
-import server/test_db
 import ./scene {
-  admin, books, new_class, new_edition, new_school, new_teacher, new_title, piles, with_server,
+  admin, books, try_sql, new_class, new_edition, new_school, new_teacher, new_title, piles,
+  with_server,
 }
 
 with scenarios
@@ -117,17 +117,40 @@ test "a teacher can't reach another school's loans" {
   })
 }
 
+// This keeps the ledger in step with a new loan, so that it isn't why the loan is refused.
+fn record_new_loan() -> sql.Statement {
+  """
+    with taken as (
+      update shelf set copies = shelf.copies - loan.copies from loan
+      where loan.wear = 'new' and (shelf.edition_id, shelf.wear) = (loan.edition_id, loan.wear)
+      returning loan.*)
+    insert into movement (
+      kind, edition_id, copies, from_school_id, from_wear, to_school_id, to_class_id, to_wear, recorded_by)
+    select 'handed_out', edition_id, copies, 1, wear, 1, class_id, wear, 1 from taken
+    """
+}
+
+fn record_overdrafts() -> sql.Statement {
+  """
+    insert into movement (kind, edition_id, copies, from_school_id, from_class_id, from_wear, recorded_by)
+    select 'lost', 1, 21, 1, null, wear, 1 from shelf where copies < 0
+    union all select 'lost', 1, 11, 1, class_id, wear, 1 from loan where copies < 0
+    """
+}
+
 test "the database itself refuses a second edition, or a negative count" {
   with_server(() => {
     _ = set_up().post("/classes/1/handouts", books(1, 10))
-    with db.Pool = db.new_pool(), db.Db = test_db.of_scene() {
-      db.transaction(tx => tx.execute("insert into loan values (1, 1, 1, 'fair', 5)"))
-      expect db.transaction(tx => tx.execute("insert into loan values (1, 1, 2, 'new', 5)")) fails _
-      expect db.transaction(tx => tx.execute("update class set edition_id = 2")) fails _
-      expect db.transaction(tx => tx.execute("update shelf set copies = -1")) fails _
-      expect db.transaction(tx => tx.execute("update loan set copies = -1")) fails _
-    }
-
-    expect piles("/shelves") == ["20 good"] and piles("/loans") == ["10 good", "5 fair"]
+    for edition in [1, 2] { scene.receive(1, edition, 6, "new") }
+    expect try_sql(["insert into loan values (1, 1, 2, 'new', 5)", record_new_loan()])
+      == scene.breaks_foreign_key
+    expect try_sql(["insert into loan values (1, 1, 1, 'new', 5)", record_new_loan()]) == "saved"
+    expect try_sql(["update class set edition_id = 2"]) == scene.breaks_foreign_key
+    expect try_sql(["update shelf set copies = -1 where wear = 'good'", record_overdrafts()])
+      == scene.breaks_check
+    expect try_sql(["update loan set copies = -1 where wear = 'good'", record_overdrafts()])
+      == scene.breaks_check
+    expect piles("/shelves") == ["1 new", "20 good", "6 new"]
+    expect piles("/loans") == ["5 new", "10 good"]
   })
 }

@@ -1,6 +1,7 @@
 // Helpers for scenes, which run the real server beside an empty database.
 import json
 import keys { FakeKeys }
+import sql
 import server/db { Schema }
 import server/scenarios { TestClient, as_user }
 import server/test_db
@@ -81,3 +82,18 @@ pub fn piles(path: Str) -> List<Text> {
     "{reply.int_at("items.{i}.copies")} {reply.text_at("items.{i}.wear")}"
   })
 }
+
+// Sends these in one transaction, as another program might. Returns "saved", or else the code with
+// which the database refused them.
+pub fn try_sql(statements: [sql.Statement]) -> Text {
+  with db.Pool = db.new_pool(), db.Db = test_db.of_scene() {
+    db.transaction(tx => for statement in statements { tx.execute(statement) }) catch e {
+      return "{e.code}"
+    }
+  }
+
+  "saved"
+}
+
+pub const breaks_foreign_key: Str = "23503"
+pub const breaks_check: Str = "23514"
