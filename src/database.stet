@@ -126,5 +126,29 @@ pub Migrations is db.Schema {
     ),
     // Older builds keep this rule too, so it's safe to go back to one.
     db.step("hold_counts_to_ledger", hold_counts_to_ledger).ignorable(),
+    // Books only come from nowhere as a receipt, and only go nowhere as a write-off. Only a
+    // transfer changes their school, and that's from one shelf to another.
+    db.step(
+      "check_movement_ends",
+      """
+        alter table movement add constraint ends_fit_kind check ((
+          (from_school_id is null) = (from_wear is null)
+          and (to_school_id is null) = (to_wear is null)
+          and case kind
+            when 'received' then num_nonnulls(from_school_id, from_class_id, to_class_id) = 0
+              and to_school_id is not null
+            when 'transferred' then num_nonnulls(from_class_id, to_class_id) = 0
+              and from_school_id <> to_school_id and from_wear = to_wear
+            when 'handed_out' then from_class_id is null and to_class_id is not null
+              and from_school_id = to_school_id and from_wear = to_wear
+            when 'returned' then from_class_id is not null and to_class_id is null
+              and from_school_id = to_school_id
+            else kind in ('worn_out', 'lost') and num_nonnulls(to_school_id, to_class_id) = 0
+              and from_school_id is not null
+          end) is true) not valid
+        """,
+    ).ignorable(),
+    db.step("validate_movement_ends", "alter table movement validate constraint ends_fit_kind")
+      .ignorable(),
   ]
 }

@@ -152,6 +152,67 @@ test "a record is only taken along with the very change that it describes" {
   })
 }
 
+// Adds a record of one copy, and leaves the counts alone. Each end is a school, a class and a wear.
+fn record_only(kind: Str, from: End, to: End) -> Text {
+  try_sql([
+    """
+      insert into movement (
+        kind, edition_id, copies, recorded_by,
+        from_school_id, from_class_id, from_wear, to_school_id, to_class_id, to_wear)
+      values ({kind}, 1, 1, 1, {from.0}, {from.1}, {from.2}, {to.0}, {to.1}, {to.2})
+      """,
+  ])
+}
+
+type End = (Int?, Int?, Wear?)
+
+test "a record's ends have to fit its kind, so a loan is never transferred" {
+  with_server(() => {
+    set_up()
+    ends: List<(Str, End)> = [
+      ("outside", (none, none, none)),
+      ("shelf", (1, none, :good)),
+      ("worn shelf", (1, none, :fair)),
+      ("other shelf", (2, none, :good)),
+      ("loan", (1, 1, :good)),
+      ("no wear", (1, none, none)),
+      ("no school", (none, 1, none)),
+    ]
+
+    // One that fits gets as far as the check of the counts.
+    var fitting = List<Text>()
+    for kind in Kind.all.map(it => it.name) + ["borrowed"] {
+      for (from_name, from) in ends {
+        for (to_name, to) in ends {
+          code = record_only(kind, from, to)
+          if code == scene.breaks_check { continue }
+          expect code == breaks_ledger
+          fitting.push("{kind}: {from_name} to {to_name}")
+        }
+      }
+    }
+
+    expect fitting == [
+      "received: outside to shelf",
+      "received: outside to worn shelf",
+      "received: outside to other shelf",
+      "transferred: shelf to other shelf",
+      "transferred: other shelf to shelf",
+      "handed_out: shelf to loan",
+      "returned: loan to shelf",
+      "returned: loan to worn shelf",
+      "worn_out: shelf to outside",
+      "worn_out: worn shelf to outside",
+      "worn_out: other shelf to outside",
+      "worn_out: loan to outside",
+      "lost: shelf to outside",
+      "lost: worn shelf to outside",
+      "lost: other shelf to outside",
+      "lost: loan to outside",
+    ]
+  })
+}
+
 test "the server only starts on an older database if its counts match its ledger" {
   is_right = each(true, false)
   before = 10  // The steps before hold_counts_to_ledger.
