@@ -1,0 +1,166 @@
+// Runs a district beside a plain model of its books. The proofs begin at the rows that the queries
+// return, so this checks that those are the right rows, and that every valid record is accepted.
+import keys
+import random
+import server/scenarios { Reply }
+import ./scene { admin, books, with_server }
+import ./values { Wear }
+
+with scenarios
+with Keys, keys.KeyChecks = scene.fake_keys()
+
+// Title 1 has editions 1 and 2, and title 2 has 3 and 4.
+fn title_of(edition: Int) -> Int { (edition + 1) / 2 }
+
+data Class { id: Int, school: Int, edition: Int, year: Int }
+
+const students = 6
+
+// The model has an item for each copy. One that's on a shelf has no class.
+data Book { school: Int, edition: Int, wear: Wear, class: Class? = none }
+
+// A copy that left a class.
+data Outcome { class: Class, wear: Wear, is_returned: Bool }
+
+data Model { classes: List<Class>, books: List<Book> = [], outcomes: List<Outcome> = [] }
+
+fn set_up(edit rng: random.Rng) -> Model {
+  for name in ["North", "South"] { _ = scene.new_school(name) }
+  for name in ["Algebra", "Biology"] {
+    title = scene.new_title(name)
+    for number in [1, 2] { _ = scene.new_edition(title, number, in_print: number == 2) }
+  }
+
+  var classes = List<Class>()
+  for i, year in [2025, 2026, 2026, 2026, 2027, 2027, 2027] {
+    (school, edition) = (rng.between(1, 2), rng.between(1, 4))
+    id = scene.new_class("{i}", school, title_of(edition), year, students)
+    classes.push(Class { id, school, edition, year })
+  }
+
+  Model { classes }
+}
+
+// Makes a request of one of the six kinds, and sends it again with the same key.
+fn Model.take_step(edit self, edit rng: random.Rng, key: Str) {
+  (class, copies) = (@classes[rng.below(@classes.size)], rng.between(1, 4))
+  (wear, other_school) = ([Wear.good, :poor][rng.below(2)], 3 - class.school)
+  shelved = Book { school: class.school, edition: class.edition, wear }
+  lent = Book { ..shelved, class }
+  (at_school, in_class) = ("/schools/{class.school}", "/classes/{class.id}")
+  steps: List<(Text, Text, Book?, Book?)> = [
+    ("{at_school}/receipts", "", none, shelved),
+    ("{in_class}/handouts", "", shelved, lent),
+    ("{in_class}/returns", `"wear_now":"poor"`, lent, Book { ..shelved, wear: :poor }),
+    ("{in_class}/write-offs", `"reason":"lost"`, lent, none),
+    ("{at_school}/write-offs", `"reason":"worn_out"`, shelved, none),
+    (
+      "{at_school}/transfers",
+      "\"to_school_id\":{other_school}",
+      shelved,
+      Book { ..shelved, school: other_school },
+    ),
+  ]
+
+  // Receipts and hand-outs are likelier, so that there's something for the others to take.
+  (path, more, from, to) = steps[[0, 0, 0, 1, 1, 1, 2, 2, 3, 4, 5][rng.below(11)]]
+  (client, body) =
+    (admin().with_header("idempotency-key", key), books(class.edition, copies, wear.name, more))
+  (first, again) = (client.post(path, body), client.post(path, body))
+  is_valid = from is none or @books.count(book => book == from) >= copies
+  expect first.status() == (if is_valid { 201 } else { 409 }) and again.status() == first.status()
+  if not is_valid { return }
+
+  for _ in 0..copies {
+    if from is some(book) {
+      _ = @books.remove(@books.find(book) else panic("it was counted"))
+    }
+
+    if to is some(book) { @books.push(book) }
+    if from == lent {
+      @outcomes.push(Outcome { class, wear, is_returned: to is not none })
+    }
+  }
+}
+
+fn Model.held_by(self, class: Class) -> Int { @books.count(book => book.class == class) }
+
+fn Model.rate(self, title: Int, wear: Wear) -> Int {
+  past = @outcomes.filter(it => {
+    title_of(it.class.edition) == title and it.wear == wear and @held_by(it.class) == 0
+  })
+
+  guess = [970, 920, 800, 500][Int(wear)]
+  (100 * guess + 1000 * past.count(it => it.is_returned)) / (100 + past.size)
+}
+
+// For each school and edition that has books: those on the shelf, on loan and expected back.
+fn Model.stock(self, title: Int) -> List<List<Int>> {
+  var lines = List<List<Int>>()
+  for school in [1, 2] {
+    for edition in [2 * title - 1, 2 * title] {
+      here = @books.filter(book => book.school == school and book.edition == edition)
+      due = here.filter(book => book.class?.year == 2026)
+      shelved = here.count(book => book.class is none)
+      expected = due.sum(book => @rate(title, book.wear)) / 1000
+      if not here.is_empty() {
+        lines.push([school, edition, shelved, here.size - shelved, expected])
+      }
+    }
+  }
+
+  lines
+}
+
+fn numbers(reply: Reply, list: Str, fields: [Str]) -> List<List<Int>> {
+  List.filled_by(
+    reply.int_at("{list}.size"),
+    i => fields.map(it => reply.int_at("{list}.{i}.{it}")),
+  )
+}
+
+fn Model.check_title(self, title: Int) {
+  forecast = admin().get("/titles/{title}/forecasts/2027")
+  counts: List<Str> = ["school_id", "edition_id", "on_shelf", "on_loan", "expected_back"]
+  expect numbers(forecast, "stock", counts).sorted() == @stock(title)
+  expect numbers(forecast, "return_rates", ["usable_per_thousand"])
+    == Wear.all.map(wear => List.filled(1, @rate(title, wear)))
+
+  plan = admin().get("/plans/2027?title_id={title}")
+  classes = @classes.filter(class => class.year == 2027 and title_of(class.edition) == title)
+  if classes.is_empty() {
+    expect plan.json_at("titles") == "[]"
+    return
+  }
+
+  sizes: List<Str> = ["class_id", "school_id", "students", "in_hand", "edition_id"]
+  planned = numbers(plan, "titles.0.classes", sizes).sorted()
+  expect planned.size == classes.size
+  for i, class in classes {
+    expect planned[i][..4] == [class.id, class.school, students, min(@held_by(class), students)]
+    expect @held_by(class) == 0 or planned[i][4] == class.edition
+  }
+
+  transfers = numbers(plan, "titles.0.transfers", ["from_school_id", "edition_id", "copies"])
+  for line in transfers {
+    shelved = @books.count(it => [it.school, it.edition] == line[..2] and it.class is none)
+    expect line[2] <= shelved
+  }
+}
+
+type Seed = u8 where it < 32
+
+test "forecasts and plans agree with a list of every copy, and a retry records nothing" (
+  seed: Seed,
+) {
+  set_time_limit(5m)
+  with_server(() => {
+    var rng = random.new(seed), model = set_up(edit rng)
+    for step in 1..=80 {
+      model.take_step(edit rng, "step {step}")
+      if step % 20 == 0 {
+        for title in [1, 2] { model.check_title(title) }
+      }
+    }
+  })
+}
