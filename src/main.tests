@@ -3,6 +3,7 @@ import keys
 import server/access_test { Customer }
 import server/request_search
 import server/scenarios
+import server/two_worlds
 import ./scene { admin, books, with_server }
 
 with scenarios
@@ -59,6 +60,44 @@ test "each route keeps schools apart, and the office's routes refuse a teacher" 
     :shared("GET /titles"),
     :shared("GET /editions"),
   ])
+}
+
+// Both worlds have the same number of records and classes, since ids count those (NOTES.md).
+test "nothing that a teacher is sent depends on another school's books or classes" {
+  set_time_limit(10m)
+  two_worlds.run(with_server, worlds => {
+    (north, south) = (scene.new_school("North"), scene.new_school("South"))
+    title = scene.new_title("Algebra")
+    for number in [1, 2] { _ = scene.new_edition(title, number) }
+    (ann, bo) = (scene.new_teacher("ann", north), scene.new_teacher("bo", south))
+    scene.lend(south, scene.new_class("7A", south, title), 1, 5)
+
+    secret = worlds.secretly_either(
+      owner: ann,
+      outsiders: [bo, scenarios.anonymous()],
+      () => fill_class(north, title, name: "7A", edition: 1, copies: 20),
+      () => fill_class(north, title, name: "8B", edition: 2, copies: 3),
+    )
+
+    // Each of these would succeed in only one world, if it were allowed.
+    class = secret.int_at("to_class_id")
+    _ = bo.post("/classes/{class}/handouts", books(1, 10))
+    _ = bo.post("/classes/{class}/returns", books(1, 10, more: `"wear_now":"good"`))
+    for owner in ["/classes/{class}", "/schools/{north}"] {
+      _ = bo.post("{owner}/write-offs", books(1, 10, more: `"reason":"lost"`))
+    }
+
+    for list in ["/classes", "/shelves", "/loans", "/movements"] {
+      worlds.also_get(["{list}?limit=1", "{list}?school_id={north}", "{list}?class_id={class}"])
+    }
+  })
+}
+
+// Leaves as many copies on the shelf as it hands to a new class.
+fn fill_class(school: Int, title: Int, name: Str, edition: Int, copies: Int) -> scenarios.Reply {
+  class = scene.new_class(name, school, title, students: copies)
+  scene.receive(school, edition, copies * 2)
+  admin().post("/classes/{class}/handouts", books(edition, copies))
 }
 
 test "no request makes the server fail" (seed: request_search.Seed) {
