@@ -48,7 +48,6 @@ pub fn expected_back(loans: [Due]) -> Size {
     }
   } by {
     sum_le(loans, loan => least * loan.copies, loan => loan.copies * loan.rate)
-    sum_scaled(loans, least, loan => loan.copies, loan => least * loan.copies)
   }
 
   loans.sum(loan => loan.copies * loan.rate) / 1000
