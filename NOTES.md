@@ -11,6 +11,11 @@
 - **How many books come back usable?** The starting rates are guesses: 97% of those handed out new,
   92% of good, 80% of fair and 50% of poor. A plan adds no margin, and may send a school's shelf away
   while its own classes count on returns. Make it again once they're in.
+- **Is a plan that costs more ever better?** It's taken to be, if fewer students go without a book. A
+  school may then give its out-of-print copies to a class that's tied to them, and buy new ones. The
+  savings can be negative, so read them beside `short` and `short_alone`.
+- **May a teacher tell how busy other schools are?** Records and classes are numbered across the
+  district, so the gaps in their ids show how many the others have added, though not what they hold.
 
 ## Rules that must always hold
 1. My class gets one edition, never a mix.
@@ -19,7 +24,7 @@
 3. A book that's still on loan is never on a transfer list, and is never transferred.
 4. We're never told to buy an edition that's out of print.
 5. Trading never leaves the district worse off than each school buying alone, as long as the plan is
-   free to choose the editions.
+   free to choose the editions. Fewer students without a book counts as better, even if it costs more.
 6. No book appears or vanishes without a record, and nothing is recorded twice by a retry that
    has an idempotency key.
 7. A teacher sees and changes only the books and classes of their own school.
@@ -45,6 +50,6 @@
   data has changed.
 - A school buying alone picks its own best editions, apart from books that are already handed out. So
   the savings are those still to be made from today's counts, and are negative if the assigned editions
-  cost more than that.
+  cost more than that, or if trading spends more to leave fewer students short.
 - Money is in one currency, with two places. A price is at most 10,000, a class has at most 10,000
   students, and one request records at most 100,000 copies.

@@ -75,24 +75,62 @@ best choice, for the district or for a school alone. A plan for 50,000 classes i
 
 ## What's proved, and what's tested
 
-Proved of each title's plan, for any counts and whichever editions the search picks (the claims are
-at the top of `make`, in src/planning/plan.stet):
-- Each class has one edition, and keeps one that it was given. Each student has a copy or is counted
-  as short, and a class is only short if its edition is out of print.
+The numbers are those of the rules in NOTES.md.
+
+### Proved
+
+These hold for any counts, and whichever editions the search picks. They're about calls that return.
+
+Of each title's plan (`make`, in src/planning/plan.stet):
+- Each class has one edition, and keeps one that it was given (1). Each student has a copy or is
+  counted as short, and a class is only short if its edition is out of print (2).
 - No copy is promised twice, and the transfers and purchases bring each school just what its classes
-  were promised.
-- A school is never asked to send more than is on its shelf, so nothing that's on loan.
-- Only editions that are in print are bought, at their listed price.
+  were promised (2).
+- A school is never asked to send more than is on its shelf (3), to send to itself, or to send an
+  edition that one of its own classes then buys, lacks or gets by transfer.
+- Only editions that are in print are bought, at their listed price (4).
 - No class buys or goes short while a copy of its edition is unused, at its school or on any shelf.
 
-It's also proved that the estimate never expects more copies back than the loans that it's given.
+Of the savings (`make` and `totals`, and `report` in src/plans.stet):
+- The schools alone serve the same students from their own books, with no transfer. They keep the
+  editions that they've handed out, buy only in print at the listed price, and never buy or go short
+  while a copy of that edition is unused at the school.
+- The report has each title's own plan. Its costs and shortages are the exact sums over those plans,
+  and the savings are the cost alone less the cost together.
+- If the only classes with a fixed edition are those that hold books or have no students, trading
+  leaves fewer students short than the schools alone, or as many and costs no more (5). That holds
+  for each title, and for the year's totals if it's so of every title. The search's choice is checked
+  on every call, and if it were worse the plan would trade on the schools' own editions, which is
+  proved to be no worse.
 
-The database checks on every write that a class holds only one edition, and that no count is negative.
+Of the counts that a plan starts from (`tally` in src/forecast.stet, and src/planning/returns.stet):
+- A school's shelf count is the sum of its shelf rows, and no loan adds to it (3).
+- It expects back only its own loans of the previous year, each at the rate for its wear, with the sum
+  rounded down. That's never more than those loans.
+- A rate lies between the starting guess and the title's history, to within a thousandth.
 
-Only tested:
-- Reading a plan's counts from the database, adding up its savings, and writing the reply.
-- That a plan is always made, that the search chooses well, and that a plan which is free to choose
-  is no worse than each school alone. Small cases are compared with trying every choice.
-- That the counts match the ledger under overlapping requests, that books on loan can't be
-  transferred, and that a retry with a key records nothing twice.
-- That a teacher reaches only their own school.
+The proofs begin at the rows that the queries return, and end at the report before it's written as JSON.
+
+### Checked by the database at each commit
+
+These cover every route, and any other program that doesn't turn the checks off. A test tries to
+break each.
+- A class holds only one edition (1), and no count is negative.
+- Each count of a shelf or a loan changes by just what the new records say, and no record is edited or
+  removed (6). The counts are compared with the whole ledger once, when that check is installed. If
+  one differs, the server doesn't start, and Postgres's log names the pile.
+- Books only appear by a receipt and leave by a write-off (6), and a transfer only goes from one
+  school's shelf to another's (3).
+
+### Only tested
+
+- That the queries give a plan the right classes, editions, shelves, loans and history, that a valid
+  record is accepted, and that a retry with a key records nothing twice (6). The server is compared
+  with a list of every copy, and requests are also sent at the same time.
+- That the search chooses well, for the district and for each school alone. A poor choice for a school
+  alone would overstate the savings. It's compared with trying every choice, for ten free classes with
+  three editions at three schools.
+- That a plan is always made, how a rate weighs the guess against the history, the reply's JSON, and
+  saving a plan's assignments.
+- That a teacher reaches only their own school, and that no reply to them depends on what another
+  school's records or classes hold (7).

@@ -1,4 +1,5 @@
-// The record of every book that arrives, moves or leaves. Counts change only through `record`.
+// The record of every book that arrives, moves or leaves. Counts change only through `record`,
+// and the database refuses a commit in which they differ from it (hold_counts_to_ledger.sql).
 import error
 import json { Json }
 import sql { Row }

@@ -83,7 +83,8 @@ fn five_arrive() -> sql.Statement {
 
 fn class_loses_ten() -> sql.Statement {
   """
-    insert into movement (kind, edition_id, copies, from_school_id, from_class_id, from_wear, recorded_by)
+    insert into movement (
+      kind, edition_id, copies, from_school_id, from_class_id, from_wear, recorded_by)
     values ('lost', 1, 10, 1, 1, 'good', 1)
     """
 }

@@ -125,14 +125,16 @@ fn record_new_loan() -> sql.Statement {
       where loan.wear = 'new' and (shelf.edition_id, shelf.wear) = (loan.edition_id, loan.wear)
       returning loan.*)
     insert into movement (
-      kind, edition_id, copies, from_school_id, from_wear, to_school_id, to_class_id, to_wear, recorded_by)
+      kind, edition_id, copies, from_school_id, from_wear,
+      to_school_id, to_class_id, to_wear, recorded_by)
     select 'handed_out', edition_id, copies, 1, wear, 1, class_id, wear, 1 from taken
     """
 }
 
 fn record_overdrafts() -> sql.Statement {
   """
-    insert into movement (kind, edition_id, copies, from_school_id, from_class_id, from_wear, recorded_by)
+    insert into movement (
+      kind, edition_id, copies, from_school_id, from_class_id, from_wear, recorded_by)
     select 'lost', 1, 21, 1, null, wear, 1 from shelf where copies < 0
     union all select 'lost', 1, 11, 1, class_id, wear, 1 from loan where copies < 0
     """

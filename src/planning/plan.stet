@@ -15,6 +15,7 @@ pub data Problem { editions: List<Edition>, books: Stock, requests: List<Request
 pub data Plan { together: Supply, alone: Supply }
 
 pub fn make(problem: Problem) -> Plan {
+  // Each class has one edition, and each of its students has a copy or is counted as short.
   claim serves(result.together, problem)
   claim every i, request in problem.requests { keeps_edition(result.together.classes[i], request) }
   claim supply.wastes_nothing(result.together, problem.books)
@@ -34,6 +35,7 @@ pub fn make(problem: Problem) -> Plan {
     request.need.in_hand == 0 or keeps_edition(result.alone.classes[i], request)
   }
 
+  // Only an edition that the office assigned can leave the district worse off for trading.
   claim if problem.is_free_to_choose() { is_no_worse(result) }
 
   picks_alone = choose_alone(problem)

@@ -31,6 +31,18 @@ test "an edition that the office fixed badly shows as a loss" {
   expect totals([make(problem)]).savings == -1500
 }
 
+// School 2's class gives up its free copies to one that could get no others.
+test "a free plan may cost more than the schools alone, to leave fewer students short" {
+  plan = make(Problem {
+    editions: [in_print(2), out_of_print(1)],
+    books: Map.of_pairs([pile(1, 1, 10), pile(2, 1, 30)]),
+    requests: [Request { need: need(1, 1, 41, 1), edition_id: EditionId(1) }, free(need(2, 2, 30))],
+  })
+
+  expect totals([plan])
+    == Totals { cost: 1500, cost_alone: 0, savings: -1500, short: 0, short_alone: 30 }
+}
+
 test "picks that do worse than the schools alone give way to theirs, which still trade" {
   problem = split_district([in_print(3, 100), in_print(2), out_of_print(1)])
   alone = choose_alone(problem)
