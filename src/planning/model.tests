@@ -1,6 +1,5 @@
 // Finds the best editions by trying every choice. It shares no code with the search or the lists,
 // and is quick enough for ten classes, which have 59,049 choices.
-import arrays
 import random
 import ./samples { Sample, SampleClass, SampleOffer, SamplePile }
 
@@ -95,7 +94,9 @@ pub fn tight_sample(seed: u64, free: Size) -> Sample {
     is_fixed: i >= free,
   })
 
-  offers =
-    arrays.map([0; 3], _ => SampleOffer { price: rng.below(3), is_in_print: rng.below(2) == 0 })
-  Sample { offers, piles, classes }
+  Sample { offers: [any_offer(edit rng), any_offer(edit rng), any_offer(edit rng)], piles, classes }
+}
+
+fn any_offer(edit rng: random.Rng) -> SampleOffer {
+  SampleOffer { price: rng.below(3), is_in_print: rng.below(2) == 0 }
 }
