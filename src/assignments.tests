@@ -1,5 +1,6 @@
 // Which classes a request to assign or free editions changes.
 import keys
+import random
 import server/scenarios { Reply }
 import ./scene { admin, new_class, new_edition, new_school, new_title, with_server }
 
@@ -87,6 +88,177 @@ test "a slip, or a title that doesn't exist, is refused and changes no class" {
     for (query, body, status) in refusals {
       expect send(verb, query, body).status() == status
       expect editions() == before
+    }
+  })
+}
+
+// ## Any request, beside a model
+
+// A value as it's written in an address and in JSON, and the id that it stands for.
+data Value { in_address: Text, in_body: Text, id: Int? = none }
+data Member { name: Text, value: Value }
+type Body = absent | object(List<Member>) | other(Text)
+data Request { verb: Verb, address: List<Member>, body: Body }
+
+const titles = 4  // The last has no classes.
+
+fn pick<T: Copy>(edit rng: random.Rng, choices: [T]) -> T { choices[rng.below(choices.size)] }
+
+// Most members name the title that's meant, so that a request seldom has more than one slip.
+fn draw_member(edit rng: random.Rng, meant: Int) -> Member {
+  names: List<Text> = ["titleid", "Title_id", "title_ids", "title_id[]", "school_id", "year", ""]
+  not_ids = [
+    Value { in_address: "", in_body: `""` },
+    Value { in_address: "null", in_body: "null" },
+    Value { in_address: "%20", in_body: `"1"` },
+    Value { in_address: "Algebra", in_body: `"Algebra"` },
+    Value { in_address: "1.5", in_body: "1.5" },
+    Value { in_address: "1,2", in_body: "[1,2]" },
+    Value { in_address: "1;title_id=2", in_body: "false" },
+    Value { in_address: "18446744073709551617", in_body: "18446744073709551617" },
+  ]
+
+  id = if rng.below(5) == 0 { rng.between(1, titles + 1) } else { meant }
+  value = Value { in_address: "{id}", in_body: "{id}", id }
+  match rng.below(8) {
+    0 => Member { name: pick(edit rng, names), value }
+    1 => Member { name: "title_id", value: pick(edit rng, not_ids) }
+    else => Member { name: "title_id", value }
+  }
+}
+
+fn draw_members(edit rng: random.Rng, meant: Int) -> List<Member> {
+  List.filled_by(pick(edit rng, [0, 0, 0, 1, 1, 1, 1, 2]), _ => draw_member(edit rng, meant))
+}
+
+fn draw_request(edit rng: random.Rng) -> Request {
+  not_objects: List<Text> = [
+    "[]",
+    "[1]",
+    "1",
+    "null",
+    `""`,
+    " ",
+    "title_id=1",
+    `{"title_id":1`,
+    `{}{"title_id":1}`,
+  ]
+  meant = rng.between(1, titles + 1)
+  body: Body = match rng.below(8) {
+    0 => :other(pick(edit rng, not_objects))
+    1 | 2 => :absent
+    else => :object(draw_members(edit rng, meant))
+  }
+
+  Request { verb: pick(edit rng, Verb.all), address: draw_members(edit rng, meant), body }
+}
+
+fn Request.query(self) -> Text {
+  if @address.is_empty() { return "" }
+  "?" + @address.map(it => "{it.name}={it.value.in_address}").join("&")
+}
+
+fn Request.body_text(self) -> Text {
+  match @body {
+    :absent => ""
+    :object(members) => "\{" + members.map(it => "\"{it.name}\":{it.value.in_body}").join(",") + "}"
+    :other(text) => text
+  }
+}
+
+type Meaning = refused(Int) | titles(List<Int>)
+
+fn Request.meaning(self) -> Meaning {
+  in_body: List<Member> = match @body {
+    :absent => []
+    :object(members) => members
+    :other(_) => return :refused(400)
+  }
+
+  members = @address + in_body
+  first = members.first() else return :titles(List.filled_by(titles, i => i + 1))
+  id = first.value.id else return :refused(400)
+  if @address.size > 1 or in_body.size > 1 { return :refused(400) }
+  if members.any(it => it.name != "title_id" or it.value.id != id) { return :refused(400) }
+  if id > titles { :refused(404) } else { :titles([id]) }
+}
+
+data Class { id: Int, title: Int, year: Int, holds_books: Bool }
+
+// Title t has editions 2t - 1 and 2t.
+fn draw_edition(edit rng: random.Rng, title: Int) -> Int { 2 * title - rng.below(2) }
+
+fn set_up_district(edit rng: random.Rng) -> List<Class> {
+  for name in ["North", "South"] { _ = new_school(name) }
+  for title in 1..=titles {
+    _ = new_title("Title {title}")
+    for number in [1, 2] { _ = new_edition(title, number, price: rng.between(40, 60)) }
+  }
+
+  List.filled_by(9, i => {
+    (school, title, year) = (rng.between(1, 2), 1 + i % 3, pick(edit rng, [2027, 2027, 2027, 2028]))
+    (id, holds_books) = (new_class("{i}", school, title, year), rng.below(5) == 0)
+    if holds_books { scene.lend(school, id, draw_edition(edit rng, title), 3) }
+    Class { id, title, year, holds_books }
+  })
+}
+
+// The edition that the whole year's plan gives each class.
+fn planned_editions() -> Map<Int, Int> {
+  plan = admin().get("/plans/2027")
+  var planned = Map<Int, Int>()
+  for title in 0..plan.int_at("titles.size") {
+    for i in 0..plan.int_at("titles.{title}.classes.size") {
+      class = "titles.{title}.classes.{i}"
+      planned[plan.int_at("{class}.class_id")] = plan.int_at("{class}.edition_id")
+    }
+  }
+
+  planned
+}
+
+fn check_request(request: Request, classes: [Class]) {
+  (meaning, planned) = (request.meaning(), planned_editions())
+  var expected = editions(), count = 0
+  for i, class in classes {
+    if meaning is :titles(meant) and meant.has(class.title) and class.year == 2027 {
+      if request.verb == :assign {
+        expected[i] = planned[class.id]
+        count += 1
+      } else if expected[i] is not none and not class.holds_books {
+        expected[i] = none
+        count += 1
+      }
+    }
+  }
+
+  reply = send(request.verb, request.query(), request.body_text())
+  expect editions() == expected
+  match meaning {
+    :refused(status) => expect reply.status() == status and not reply.text_at("error").is_empty()
+    :titles(_) => expect reply.status() == 200 and reply.int_at("classes") == count
+  }
+}
+
+type Seed = u8 where it < 16
+
+test "a request changes just the classes that it means, and none unless it's wholly understood" (
+  seed: Seed,
+) {
+  set_time_limit(5m)
+  with_server(() => {
+    var rng = random.new(seed)
+    classes = set_up_district(edit rng)
+    for _ in 0..50 {
+      // The office also sets and frees editions by hand, so either request has something to spoil.
+      for class in classes {
+        if not class.holds_books and rng.below(3) == 0 {
+          edition = draw_edition(edit rng, class.title)
+          set_edition(class.id, if rng.below(2) == 0 { edition } else { none })
+        }
+      }
+
+      check_request(draw_request(edit rng), classes)
     }
   })
 }
