@@ -28,6 +28,9 @@
 6. No book appears or vanishes without a record, and nothing is recorded twice by a retry that
    has an idempotency key.
 7. A teacher sees and changes only the books and classes of their own school.
+8. When I name a title to assign or free, no class of another title changes.
+9. A request to assign or free editions (`/plans/:year/assignments`) that isn't wholly understood is
+   refused, and changes nothing.
 
 ## Other rules
 - Any edition of a title will do for a class, at any wear short of worn out. Classes in one school may
@@ -48,6 +51,9 @@
   frees it.
 - Posting the assignments makes the plan again, so it differs from the one last shown only if the
   data has changed.
+- A request to assign or free editions gets 400 if it has `title_id` twice in the address, or twice in
+  the body, even if they agree. Any whole number counts as an id, so 0 gets 404. A `?` with no names
+  after it counts as nothing after the path.
 - A school buying alone picks its own best editions, apart from books that are already handed out. So
   the savings are those still to be made from today's counts, and are negative if the assigned editions
   cost more than that, or if trading spends more to leave fewer students short.

@@ -30,36 +30,50 @@ The plan moves South's 10 copies to North, and saves the 1500.00 that North woul
 ## Routes
 
 Every caller sends a bearer token. A write that's sent again with the same `idempotency-key` header
-is done once. Lists take `limit`, and `after` for the last page's `next`. Below, *books* stands for
-`edition_id`, `wear` (`new`, `good`, `fair` or `poor`) and `copies`.
+is done once. A body is a JSON object. Names in the address follow a `?`, as in `/classes?year=2027`,
+and are all optional. Lists also take `limit` there, and `after` for the last page's `next`. Below,
+*books* stands for `edition_id`, `wear` (`new`, `good`, `fair` or `poor`) and `copies`.
 
-| Teachers, for their own school, and the office | Body or filters |
-|-|-|
-| `POST /classes/:id/handouts` | books |
-| `POST /classes/:id/returns` | books, with the wear that they went out with, and `wear_now` |
-| `POST /classes/:id/write-offs`, `/schools/:id/write-offs` | books, and `reason`: `worn_out` or `lost` |
-| `GET /classes` | `school_id`, `title_id`, `year` |
-| `GET /shelves` | `school_id`, `edition_id` |
-| `GET /loans` | `school_id`, `class_id` |
-| `GET /movements` | Every record, with the newest first |
-| `GET /schools`, `/titles`, `/editions` | The whole district's. Editions take `title_id` |
+| Teachers, for their own school, and the office | In the body | In the address | Notes |
+|-|-|-|-|
+| `POST /classes/:id/handouts` | books | | |
+| `POST /classes/:id/returns` | books, `wear_now` | | `wear` is what they went out with |
+| `POST /classes/:id/write-offs`, `/schools/:id/write-offs` | books, `reason` | | The reason is `worn_out` or `lost` |
+| `GET /classes` | | `school_id`, `title_id`, `year` | |
+| `GET /shelves` | | `school_id`, `edition_id` | |
+| `GET /loans` | | `school_id`, `class_id` | |
+| `GET /movements` | | | Every record, with the newest first |
+| `GET /schools`, `/titles` | | | The whole district's |
+| `GET /editions` | | `title_id` | The whole district's |
 
-| The office | Body or filters |
-|-|-|
-| `POST /schools`, `/titles` | `name` |
-| `POST /editions` | `title_id`, `number`, `price`, `in_print` |
-| `PATCH /editions/:id` | `price`, `in_print` |
-| `GET`, `POST /accounts` | `name`, `role` (`teacher` or `office`), and a teacher's `school_id` |
-| `POST`, `DELETE /accounts/:id/token` | Issues a new token, or revokes it |
-| `POST /classes` | `school_id`, `title_id`, `year` (in which it begins), `name`, `students` |
-| `PATCH`, `DELETE /classes/:id` | `name`, `students`, `edition_id` (null lets the plan choose) |
-| `POST /schools/:id/receipts` | books that were counted, delivered or found |
-| `POST /schools/:id/transfers` | books, and `to_school_id` |
-| `GET /titles/:id/forecasts/:year` | The return rates, and what each school can expect back |
-| `GET /plans/:year` | `title_id` |
-| `POST`, `DELETE /plans/:year/assignments` | `title_id`. Gives the classes the plan's editions, or frees those that hold no books |
+| The office | In the body | In the address | Notes |
+|-|-|-|-|
+| `POST /schools`, `/titles` | `name` | | |
+| `POST /editions` | `title_id`, `number`, `price`, `in_print` | | |
+| `PATCH /editions/:id` | Any of `price`, `in_print` | | |
+| `GET /accounts` | | | |
+| `POST /accounts` | `name`, `role`, and a teacher's `school_id` | | The role is `teacher` or `office` |
+| `POST`, `DELETE /accounts/:id/token` | | | Issues a new token, or revokes it |
+| `POST /classes` | `school_id`, `title_id`, `year`, `name`, `students` | | The year is the one in which it begins |
+| `PATCH /classes/:id` | Any of `name`, `students`, `edition_id` | | A null edition lets the plan choose |
+| `DELETE /classes/:id` | | | |
+| `POST /schools/:id/receipts` | books | | Those that were counted, delivered or found |
+| `POST /schools/:id/transfers` | books, `to_school_id` | | |
+| `GET /titles/:id/forecasts/:year` | | | The return rates, and what each school can expect back |
+| `GET /plans/:year` | | `title_id` | |
+| `POST /plans/:year/assignments` | `title_id`, or nothing | `title_id` | Gives the classes the plan's editions |
+| `DELETE /plans/:year/assignments` | `title_id`, or nothing | `title_id` | Frees the classes that hold no books, even those set by hand |
 
 `GET /healthz` needs no token.
+
+To assign or free one title, put its `title_id` in the body, in the address, or in both if they agree.
+Only that title's classes change, and the reply counts only those. With nothing after the path, and no
+body or `{}`, every title is meant. These two requests change nothing if they're refused:
+- 400 for any other name in the body or the address, a `title_id` that's empty, null or not an id, two
+  that differ, or a body that isn't a JSON object.
+- 404 for a title that doesn't exist.
+
+The other routes ignore a name in the address that they don't take, and a body if they take none.
 
 ## A plan
 
@@ -130,7 +144,9 @@ break each.
 - That the search chooses well, for the district and for each school alone. A poor choice for a school
   alone would overstate the savings. It's compared with trying every choice, for ten free classes with
   three editions at three schools.
-- That a plan is always made, how a rate weighs the guess against the history, the reply's JSON, and
-  saving a plan's assignments.
+- That a plan is always made, how a rate weighs the guess against the history, and the reply's JSON.
+- That assigning or freeing editions changes only the title that's named (8), and nothing if the
+  request isn't wholly understood (9). Drawn addresses and bodies are compared with a model, which
+  gives every class's edition after each request.
 - That a teacher reaches only their own school, and that no reply to them depends on what another
   school's records or classes hold (7).

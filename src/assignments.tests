@@ -92,6 +92,38 @@ test "a slip, or a title that doesn't exist, is refused and changes no class" {
   })
 }
 
+test "a refusal says what's wrong" {
+  verb = each(Verb.all)
+  with_server(() => {
+    refusals: List<(Str, Str, Str)> = [
+      ("?titleid=1", "", "titleid: the address takes only title_id"),
+      ("?title_id=", "", "title_id: it has to be an integer"),
+      ("", `{"titleid":1}`, "titleid: isn't a known field"),
+      ("", `{"title_id":null}`, "title_id: is null"),
+      ("", `[1]`, "must be an object"),
+      ("?title_id=1", `{"title_id":2}`, "title_id in the address differs from the one in the body"),
+      ("", `{"title_id":99}`, "no such title"),
+    ]
+
+    for (query, body, words) in refusals {
+      expect send(verb, query, body).text_at("error").contains(words)
+    }
+  })
+}
+
+test "a teacher is refused, whatever the request says" {
+  verb = each(Verb.all)
+  with_server(() => {
+    set_up_two_titles(verb)
+    (teacher, before) = (scene.new_teacher("ann", 1), editions())
+    for body in [`{"title_id":1}`, `{"title_id":99}`, `{"titleid":1}`] {
+      expect teacher.call(verb.method, "/plans/2027/assignments", body).status() == 403
+    }
+
+    expect editions() == before
+  })
+}
+
 // ## Any request, beside a model
 
 // A value as it's written in an address and in JSON, and the id that it stands for.

@@ -11,6 +11,7 @@ import ./catalog { Title }
 import ./forecast
 import ./planning/plan { Plan, Problem, Request, Totals }
 import ./planning/supply { Allotment, Edition, Need, Purchase, Transfer, cents_spent, copies_short }
+import ./scope
 import ./values { Students, Year }
 
 pub fn add_routes(edit router: http.Router<Text>) {
@@ -94,8 +95,11 @@ fn propose(
   take _: http.CallKey,
   request: http.Request,
   year: Year,
-  filter: Filter,
+  address: scope.InAddress,
+  raw_body: http.Body,
+  body: http.Later<scope.InBody>,
 ) -> Proposal {
+  filter = Filter { title_id: scope.named_title(request, address, raw_body, body) }
   var proposal = Proposal()
   for title in show_plan(office, request, year, filter).titles {
     for class in title.classes {
@@ -128,7 +132,16 @@ fn assign(office: Office, edit tx: Tx, proposal: Proposal) -> Changed {
 }
 
 // Lets the next plan choose afresh, except for the classes that hold books.
-fn release(office: Office, edit tx: Tx, year: Year, filter: Filter) -> Changed {
+fn release(
+  office: Office,
+  edit tx: Tx,
+  request: http.Request,
+  year: Year,
+  address: scope.InAddress,
+  raw_body: http.Body,
+  body: http.Later<scope.InBody>,
+) -> Changed {
+  filter = Filter { title_id: scope.named_title(request, address, raw_body, body) }
   rows = classes_of(edit tx, office, year, filter)
   classes = tx.execute_and_count("""
     update {rows} set edition_id = null where edition_id is not null
