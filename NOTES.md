@@ -1,21 +1,7 @@
 # Notes
 
 ## Open questions
-- **May a class hold two editions today?** The spec says that every class receives one, so a second
-  edition is refused at hand-out. A room that already mixes editions is entered as one class for each.
-- **May a plan count on books that are still on loan?** It counts on the estimated returns, but only
-  at the school that lent them. So a plan made in spring can ask for more purchases than one made
-  once the books are back. Order late.
-- **What does a transfer cost?** The spec gives no figure, so it's taken to be free. A plan will move
-  many books to save buying one.
-- **How many books come back usable?** The starting rates are guesses: 97% of those handed out new,
-  92% of good, 80% of fair and 50% of poor. A plan adds no margin, and may send a school's shelf away
-  while its own classes count on returns. Make it again once they're in.
-- **Is a plan that costs more ever better?** It's taken to be, if fewer students go without a book. A
-  school may then give its out-of-print copies to a class that's tied to them, and buy new ones. The
-  savings can be negative, so read them beside `short` and `short_alone`.
-- **May a teacher tell how busy other schools are?** Records and classes are numbered across the
-  district, so the gaps in their ids show how many the others have added, though not what they hold.
+None.
 
 ## Rules that must always hold
 1. My class gets one edition, never a mix.
@@ -35,6 +21,7 @@
 ## Other rules
 - Any edition of a title will do for a class, at any wear short of worn out. Classes in one school may
   get different editions.
+- A second edition is refused at hand-out. A room that mixes editions is entered as one class for each.
 - Books are counted in piles, and lent to a class. No student or single copy is recorded.
 - Any teacher may record for any class at their school.
 - A class's first hand-out fixes its edition. Only the office can change it, and only while the class
@@ -42,9 +29,17 @@
 - A class may be handed more copies than it has students. The spares stay on loan.
 - A class can't be entered until its title has an edition, or deleted once it has been handed books.
 - A record is never edited. A mistake is put right by another, such as a return or a receipt.
+- The starting return rates are 97% of the books handed out new, 92% of good, 80% of fair and 50% of
+  poor. A plan adds no margin, and may send a school's shelf away while its own classes count on
+  returns.
 - A title's return rates blend the starting guess, which counts as 100 loans, with the history of its
   classes that have no books left on loan. The estimate is rounded down for each school and edition.
 - Only loans to the previous year's classes are expected back. Older ones aren't counted on.
+- Expected returns count only at the school that lent them. So a plan made in spring can ask for more
+  purchases than one made once the books are back.
+- Transfers cost nothing, so a plan will move many books to save buying one.
+- Fewer students without a book is better, even if it costs more. A school may give its out-of-print
+  copies to a class that's tied to them, and buy new ones.
 - If there are too few copies, a school's own classes come first, and then the schools and classes
   that were entered earliest.
 - A class keeps an assigned edition that goes out of print, and is reported short, until the office
@@ -57,5 +52,7 @@
 - A school buying alone picks its own best editions, apart from books that are already handed out. So
   the savings are those still to be made from today's counts, and are negative if the assigned editions
   cost more than that, or if trading spends more to leave fewer students short.
+- Records and classes are numbered across the district. Gaps in their ids may show a teacher how busy
+  other schools are, though not what they hold.
 - Money is in one currency, with two places. A price is at most 10,000, a class has at most 10,000
   students, and one request records at most 100,000 copies.
