@@ -38,10 +38,10 @@ def post_all(requests):
         return list(pool.map(lambda request: call("POST", *request), requests))
 
 
-def timed(method, path):
+def timed(method, path, body=None):
     began = time.monotonic()
     with ThreadPoolExecutor(1) as pool:  # A new thread has a connection that hasn't been left idle.
-        reply = pool.submit(call, method, path).result()
+        reply = pool.submit(call, method, path, body).result()
     print(f"{method} {path} took {time.monotonic() - began:.2f} s")
     return reply
 
@@ -116,6 +116,13 @@ def carry_out(plan):
     assert after["totals"]["short"] == plan["totals"]["short"]
 
 
+def free_and_assign_again(title_id):
+    of_title = SCHOOLS * CLASSES
+    for method in ("DELETE", "POST"):
+        assert timed(method, "/plans/2027/assignments", dict(title_id=title_id))["classes"] == of_title
+    assert timed("DELETE", "/plans/2027/assignments")["classes"] == TITLES * of_title
+
+
 def wait_until_ready():
     for _ in range(600):
         try:
@@ -135,6 +142,7 @@ with open("server.log", "w") as log:
         print(plan["totals"])
         check_rules(plan, editions, shelves)
         carry_out(plan)
+        free_and_assign_again(plan["titles"][0]["title"]["id"])
     finally:
         server.terminate()
         server.wait()
