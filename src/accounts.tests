@@ -1,4 +1,5 @@
 import keys
+import tasks
 import server/scenarios
 import ./scene { admin, named, new_school, new_teacher, with_server }
 
@@ -33,5 +34,22 @@ test "a teacher has a school, and the office has none" {
     expect admin().post("/accounts", `{"name":"a","role":"teacher","school_id":9}`).status() == 404
     expect admin().post("/accounts", `{"name":"a","role":"office","school_id":1}`).status() == 400
     expect admin().post("/accounts", `{"name":"a","role":"office"}`).status() == 201
+  })
+}
+
+test "a clerk whose token is revoked can't finish a request for a new one" {
+  with_server(() => {
+    id = admin().post("/accounts", `{"name":"clerk","role":"office"}`).int_at("id")
+    path = "/accounts/{id}/token"
+    clerk = scene.with_token("clerk", admin().post(path, "").text_at("token"))
+    (slow, revoked) = tasks.all(
+      () => clerk.with_slow_body(1s).post(path, "\{  }"),
+      () => {
+        scenarios.wait(500ms)
+        admin().delete(path)
+      },
+    )
+
+    expect revoked.status() == 204 and slow.status() == 401
   })
 }
