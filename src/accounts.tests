@@ -1,7 +1,8 @@
 import keys
 import tasks
 import server/scenarios
-import ./scene { admin, named, new_school, new_teacher, with_server }
+import server/test_db
+import ./scene { admin, books, named, new_school, new_teacher, with_server }
 
 with scenarios
 with Keys, keys.KeyChecks = scene.fake_keys()
@@ -51,5 +52,90 @@ test "a clerk whose token is revoked can't finish a request for a new one" {
     )
 
     expect revoked.status() == 204 and slow.status() == 401
+  })
+}
+
+// Every route that writes, with a request that works once `set_up_writes` has run. A teacher
+// may send the first four.
+fn writes() -> List<(Text, Text, Text)> {
+  lost = books(1, 1, more: `"reason":"lost"`)
+  [
+    ("POST", "/classes/1/handouts", books(1, 1)),
+    ("POST", "/classes/1/returns", books(1, 1, more: `"wear_now":"fair"`)),
+    ("POST", "/classes/1/write-offs", lost),
+    ("POST", "/schools/1/write-offs", lost),
+    ("POST", "/schools", named("East")),
+    ("POST", "/titles", named("Biology")),
+    ("POST", "/editions", `{"title_id":1,"number":2,"price":50,"in_print":true}`),
+    ("PATCH", "/editions/1", `{"in_print":false}`),
+    ("POST", "/accounts", `{"name":"friend","role":"office"}`),
+    ("POST", "/accounts/2/token", `{  }`),
+    ("DELETE", "/accounts/2/token", `{  }`),
+    ("POST", "/classes", scene.class_body("7C", 1, 1, 2027, 30)),
+    ("PATCH", "/classes/1", `{"students":20}`),
+    ("POST", "/schools/1/receipts", books(1, 1)),
+    ("POST", "/schools/1/transfers", books(1, 1, more: `"to_school_id":2`)),
+    ("POST", "/plans/2027/assignments", `{"title_id":1}`),
+    ("DELETE", "/plans/2027/assignments", `{"title_id":1}`),
+    ("DELETE", "/classes/2", `{  }`),
+  ]
+}
+
+// Account 2 is a teacher's, and 3 is a clerk's.
+fn set_up_writes() {
+  (north, _, title) = (new_school("North"), new_school("South"), scene.new_title("Algebra"))
+  _ = (new_teacher("ann", north), scene.new_edition(title, 1))
+  _ = admin().post("/accounts", `{"name":"clerk","role":"office"}`)
+  for name in ["7A", "7B"] { _ = scene.new_class(name, north, title) }
+  scene.lend(north, 1, 1, 10)
+  scene.receive(north, 1, 10)
+}
+
+fn saved_rows() -> List<List<Text?>> {
+  test_db.rows("""
+    select account::text from account union all select school::text from school
+    union all select title::text from title union all select edition::text from edition
+    union all select class::text from class union all select movement::text from movement
+    order by 1
+    """)
+}
+
+fn new_token(account: Int) -> scenarios.TestClient {
+  scene.with_token("user", admin().post("/accounts/{account}/token", "").text_at("token"))
+}
+
+test "a write that's under way saves nothing once its token is revoked or replaced" {
+  (ending, is_teacher) = (each("DELETE", "POST"), each(true, false))
+  with_server(() => {
+    set_up_writes()
+    (account, allowed) = if is_teacher { (2, 4) } else { (3, writes().size) }
+    for (method, path, body) in writes()[..allowed] {
+      user = new_token(account).with_slow_body(1s)
+      (slow, before) = tasks.all(
+        () => user.call(method, path, body),
+        () => {
+          scenarios.wait(500ms)
+          _ = admin().call(ending, "/accounts/{account}/token", "")
+          saved_rows()
+        },
+      )
+
+      expect slow.status() == 401 and saved_rows() == before
+
+      // It's only the token that was wrong.
+      expect new_token(account).with_slow_body(1s).call(method, path, body).status() < 300
+    }
+  })
+}
+
+test "a retry with a new token is still a retry" {
+  with_server(() => {
+    set_up_writes()
+    for _ in 0..2 {
+      ann = new_token(2).with_header("idempotency-key", "k")
+      expect ann.post("/classes/1/handouts", books(1, 5)).status() == 201
+    }
+
+    expect scene.piles("/loans") == ["15 good"]
   })
 }
