@@ -17,6 +17,8 @@ None.
 8. When I name a title to assign or free, no class of another title changes.
 9. A request to assign or free editions (`/plans/:year/assignments`) that isn't wholly understood is
    refused, and changes nothing.
+10. Once I've revoked or replaced a token, it can't start a write, or finish one that was waiting for
+    its body or for a plan.
 
 ## Other rules
 - Any edition of a title will do for a class, at any wear short of worn out. Classes in one school may

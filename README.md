@@ -150,3 +150,5 @@ break each.
   gives every class's edition after each request.
 - That a teacher reaches only their own school, and that no reply to them depends on what another
   school's records or classes hold (7).
+- That a write saves nothing if its token ends while its body arrives (10). Each route is tried. The
+  token is checked in the write's transaction, so only one that's already in that can still finish.

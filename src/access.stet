@@ -21,24 +21,32 @@ pub Role is Json
 pub Role is Row
 
 // The first migration adds this account, which is in the office.
-const admin_id: Str = "1"
+const admin_id = 1
+
+// Whose token a request came with. The admin's is a setting, so it has no hash. Every other is
+// stored, as its hash.
+pub type Bearer { account_id: Int, token_hash: List<u8>? }
+
+fn Bearer.account(self) -> Text { "{@account_id}" }
 
 data TokenOwner is Row { id: Int, role: Role }
 
-// The admin's token is a setting. Every other is stored, as its hash.
-pub fn sign_in(request: http.SignInRequest, admin_token: keys.Key) -> auth.SignIn<Text> {
+pub fn sign_in(request: http.SignInRequest, admin_token: keys.Key) -> auth.SignIn<Bearer> {
   proof = auth.verify_key("ADMIN_TOKEN", request.bearer(), admin_token) catch e {
     return auth.key_unavailable(e)
   }
 
   if proof is not none {
-    return auth.by_proof_lookup(proof, _ => :found(copy admin_id, Int(Role.office)))
+    admin = Bearer { account_id: admin_id, token_hash: none }
+    return auth.by_proof_lookup_with_id(proof, _ => :found(admin, Int(Role.office)), Bearer.account)
   }
 
-  auth.by_hash(request.bearer(), hash => {
-    owner = Accounts.whole().find_by_token<TokenOwner>("token_hash", hash) else return :unknown
-    :found("{owner.id}", Int(owner.role))
-  })
+  auth.by_hash_with_id(request.bearer(), find_bearer, Bearer.account)
+}
+
+fn find_bearer(take hash: [u8; 32]) -> auth.LookupResult<Bearer> {
+  owner = Accounts.whole().find_by_token<TokenOwner>("token_hash", hash) else return :unknown
+  :found(Bearer { account_id: owner.id, token_hash: copy hash[..] }, Int(owner.role))
 }
 
 pub type Reach = district | school(SchoolId)
@@ -48,11 +56,17 @@ pub fn User.reaches(self, school_id: SchoolId) -> Bool {
   @reach == :district or @reach == :school(school_id)
 }
 
-data Posting is Row { id: Int, role: Role, school_id: SchoolId? }
+data Posting is Row { id: Int, role: Role, school_id: SchoolId?, token_hash: List<u8>? }
 
-fn find_user(edit tx: Tx, by: SignedIn<Text>) -> User {
+// `sign_in` ran when the headers arrived, and the token may have ended since, during a slow body or
+// a plan's search. So it's compared again here, in the request's own transaction.
+fn find_user(edit tx: Tx, by: SignedIn<Bearer>) -> User {
   account =
     tx.one<Posting>("select * from {Accounts.readable(by.owner())}") else fail error.forbidden()
+  if by.id.token_hash is some(hash) and account.token_hash != hash {
+    fail error.new(401, code: "token_revoked")
+  }
+
   reach: Reach = match account.role {
     :office => :district
     :teacher => :school(account.school_id else panic("a constraint gives each teacher a school"))
@@ -61,16 +75,16 @@ fn find_user(edit tx: Tx, by: SignedIn<Text>) -> User {
   User { id: account.id, reach }
 }
 
-pub User is verbs.Caller<Text> {
+pub User is verbs.Caller<Bearer> {
   checks = ["account"]
-  fn admit(take by: SignedIn<Text>, _given: (), edit tx: Tx) -> User { find_user(edit tx, by) }
+  fn admit(take by: SignedIn<Bearer>, _given: (), edit tx: Tx) -> User { find_user(edit tx, by) }
 }
 
-pub check Office { pub user: User, staff: Staff<Text> }
+pub check Office { pub user: User, staff: Staff<Bearer> }
 
-pub Office is verbs.Caller<Text> {
+pub Office is verbs.Caller<Bearer> {
   checks = ["account", "office"]
-  fn admit(take by: Staff<Text>, _given: (), edit tx: Tx) -> Office {
+  fn admit(take by: Staff<Bearer>, _given: (), edit tx: Tx) -> Office {
     Office { user: find_user(edit tx, http.caller_of_staff(by)), staff: by }
   }
 }

@@ -8,7 +8,7 @@ import server/verbs { Verbs }
 import ./access { EditionId, Office, TitleId, User }
 import ./values { EditionNumber, Name, Paging, Price }
 
-pub fn add_routes(edit router: http.Router<Text>) {
+pub fn add_routes(edit router: http.Router<access.Bearer>) {
   router.query("GET /titles", list_titles)
   router.change("POST /titles", add_title)
   router.query("GET /editions", list_editions)

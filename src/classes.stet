@@ -10,7 +10,7 @@ import ./catalog
 import ./schools
 import ./values { Name, Paging, Students, Year }
 
-pub fn add_routes(edit router: http.Router<Text>) {
+pub fn add_routes(edit router: http.Router<access.Bearer>) {
   router.query("GET /classes", list_classes)
   router.change("POST /classes", add_class)
   router.change("PATCH /classes/:id", change_class)

@@ -11,7 +11,7 @@ import ./planning/returns { Due, History, Rate }
 import ./planning/stock { Holding, Place, Stock }
 import ./values { Wear, Year }
 
-pub fn add_routes(edit router: http.Router<Text>) {
+pub fn add_routes(edit router: http.Router<access.Bearer>) {
   router.query("GET /titles/:id/forecasts/:year", show_forecast)
 }
 

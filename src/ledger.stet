@@ -10,7 +10,9 @@ import server/verbs { Verbs }
 import ./access { ClassId, EditionId, SchoolId, User }
 import ./values { Copies, Paging, Wear }
 
-pub fn add_routes(edit router: http.Router<Text>) { router.query("GET /movements", list_movements) }
+pub fn add_routes(edit router: http.Router<access.Bearer>) {
+  router.query("GET /movements", list_movements)
+}
 
 pub type Kind = received | transferred | handed_out | returned | worn_out | lost
 pub Kind is Json

@@ -9,7 +9,7 @@ import ./classes { Class }
 import ./ledger { Entry, Movement, Pile, Reason }
 import ./values { Copies, Paging, Wear }
 
-pub fn add_routes(edit router: http.Router<Text>) {
+pub fn add_routes(edit router: http.Router<access.Bearer>) {
   router.query("GET /loans", list_loans)
   router.change("POST /classes/:id/handouts", hand_out)
   router.change("POST /classes/:id/returns", take_back)

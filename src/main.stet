@@ -21,7 +21,7 @@ import ./plans
 import ./schools
 import ./shelves
 
-fn add_routes(edit router: http.Router<Text>) {
+fn add_routes(edit router: http.Router<access.Bearer>) {
   accounts.add_routes(edit router)
   schools.add_routes(edit router)
   catalog.add_routes(edit router)

@@ -14,7 +14,7 @@ import ./planning/supply { Allotment, Edition, Need, Purchase, Transfer, cents_s
 import ./scope
 import ./values { Students, Year }
 
-pub fn add_routes(edit router: http.Router<Text>) {
+pub fn add_routes(edit router: http.Router<access.Bearer>) {
   // The largest districts take some seconds of CPU time, which is more than other routes may use.
   router.with(http.Options { time_limit: 2m }, slow => {
     slow.read("GET /plans/:year", show_plan)

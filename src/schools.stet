@@ -8,7 +8,7 @@ import server/verbs { Verbs }
 import ./access { Office, SchoolId, User }
 import ./values { Name, Paging }
 
-pub fn add_routes(edit router: http.Router<Text>) {
+pub fn add_routes(edit router: http.Router<access.Bearer>) {
   router.query("GET /schools", list_schools)
   router.change("POST /schools", add_school)
 }

@@ -11,7 +11,7 @@ import ./ledger { Entry, Movement, Pile, Reason }
 import ./schools
 import ./values { Copies, Paging, Wear }
 
-pub fn add_routes(edit router: http.Router<Text>) {
+pub fn add_routes(edit router: http.Router<access.Bearer>) {
   router.query("GET /shelves", list_shelves)
   router.change("POST /schools/:id/receipts", receive)
   router.change("POST /schools/:id/write-offs", write_off)
