@@ -28,6 +28,13 @@ test "a teacher who has left can't sign in" {
   })
 }
 
+test "the office isn't told that the admin's token is revoked, since only its setting can end it" {
+  with_server(() => {
+    expect admin().delete("/accounts/1/token").status() == 409
+    expect admin().get("/accounts").status() == 200
+  })
+}
+
 test "a teacher has a school, and the office has none" {
   with_server(() => {
     _ = new_school("North")
