@@ -146,3 +146,27 @@ test "a retry with a new token is still a retry" {
     expect scene.piles("/loans") == ["15 good"]
   })
 }
+
+test "an account's last token ends just when the office is told that it has" {
+  (account, method) = (each(1, 2, 3), each("DELETE", "POST"))
+  with_server(() => {
+    set_up_writes()
+    last = if account == 1 { admin() } else { new_token(account) }
+    is_ended = admin().call(method, "/accounts/{account}/token", "").status() < 300
+    expect last.get("/schools").status() == if is_ended { 401 } else { 200 }
+    expect is_ended or account == 1
+  })
+}
+
+test "a token that an older build issued for the admin doesn't work, since it can't be revoked" {
+  with_server(() => {
+    set_up_writes()
+    clerk = new_token(3)
+    hash = test_db.rows("select token_hash::text from account where id = 3")[0][0]
+    expect scene.try_sql([
+      "update account set token_hash = null",
+      "update account set token_hash = {hash}::text::bytea where id = 1",
+    ]) == "saved"
+    expect clerk.get("/schools").status() == 401
+  })
+}
