@@ -53,7 +53,7 @@ and are all optional. Lists also take `limit` there, and `after` for the last pa
 | `PATCH /editions/:id` | Any of `price`, `in_print` | | |
 | `GET /accounts` | | | |
 | `POST /accounts` | `name`, `role`, and a teacher's `school_id` | | The role is `teacher` or `office` |
-| `POST`, `DELETE /accounts/:id/token` | | | Issues a new token, or revokes it |
+| `POST`, `DELETE /accounts/:id/token` | | | Issues a new token, or revokes it. The admin, account 1, gets 409: its only token is `ADMIN_TOKEN` |
 | `POST /classes` | `school_id`, `title_id`, `year`, `name`, `students` | | The year is the one in which it begins |
 | `PATCH /classes/:id` | Any of `name`, `students`, `edition_id` | | A null edition lets the plan choose |
 | `DELETE /classes/:id` | | | |

@@ -21,7 +21,7 @@ pub Role is Json
 pub Role is Row
 
 // The first migration adds this account, which is in the office.
-const admin_id = 1
+pub const admin_id = 1
 
 // Whose token a request came with. The admin's is a setting, so it has no hash. Every other is
 // stored, as its hash.
@@ -46,6 +46,7 @@ pub fn sign_in(request: http.SignInRequest, admin_token: keys.Key) -> auth.SignI
 
 fn find_bearer(take hash: [u8; 32]) -> auth.LookupResult<Bearer> {
   owner = Accounts.whole().find_by_token<TokenOwner>("token_hash", hash) else return :unknown
+  if owner.id == admin_id { return :unknown }  // An older build may have issued one.
   :found(Bearer { account_id: owner.id, token_hash: copy hash[..] }, Int(owner.role))
 }
 

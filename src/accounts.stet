@@ -43,6 +43,7 @@ fn add_account(office: Office, edit tx: Tx, new: NewAccount) -> Created<Added> {
 
 // The account's last token stops working.
 fn replace_token(office: Office, edit tx: Tx, id: Int) -> http.Response {
+  refuse_admin(id)
   token = auth.new_token()
   tx.must_change("update {access.accounts(office)} set token_hash = {token.hash} where id = {id}")
   http.json_with_token(201, "token", token)
@@ -50,5 +51,12 @@ fn replace_token(office: Office, edit tx: Tx, id: Int) -> http.Response {
 
 // This is for someone who has left. Their account stays, since the records name it.
 fn revoke_token(office: Office, edit tx: Tx, id: Int) {
+  refuse_admin(id)
   tx.must_change("update {access.accounts(office)} set token_hash = null where id = {id}")
+}
+
+fn refuse_admin(id: Int) {
+  if id == access.admin_id {
+    fail error.conflict("To end the admin's token, change ADMIN_TOKEN.", code: "admin_token")
+  }
 }
