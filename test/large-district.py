@@ -4,38 +4,18 @@
 SCHOOLS, TITLES, EDITIONS and CLASSES set the size. CLASSES is for each school and title.
 """
 import collections
-import http.client
-import json
 import os
 import random
-import subprocess
-import threading
 import time
 from concurrent.futures import ThreadPoolExecutor
+
+from api import books, call, post_all, running_server
 
 SCHOOLS = int(os.environ.get("SCHOOLS", 60))
 TITLES = int(os.environ.get("TITLES", 4))
 EDITIONS = int(os.environ.get("EDITIONS", 3))
 CLASSES = int(os.environ.get("CLASSES", 5))
-TOKEN = "a-token-for-this-script"
-local = threading.local()
 rng = random.Random(1)
-
-
-def call(method, path, body=None):
-    if not hasattr(local, "connection"):
-        local.connection = http.client.HTTPConnection("127.0.0.1", int(os.environ["PORT"]), 60)
-    headers = {"authorization": f"Bearer {TOKEN}", "content-type": "application/json"}
-    local.connection.request(method, path, body and json.dumps(body), headers)
-    reply = local.connection.getresponse()
-    text = reply.read()
-    assert reply.status in (200, 201), (method, path, body, reply.status, text)
-    return json.loads(text)
-
-
-def post_all(requests):
-    with ThreadPoolExecutor(8) as pool:
-        return list(pool.map(lambda request: call("POST", *request), requests))
 
 
 def timed(method, path, body=None):
@@ -44,10 +24,6 @@ def timed(method, path, body=None):
         reply = pool.submit(call, method, path, body).result()
     print(f"{method} {path} took {time.monotonic() - began:.2f} s")
     return reply
-
-
-def books(edition_id, copies, **more):
-    return dict(edition_id=edition_id, wear="good", copies=copies, **more)
 
 
 def enter_district():
@@ -123,26 +99,10 @@ def free_and_assign_again(title_id):
     assert timed("DELETE", "/plans/2027/assignments")["classes"] == TITLES * of_title
 
 
-def wait_until_ready():
-    for _ in range(600):
-        try:
-            return timed("GET", "/schools")
-        except ConnectionError:
-            time.sleep(0.1)
-    raise SystemExit("the server didn't start")
-
-
-with open("server.log", "w") as log:
-    settings = dict(os.environ, ADMIN_TOKEN=TOKEN)
-    server = subprocess.Popen([os.environ["PROGRAM"]], env=settings, stderr=log)
-    try:
-        wait_until_ready()
-        editions, shelves = enter_district()
-        plan = timed("GET", "/plans/2027")
-        print(plan["totals"])
-        check_rules(plan, editions, shelves)
-        carry_out(plan)
-        free_and_assign_again(plan["titles"][0]["title"]["id"])
-    finally:
-        server.terminate()
-        server.wait()
+with running_server():
+    editions, shelves = enter_district()
+    plan = timed("GET", "/plans/2027")
+    print(plan["totals"])
+    check_rules(plan, editions, shelves)
+    carry_out(plan)
+    free_and_assign_again(plan["titles"][0]["title"]["id"])
