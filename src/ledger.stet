@@ -51,17 +51,16 @@ pub data Entry is Json, Row {
 // Fails with 409 if the pile that the copies come from has too few.
 pub fn record(edit tx: Tx, user: User, movement: Movement) -> Created<Entry> {
   Movement { kind, edition_id, copies, from, to } = movement
+  var changes = List<(Pile, Change)>()
   if from is some(pile) {
-    match pile.class_id {
-      none => take_from_shelf(edit tx, user, edition_id, pile, copies)
-      some(_) => take_from_loan(edit tx, user, edition_id, pile, copies)
-    }
+    changes.push((pile, :leave(copies_left(edit tx, user, edition_id, pile, copies))))
   }
 
-  if to is some(pile) {
+  if to is some(pile) { changes.push((pile, :add(copies))) }
+  for (pile, change) in changes.sorted_by(((pile, _)) => pile.lock_order()) {
     match pile.class_id {
-      none => add_to_shelf(edit tx, user, edition_id, pile, copies)
-      some(_) => add_to_loan(edit tx, user, edition_id, pile, copies)
+      none => change_shelf(edit tx, user, edition_id, pile, change)
+      some(_) => change_loan(edit tx, user, edition_id, pile, change)
     }
   }
 
@@ -78,47 +77,64 @@ pub fn record(edit tx: Tx, user: User, movement: Movement) -> Created<Entry> {
     """)))
 }
 
-fn take_from_shelf(edit tx: Tx, user: User, edition_id: EditionId, pile: Pile, copies: Copies) {
-  shelf = access.shelves_to_edit(user)
+// What a record does to a pile's count. An empty pile has no row.
+type Change = leave(Size) | add(Copies)
+
+// Piles are changed in this order whichever way the copies go, or two records could deadlock.
+fn Pile.lock_order(self) -> (Bool, Int) { (@class_id is not none, @school_id.value) }
+
+fn shelf_row(
+  user: User,
+  edition_id: EditionId,
+  pile: Pile,
+) -> sql.Writable<access.Shelves, sql.Everyone> {
+  access.shelves_to_edit(user)
     .where("school_id = {pile.school_id} and edition_id = {edition_id} and wear = {pile.wear}")
-  left = copies_left(tx.one<Size>("select copies from {shelf}"), copies)
-    else fail error.conflict("The shelf doesn't have that many.", code: "not_on_shelf")
-  if left == 0 {
-    tx.execute("delete from {shelf}")
-  } else {
-    tx.execute("update {shelf} set copies = {left}")
-  }
 }
 
-fn take_from_loan(edit tx: Tx, user: User, edition_id: EditionId, pile: Pile, copies: Copies) {
-  loan = access.loans_to_edit(user)
+fn loan_row(
+  user: User,
+  edition_id: EditionId,
+  pile: Pile,
+) -> sql.Writable<access.Loans, sql.Everyone> {
+  access.loans_to_edit(user)
     .where("class_id = {pile.class_id} and edition_id = {edition_id} and wear = {pile.wear}")
-  left = copies_left(tx.one<Size>("select copies from {loan}"), copies)
-    else fail error.conflict("The class doesn't have that many on loan.", code: "not_on_loan")
-  if left == 0 {
-    tx.execute("delete from {loan}")
+}
+
+fn copies_left(edit tx: Tx, user: User, edition_id: EditionId, pile: Pile, taken: Copies) -> Size {
+  if pile.class_id is none {
+    count = tx.one<Size>("select copies from {shelf_row(user, edition_id, pile)}") else 0
+    Size.of(count - taken)
+      else fail error.conflict("The shelf doesn't have that many.", code: "not_on_shelf")
   } else {
-    tx.execute("update {loan} set copies = {left}")
+    count = tx.one<Size>("select copies from {loan_row(user, edition_id, pile)}") else 0
+    Size.of(count - taken)
+      else fail error.conflict("The class doesn't have that many on loan.", code: "not_on_loan")
   }
 }
 
-// An empty pile has no row, so its count is none.
-fn copies_left(count: Size?, taken: Copies) -> Size? { Size.of((count else 0) - taken) }
-
-fn add_to_shelf(edit tx: Tx, user: User, edition_id: EditionId, pile: Pile, copies: Copies) {
-  tx.execute("""
-    insert into {access.shelves_to_edit(user)} (school_id, edition_id, wear, copies)
-    values ({pile.school_id}, {edition_id}, {pile.wear}, {copies})
-    on conflict (school_id, edition_id, wear) do update set copies = shelf.copies + excluded.copies
-    """)
+fn change_shelf(edit tx: Tx, user: User, edition_id: EditionId, pile: Pile, change: Change) {
+  match change {
+    :leave(0) => tx.execute("delete from {shelf_row(user, edition_id, pile)}")
+    :leave(left) => tx.execute("update {shelf_row(user, edition_id, pile)} set copies = {left}")
+    :add(copies) => tx.execute("""
+      insert into {access.shelves_to_edit(user)} (school_id, edition_id, wear, copies)
+      values ({pile.school_id}, {edition_id}, {pile.wear}, {copies})
+      on conflict (school_id, edition_id, wear) do update set copies = shelf.copies + excluded.copies
+      """)
+  }
 }
 
-fn add_to_loan(edit tx: Tx, user: User, edition_id: EditionId, pile: Pile, copies: Copies) {
-  tx.execute("""
-    insert into {access.loans_to_edit(user)} (class_id, school_id, edition_id, wear, copies)
-    values ({pile.class_id}, {pile.school_id}, {edition_id}, {pile.wear}, {copies})
-    on conflict (class_id, wear) do update set copies = loan.copies + excluded.copies
-    """)
+fn change_loan(edit tx: Tx, user: User, edition_id: EditionId, pile: Pile, change: Change) {
+  match change {
+    :leave(0) => tx.execute("delete from {loan_row(user, edition_id, pile)}")
+    :leave(left) => tx.execute("update {loan_row(user, edition_id, pile)} set copies = {left}")
+    :add(copies) => tx.execute("""
+      insert into {access.loans_to_edit(user)} (class_id, school_id, edition_id, wear, copies)
+      values ({pile.class_id}, {pile.school_id}, {edition_id}, {pile.wear}, {copies})
+      on conflict (class_id, wear) do update set copies = loan.copies + excluded.copies
+      """)
+  }
 }
 
 fn list_movements(user: User, edit tx: Tx, paging: Paging) -> Page<Entry> {
