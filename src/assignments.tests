@@ -1,6 +1,7 @@
 // Which classes a request to assign or free editions changes.
 import keys
 import random
+import tasks
 import server/scenarios { Reply }
 import ./scene { admin, new_class, new_edition, new_school, new_title, with_server }
 
@@ -291,6 +292,35 @@ test "a request changes just the classes that it means, and none unless it's who
       }
 
       check_request(draw_request(edit rng), classes)
+    }
+  })
+}
+
+// ## Requests that overlap
+
+// Sends a request this long after one to assign editions, and returns the status of the assignment.
+// The database is slow, so that there's time between the plan's reads and its writes.
+fn assign_around(delay: Duration, request: concurrent fn()) -> Int {
+  scenarios.set_peer("sql", :slow(10ms))
+  (assigned, _) = tasks.all(
+    () => send(:assign, "", "").status(),
+    () => {
+      scenarios.wait(delay)
+      request()
+    },
+  )
+
+  scenarios.set_peer("sql", :ok)
+  assigned
+}
+
+test "a class that's freed while editions are assigned doesn't get its old edition back" {
+  with_server(() => {
+    set_up_two_titles(:free)
+    for step in 0..10 {
+      set_edition(2, 3)
+      _ = assign_around(30ms * step, () => set_edition(2, none))
+      expect editions()[1] != 3
     }
   })
 }
