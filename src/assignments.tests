@@ -324,3 +324,45 @@ test "a class that's freed while editions are assigned doesn't get its old editi
     }
   })
 }
+
+// The ways in which the office can change 7B's edition.
+type Other = free_all | set(Int?)
+
+fn Other.send(self) {
+  match self {
+    :free_all => expect send(:free, "", "").status() == 200
+    :set(edition) => set_edition(2, edition)
+  }
+}
+
+// Returns the editions after `requests`, if 7A had none and 7B had this one.
+fn editions_after(start: Int?, requests: fn()) -> List<Int?> {
+  set_edition(1, none)
+  set_edition(2, start)
+  requests()
+  editions()
+}
+
+test "an assignment that overlaps another change ends as if one came first, or else is refused" {
+  set_time_limit(5m)
+  start = each(none, some(2), some(3))
+  other = each(Other.free_all, :set(none), :set(2), :set(3))
+  with_server(() => {
+    set_up_two_titles(:assign)
+    alone = editions_after(start, () => other.send())
+    in_turn = [true, false].map(is_first => editions_after(start, () => {
+      if is_first { other.send() }
+      expect send(:assign, "", "").status() == 200
+      if not is_first { other.send() }
+    }))
+
+    for step in 0..10 {
+      var status = 0
+      ended = editions_after(start, () => status = assign_around(30ms * step, () => other.send()))
+      expect if status == 200 { in_turn.has(ended) } else { status == 409 and ended == alone }
+
+      // It's only refused if the other request changed something.
+      expect status == 200 or alone[1] != start
+    }
+  })
+}
