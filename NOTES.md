@@ -47,7 +47,8 @@ None.
 - A class keeps an assigned edition that goes out of print, and is reported short, until the office
   frees it.
 - Posting the assignments makes the plan again, so it differs from the one last shown only if the
-  data has changed.
+  data has changed. It gets 409 and changes nothing if, while the plan is made, one of its classes is
+  deleted, freed or given an edition other than the plan's.
 - A request to assign or free editions gets 400 if it has `title_id` twice in the address, or twice in
   the body, even if they agree. Any whole number counts as an id, so 0 gets 404. A `?` with no names
   after it counts as nothing after the path.

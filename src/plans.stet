@@ -87,7 +87,10 @@ fn report_title(title: Title, made: Plan) -> TitleReport {
 
 // ## Assigning the editions
 
-type Proposal = Map<EditionId, List<ClassId>>
+// A class that wasn't free only has this edition in the plan because it had it already.
+data Assignment { edition_id: EditionId, was_free: Bool }
+
+type Proposal = Map<Assignment, List<ClassId>>
 data Changed is Json { classes: Int }
 
 fn propose(
@@ -100,10 +103,17 @@ fn propose(
   body: http.Later<scope.InBody>,
 ) -> Proposal {
   filter = Filter { title_id: scope.named_title(request, address, raw_body, body) }
+  problems = db.snapshot(tx => read_problems(edit tx, office, year, filter))
+  request.compute(() => proposal_for(problems))
+}
+
+fn proposal_for(problems: [(Title, Problem)]) -> Proposal {
   var proposal = Proposal()
-  for title in show_plan(office, request, year, filter).titles {
-    for class in title.classes {
-      proposal.get_or_insert(class.edition_id, []).push(class.class_id)
+  for (_, problem) in problems {
+    for i, class in plan.make(problem).together.classes {
+      was_free = problem.requests[i].edition_id is none
+      proposal.get_or_insert(Assignment { edition_id: class.edition_id, was_free }, [])
+        .push(class.class_id)
     }
   }
 
@@ -113,10 +123,11 @@ fn propose(
 // Later plans keep these editions, so their lists show what's still to be moved and bought.
 fn assign(office: Office, edit tx: Tx, proposal: Proposal) -> Changed {
   var classes = 0
-  for edition_id, ids in proposal {
+  for assignment, ids in proposal {
+    Assignment { edition_id, was_free } = assignment
     assigned = tx.execute_and_count("""
       update {access.classes(office.user)} set edition_id = {edition_id}
-      where id = any({ids}) and (edition_id is null or edition_id = {edition_id})
+      where id = any({ids}) and (edition_id = {edition_id} or ({was_free} and edition_id is null))
       """)
     if assigned != ids.size {
       fail error.conflict(
