@@ -101,3 +101,14 @@ test "nobody goes short while an edition can be bought" (sample: Sample) {
   sums = totals([make(Problem { editions, books: sample.books(), requests })])
   expect sums.short == 0 and sums.savings >= 0
 }
+
+// Its size may be entered once the editions are assigned.
+test "an empty class in a large school isn't given an edition that's out of print" {
+  plan = make(Problem {
+    editions: [in_print(2), out_of_print(1)],
+    books: Map.of_pairs([pile(1, 1, 300)]),
+    requests: List.filled_by(30, i => free(need(i, 1, if i < 20 { 30 } else { 0 }))),
+  })
+
+  expect plan.together.classes[20..].map(class => class.edition_id.value) == List.filled(10, 2)
+}
