@@ -1,3 +1,4 @@
+import random
 import ./model
 import ./samples { Sample, SampleClass, in_print, measure, need, out_of_print, pile }
 
@@ -111,4 +112,36 @@ test "an empty class in a large school isn't given an edition that's out of prin
   })
 
   expect plan.together.classes[20..].map(class => class.edition_id.value) == List.filled(10, 2)
+}
+
+// A district on either side of the exact search's limit. Only its newest edition is in print. Some
+// classes hold a book of an older one, which is too scarce for them, and some have no students.
+fn crowded_district(seed: u64) -> Problem {
+  var rng = random.new(seed), books = Stock(), requests = List<Request>()
+  editions = [in_print(0), out_of_print(1), out_of_print(2), out_of_print(3)]
+  for i in 0..rng.between(3, 60) {
+    (school, edition, students) = (i / 5, rng.between(1, 3), rng.between(18, 34))
+    requests.push(match rng.below(4) {
+      0 => Request { need: need(i, school, students, 1), edition_id: EditionId(edition) }
+      1 => free(need(i, school, 0))
+      else => free(need(i, school, students))
+    })
+
+    (place, nothing) = pile(rng.below(school + 1), edition, 0)
+    books.get_or_insert(place, nothing).on_shelf += rng.below(20)
+  }
+
+  Problem { editions: copy editions[..], books, requests }
+}
+
+type Seed = u8 where it < 24
+
+test "a free class only gets an edition that's out of print to use copies of it" (seed: Seed) {
+  set_time_limit(2m)
+  problem = crowded_district(seed)
+  for i, class in make(problem).together.classes {
+    if problem.requests[i].edition_id is none and class.edition_id != EditionId(0) {
+      expect class.short == 0 and class.from_school + class.transferred > 0
+    }
+  }
 }
