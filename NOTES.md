@@ -44,6 +44,7 @@ None.
   copies to a class that's tied to them, and buy new ones.
 - If there are too few copies, a school's own classes come first, and then the schools and classes
   that were entered earliest.
+- A free class with no students gets the cheapest edition in print, or the newest if none is.
 - A class keeps an assigned edition that goes out of print, and is reported short, until the office
   frees it.
 - Posting the assignments makes the plan again, so it differs from the one last shown only if the

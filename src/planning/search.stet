@@ -50,7 +50,9 @@ fn Search.new(picks: [Pick], editions: [Edition], books: Stock) -> Search {
   for position, pick in picks {
     (school, copies) = (school_of[position], pick.need.students - pick.need.in_hand)
     total.add(school, pick.edition, copies)
-    if not pick.is_fixed {
+
+    // Every edition costs an empty class nothing, so annealing would leave it with any at all.
+    if not pick.is_fixed and copies > 0 {
       classes.push(Class { position, school, copies, edition: pick.edition })
     }
   }
