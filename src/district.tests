@@ -28,7 +28,9 @@ fn set_up(edit rng: random.Rng) -> Model {
   for name in ["North", "South"] { _ = scene.new_school(name) }
   for name in ["Algebra", "Biology"] {
     title = scene.new_title(name)
-    for number in [1, 2] { _ = scene.new_edition(title, number, in_print: number == 2) }
+    for number in [1, 2] {
+      _ = scene.new_edition(title, number, price: 10 * title + number, in_print: number == 2)
+    }
   }
 
   var classes = List<Class>()
@@ -139,6 +141,13 @@ fn Model.check_title(self, title: Int) {
   for i, class in classes {
     expect planned[i][..4] == [class.id, class.school, students, min(@held_by(class), students)]
     expect @held_by(class) == 0 or planned[i][4] == class.edition
+  }
+
+  for list in ["titles.0.purchases", "titles.0.purchases_alone"] {
+    for i in 0..plan.int_at("{list}.size") {
+      expect plan.int_at("{list}.{i}.edition_id") == 2 * title
+      expect plan.json_at("{list}.{i}.price") == "{10 * title + 2}.00"
+    }
   }
 
   transfers = numbers(plan, "titles.0.transfers", ["from_school_id", "edition_id", "copies"])

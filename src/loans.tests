@@ -106,6 +106,17 @@ test "a retry doesn't hand books out twice, even if a reply is lost" {
   })
 }
 
+test "an idempotency key lasts for a day" {
+  with_server(() => {
+    ann = set_up().with_header("idempotency-key", "k")
+    for (pause, lent) in [(0h, 10), (23h, 10), (2h, 20)] {
+      scenarios.move_clock(pause)
+      expect ann.post("/classes/1/handouts", books(1, 10)).status() == 201
+      expect piles("/loans") == ["{lent} good"]
+    }
+  })
+}
+
 test "a teacher can't reach another school's loans" {
   with_server(() => {
     _ = set_up().post("/classes/1/handouts", books(1, 10))

@@ -84,6 +84,22 @@ test "a class that already has its books keeps them, and its spare copies too" {
   })
 }
 
+test "scarce copies go to the school that was entered first, and there to the first class" {
+  with_server(() => {
+    algebra = new_title("Algebra")
+    edition = new_edition(algebra, 1, in_print: false)
+    for name in ["North", "South", "Depot"] { _ = new_school(name) }
+    for (name, school) in [("7A", 2), ("7C", 1), ("7B", 1)] { _ = new_class(name, school, algebra) }
+    receive(3, edition, 40)
+    reply = get_plan()
+    shortages = [0, 1, 2].map(i => {
+      (reply.int_at("titles.0.classes.{i}.class_id"), reply.int_at("titles.0.classes.{i}.short"))
+    })
+
+    expect shortages.sorted() == [(1, 30), (2, 0), (3, 20)]
+  })
+}
+
 test "a plan covers every title that has a class that year, or just one" {
   with_server(() => {
     set_up()

@@ -145,3 +145,16 @@ test "a free class only gets an edition that's out of print to use copies of it"
     }
   }
 }
+
+// The claims would permit a free class to take the copies that a class which is tied to them lacks.
+test "no more students go short than if every free class bought its books" (seed: Seed) {
+  set_time_limit(2m)
+  problem = crowded_district(seed)
+  buying = problem.requests.map(request => {
+    Choice { need: request.need, edition: problem.editions[request.edition_id?.value else 0] }
+  })
+
+  plan = make(problem)
+  expect measure(plan.together).0 == measure(supply.find(problem.books, buying, may_trade: true)).0
+  expect measure(plan.alone).0 == measure(supply.find(problem.books, buying, may_trade: false)).0
+}
