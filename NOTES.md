@@ -1,7 +1,23 @@
 # Notes
 
 ## Open questions
-None.
+- **Should a corrected hand-out count toward the return rates?** It does, as books that came back. So
+  if a teacher types 300 poor copies by mistake and returns them, the title's rate for poor goes from
+  50% to 87.5% at every school, and plans buy too few. The alternative is a record that cancels another.
+- **Should the books that a class failed to bring back be expected?** If it has returned 90 of 100 good
+  copies, 9 of the last 10 are still counted on, until they're written off. The alternative is to
+  subtract what's already back from the estimate for the whole loan.
+- **Should next year's plan leave books for this year's classes?** It counts every shelf copy, even
+  one that a class of this year has yet to be handed. The alternative is to hold those back.
+- **Is a day long enough for a retry?** After that, the same idempotency key records the books again.
+  The alternative is to keep each record's key for good.
+- **May a book come back less worn than it went out?** It may, even from poor to new, which is also the
+  only way for a teacher to correct a wear. The alternative is to refuse that.
+- **Are "7A", "7a" and "7A " one class?** Names are compared exactly, so they're three, and a plan finds
+  books for each. So it is with schools and titles. The alternative is to ignore case and spaces.
+- **Should every route refuse a name in the address that it doesn't take?** Only the assignments do, so
+  `GET /plans/2027?titleid=1` shows every title. No other write takes its target from such a name.
+- **Should `/healthz` fail while the database is down?** It gives 200, while other requests get 503.
 
 ## Rules that must always hold
 1. My class gets one edition, never a mix.
@@ -12,7 +28,7 @@ None.
 5. Trading never leaves the district worse off than each school buying alone, as long as the plan is
    free to choose the editions. Fewer students without a book counts as better, even if it costs more.
 6. No book appears or vanishes without a record, and nothing is recorded twice by a retry that
-   has an idempotency key.
+   has an idempotency key and comes within a day.
 7. A teacher sees and changes only the books and classes of their own school.
 8. When I name a title to assign or free, no class of another title changes.
 9. A request to assign or free editions (`/plans/:year/assignments`) that isn't wholly understood is

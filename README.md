@@ -29,10 +29,11 @@ The plan moves South's 10 copies to North, and saves the 1500.00 that North woul
 
 ## Routes
 
-Every caller sends a bearer token. A write that's sent again with the same `idempotency-key` header
-is done once. A body is a JSON object. Names in the address follow a `?`, as in `/classes?year=2027`,
-and are all optional. Lists also take `limit` there, and `after` for the last page's `next`. Below,
-*books* stands for `edition_id`, `wear` (`new`, `good`, `fair` or `poor`) and `copies`.
+Every caller sends a bearer token. A write that's sent again within a day with the same
+`idempotency-key` header is done once, except that each request for a token issues a new one. A body
+is a JSON object. Names in the address follow a `?`, as in `/classes?year=2027`, and are all optional.
+Lists also take `limit` there, and `after` for the last page's `next`. Below, *books* stands for
+`edition_id`, `wear` (`new`, `good`, `fair` or `poor`) and `copies`.
 
 | Teachers, for their own school, and the office | In the body | In the address | Notes |
 |-|-|-|-|
@@ -84,8 +85,8 @@ that its own school expects. Once the assignments are posted, classes keep their
 lists shrink as transfers and deliveries are recorded.
 
 The search is exact for up to ten classes of a title with three editions. Beyond that it may miss the
-best choice, for the district or for a school alone. A plan for 50,000 classes in 500 schools took
-3 seconds, and one for 32,000 classes in 100 very large schools took 20.
+best choice, for the district or for a school alone. A plan for 50,000 classes, of 10 titles with
+three editions in 500 schools, took 3 seconds. One for 32,000 classes in 100 very large schools took 20.
 
 ## What's proved, and what's tested
 
@@ -123,7 +124,9 @@ Of the counts that a plan starts from (`tally` in src/forecast.stet, and src/pla
   rounded down. That's never more than those loans.
 - A rate lies between the starting guess and the title's history, to within a thousandth.
 
-The proofs begin at the rows that the queries return, and end at the report before it's written as JSON.
+The proofs begin at the rows of shelves and loans, and at the classes and editions once they've been
+copied from their rows. They end at the report before it's written as JSON. They don't say that a class
+gets a good edition: a plan that left a free class short while another edition is in print would meet them.
 
 ### Checked by the database at each commit
 
@@ -138,16 +141,19 @@ break each.
 
 ### Only tested
 
-- That the queries give a plan the right classes, editions, shelves, loans and history, that a valid
-  record is accepted, and that a retry with a key records nothing twice (6). The server is compared
-  with a list of every copy, and requests are also sent at the same time.
+- That a plan is given the right classes, editions, prices, shelves, loans and history, and is told
+  which editions are in print (4), that a valid record is accepted, and that a retry with a key records
+  nothing twice (6). The server is compared with a list of every copy, and requests are also sent at the
+  same time. A script sends records together to the built server, to see that they don't deadlock.
 - That the search chooses well, for the district and for each school alone. A poor choice for a school
   alone would overstate the savings. It's compared with trying every choice, for ten free classes with
-  three editions at three schools.
+  three editions at three schools. In districts of up to 60 classes, no more students go short than must.
+- Who gets the copies when there are too few.
 - That a plan is always made, how a rate weighs the guess against the history, and the reply's JSON.
 - That assigning or freeing editions changes only the title that's named (8), and nothing if the
   request isn't wholly understood (9). Drawn addresses and bodies are compared with a model, which
-  gives every class's edition after each request.
+  gives every class's edition after each request. An assignment that overlaps another change of
+  edition is compared with the two in turn.
 - That a teacher reaches only their own school, and that no reply to them depends on what another
   school's records or classes hold (7).
 - That a write saves nothing if its token ends while its body arrives (10). Each route is tried. The
