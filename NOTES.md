@@ -1,23 +1,11 @@
 # Notes
 
 ## Open questions
-- **Should a corrected hand-out count toward the return rates?** It does, as books that came back. So
-  if a teacher types 300 poor copies by mistake and returns them, the title's rate for poor goes from
-  50% to 87.5% at every school, and plans buy too few. The alternative is a record that cancels another.
 - **Should the books that a class failed to bring back be expected?** If it has returned 90 of 100 good
   copies, 9 of the last 10 are still counted on, until they're written off. The alternative is to
   subtract what's already back from the estimate for the whole loan.
-- **Should next year's plan leave books for this year's classes?** It counts every shelf copy, even
-  one that a class of this year has yet to be handed. The alternative is to hold those back.
 - **Is a day long enough for a retry?** After that, the same idempotency key records the books again.
   The alternative is to keep each record's key for good.
-- **May a book come back less worn than it went out?** It may, even from poor to new, which is also the
-  only way for a teacher to correct a wear. The alternative is to refuse that.
-- **Are "7A", "7a" and "7A " one class?** Names are compared exactly, so they're three, and a plan finds
-  books for each. So it is with schools and titles. The alternative is to ignore case and spaces.
-- **Should every route refuse a name in the address that it doesn't take?** Only the assignments do, so
-  `GET /plans/2027?titleid=1` shows every title. No other write takes its target from such a name.
-- **Should `/healthz` fail while the database is down?** It gives 200, while other requests get 503.
 
 ## Rules that must always hold
 1. My class gets one edition, never a mix.
@@ -35,18 +23,30 @@
    refused, and changes nothing.
 10. Once I've revoked or replaced a token, it can't start a write, or finish one that was waiting for
     its body or for a plan.
+11. A cancelled record has no effect on any count, rate or estimate, and no record is edited or
+    removed.
 
 ## Other rules
 - Any edition of a title will do for a class, at any wear short of worn out. Classes in one school may
   get different editions.
 - A second edition is refused at hand-out. A room that mixes editions is entered as one class for each.
 - Books are counted in piles, and lent to a class. No student or single copy is recorded.
-- Any teacher may record for any class at their school.
+- Any teacher may record for any class at their school, and may add any number of records.
+- Any clerk may issue any token but the admin's.
+- Names are compared exactly, so "7A", "7a" and "7A " are three classes. So it is with schools and
+  titles.
+- Only the assignments refuse an unknown name in the address.
+- `/healthz` says only that the server is running, so it gives 200 while the database is down.
 - A class's first hand-out fixes its edition. Only the office can change it, and only while the class
   holds no books.
 - A class may be handed more copies than it has students. The spares stay on loan.
-- A class can't be entered until its title has an edition, or deleted once it has been handed books.
-- A record is never edited. A mistake is put right by another, such as a return or a receipt.
+- A class can't be entered until its title has an edition, or deleted once it has been handed books,
+  even if that hand-out was cancelled.
+- A book may come back less worn than it went out.
+- A class's hand-out, return or write-off is undone by cancelling the whole of it. Any other mistake is
+  put right by another record, such as a receipt.
+- Cancelling never frees a class's edition. If it puts books on loan to a class that has no edition,
+  the class gets theirs.
 - The starting return rates are 97% of the books handed out new, 92% of good, 80% of fair and 50% of
   poor. A plan adds no margin, and may send a school's shelf away while its own classes count on
   returns.
@@ -55,6 +55,7 @@
 - Only loans to the previous year's classes are expected back. Older ones aren't counted on.
 - Expected returns count only at the school that lent them. So a plan made in spring can ask for more
   purchases than one made once the books are back.
+- A plan counts every shelf copy, and holds none back for this year's classes.
 - Transfers cost nothing, so a plan will move many books to save buying one.
 - Fewer students without a book is better, even if it costs more. A school may give its out-of-print
   copies to a class that's tied to them, and buy new ones.
