@@ -1,6 +1,8 @@
 import keys
 import server/scenarios
-import ./scene { admin, books, lend, new_class, new_edition, new_school, new_title, with_server }
+import ./scene {
+  admin, books, lend, new_class, new_edition, new_school, new_title, take_back, with_server,
+}
 
 with scenarios
 with Keys, keys.KeyChecks = scene.fake_keys()
@@ -12,6 +14,13 @@ fn set_up() {
   for name in ["7A", "7B"] {
     lend(north, new_class(name, north, algebra, 2026), edition, 100)
   }
+}
+
+// North has Algebra, with editions 1 and 2, and these classes of 2026.
+fn set_up_classes(names: [Str]) {
+  (north, algebra) = (new_school("North"), new_title("Algebra"))
+  _ = (new_edition(algebra, 1), new_edition(algebra, 2, price: 60))
+  for name in names { _ = new_class(name, north, algebra, 2026) }
 }
 
 fn expected_back(year: Int) -> Int {
@@ -46,5 +55,55 @@ test "the estimate learns from a class once it has accounted for every book" {
 
     other = admin().get("/titles/{new_title("Biology")}/forecasts/2027")
     expect other.json_at("return_rates.1") == `{"wear":"good","usable_per_thousand":920}`
+  })
+}
+
+fn bought() -> Int {
+  admin().get("/plans/2027").int_at("titles.0.purchases.0.copies")
+}
+
+test "the books that a class failed to bring back aren't counted on" {
+  with_server(() => {
+    set_up_classes(["7A"])
+    lend(1, 1, 1, 100)
+    _ = new_class("8A", 1, 1, students: 100)
+    expect expected_back(2027) == 92 and bought() == 8
+
+    take_back(1, 1, 90, now: "fair")
+    expect expected_back(2027) == 2 and bought() == 8
+    totals = admin().get("/plans/2027")
+    expect totals.json_at("totals.cost") == "400.00"
+    expect totals.json_at("totals.cost_alone") == "400.00"
+
+    take_back(1, 1, 5, now: "fair")
+    expect expected_back(2027) == 0 and bought() == 5
+  })
+}
+
+test "each class is estimated by itself, and only their sum is rounded down" {
+  (returned, lost, expected) = each(([27, 27], 0, 1), ([29, 0], 0, 27), ([0, 0], 10, 46))
+  with_server(() => {
+    set_up_classes(["7A", "7B"])
+    for class in [1, 2] {
+      lend(1, class, 1, 30)
+      if returned[class - 1] > 0 { take_back(class, 1, returned[class - 1]) }
+    }
+
+    if lost > 0 { scene.lose(1, 1, lost) }
+    expect expected_back(2027) == expected
+  })
+}
+
+test "what a class returned of an earlier edition doesn't lower its estimate" {
+  with_server(() => {
+    set_up_classes(["7A"])
+    lend(1, 1, 1, 30)
+    take_back(1, 1, 30)
+    expect admin().patch("/classes/1", `{"edition_id":2}`).status() == 200
+    lend(1, 1, 2, 30)
+    forecast = admin().get("/titles/1/forecasts/2027")
+    expect forecast.int_at("return_rates.1.usable_per_thousand") == 920
+    expect forecast.json_at("stock.1")
+      == `{"school_id":1,"edition_id":2,"on_shelf":0,"on_loan":30,"expected_back":27}`
   })
 }

@@ -75,6 +75,17 @@ pub fn lend(school: Int, class: Int, edition: Int, copies: Int, wear: Str = "goo
   expect admin().post("/classes/{class}/handouts", books(edition, copies, wear)).status() == 201
 }
 
+// The class returns copies that were good when they went out.
+pub fn take_back(class: Int, edition: Int, copies: Int, now: Str = "good") {
+  body = books(edition, copies, more: "\"wear_now\":\"{now}\"")
+  expect admin().post("/classes/{class}/returns", body).status() == 201
+}
+
+pub fn lose(class: Int, edition: Int, copies: Int) {
+  body = books(edition, copies, more: `"reason":"lost"`)
+  expect admin().post("/classes/{class}/write-offs", body).status() == 201
+}
+
 // Each pile in a list of shelves or loans, as in "30 good".
 pub fn piles(path: Str) -> List<Text> {
   reply = admin().get(path)
