@@ -22,7 +22,12 @@ data Book { school: Int, edition: Int, wear: Wear, class: Class? = none }
 // A copy that left a class.
 data Outcome { class: Class, wear: Wear, is_returned: Bool }
 
-data Model { classes: List<Class>, books: List<Book> = [], outcomes: List<Outcome> = [] }
+data Model {
+  classes: List<Class>,
+  books: List<Book> = [],
+  handed_out: List<Book> = [],
+  outcomes: List<Outcome> = [],
+}
 
 fn set_up(edit rng: random.Rng) -> Model {
   for name in ["North", "South"] { _ = scene.new_school(name) }
@@ -43,10 +48,19 @@ fn set_up(edit rng: random.Rng) -> Model {
   Model { classes }
 }
 
+// Half of the time it's one that has been lent, so that loans are often returned in part.
+fn Model.draw_pile(self, edit rng: random.Rng) -> (Class, Wear) {
+  if rng.below(2) == 0 and rng.choice(@handed_out) is some(book) and book.class is some(class) {
+    return (class, book.wear)
+  }
+
+  (@classes[rng.below(@classes.size)], [Wear.good, :poor][rng.below(2)])
+}
+
 // Makes a request of one of the six kinds, and sends it again with the same key.
 fn Model.take_step(edit self, edit rng: random.Rng, key: Str) {
-  (class, copies) = (@classes[rng.below(@classes.size)], rng.between(1, 4))
-  (wear, other_school) = ([Wear.good, :poor][rng.below(2)], 3 - class.school)
+  (class, wear) = @draw_pile(edit rng)
+  (copies, other_school) = (rng.between(1, 4), 3 - class.school)
   shelved = Book { school: class.school, edition: class.edition, wear }
   lent = Book { ..shelved, class }
   (at_school, in_class) = ("/schools/{class.school}", "/classes/{class.id}")
@@ -79,6 +93,7 @@ fn Model.take_step(edit self, edit rng: random.Rng, key: Str) {
     }
 
     if to is some(book) { @books.push(book) }
+    if to == lent { @handed_out.push(lent) }
     if from == lent {
       @outcomes.push(Outcome { class, wear, is_returned: to is not none })
     }
@@ -96,15 +111,24 @@ fn Model.rate(self, title: Int, wear: Wear) -> Int {
   (100 * guess + 1000 * past.count(it => it.is_returned)) / (100 + past.size)
 }
 
+// How many of a class's copies of one wear should still come back, in thousandths of a book.
+fn Model.still_expected(self, class: Class, wear: Wear) -> Int {
+  rate = @rate(title_of(class.edition), wear)
+  on_loan = @books.count(book => book.class == class and book.wear == wear)
+  handed_out = @handed_out.count(book => book.class == class and book.wear == wear)
+  returned = @outcomes.count(it => it.class == class and it.wear == wear and it.is_returned)
+  max(0, min(on_loan * rate, handed_out * rate - returned * 1000))
+}
+
 // For each school and edition that has books: those on the shelf, on loan and expected back.
 fn Model.stock(self, title: Int) -> List<List<Int>> {
   var lines = List<List<Int>>()
   for school in [1, 2] {
     for edition in [2 * title - 1, 2 * title] {
       here = @books.filter(book => book.school == school and book.edition == edition)
-      due = here.filter(book => book.class?.year == 2026)
+      due = @classes.filter(it => it.school == school and it.edition == edition and it.year == 2026)
       shelved = here.count(book => book.class is none)
-      expected = due.sum(book => @rate(title, book.wear)) / 1000
+      expected = due.sum(class => Wear.all.sum(wear => @still_expected(class, wear))) / 1000
       if not here.is_empty() {
         lines.push([school, edition, shelved, here.size - shelved, expected])
       }

@@ -62,7 +62,9 @@ fn read_rates(edit tx: Tx, office: Office, id: TitleId) -> List<ReturnRate> {
 }
 
 data Count is Row { school_id: SchoolId, edition_id: EditionId, wear: Wear, copies: Size }
-data Lent is Row { count: Count, year: Year }
+
+// A class's copies of one wear. `handed_out` and `returned` count only the edition that it holds.
+data Lent is Row { count: Count, year: Year, handed_out: Size, returned: Size }
 
 fn Count.place(self) -> Place { Place { school_id: @school_id, edition_id: @edition_id } }
 
@@ -80,9 +82,18 @@ fn stock_at_rates(
     join {access.editions()} on edition.id = shelf.edition_id
     where edition.title_id = {id} order by shelf.school_id, shelf.edition_id
     """)
+
+  // Each copy that was handed out is still on loan, or has a record of how it left the class.
   lent = tx.all<Lent>("""
-    select loan.school_id, loan.edition_id, loan.wear, loan.copies, class.year
+    select loan.school_id, loan.edition_id, loan.wear, loan.copies, class.year,
+      loan.copies + gone.copies as handed_out, gone.returned
     from {access.loans(office.user)} join {access.classes(office.user)} on class.id = loan.class_id
+    cross join lateral (
+      select coalesce(sum(movement.copies), 0)::bigint as copies,
+        coalesce(sum(movement.copies) filter (where kind = 'returned'), 0)::bigint as returned
+      from {access.movements(office.user)}
+      where movement.from_class_id = loan.class_id and movement.edition_id = loan.edition_id
+        and movement.from_wear = loan.wear) gone
     where class.title_id = {id} order by loan.school_id, loan.edition_id
     """)
   tally(shelved, lent, year, rates)
@@ -121,6 +132,14 @@ spec fn thousandths_due(lent: [Lent], place: Place, year: Year, rates: [ReturnRa
   })
 }
 
+// The copies that are due from classes which have yet to return as many as were expected of them.
+spec fn awaited_at(lent: [Lent], place: Place, year: Year, rates: [ReturnRate]) -> Int {
+  lent.sum(loan => {
+    is_awaited = loan.returned * 1000 < loan.handed_out * rate_for(rates, loan.count.wear)
+    if is_due(loan, place, year) and is_awaited { loan.count.copies } else { 0 }
+  })
+}
+
 spec fn is_in_order_of_wear(rates: [ReturnRate]) -> Bool {
   rates.size == Wear.all.size and every i, rate in rates { Int(rate.wear) == i }
 }
@@ -139,6 +158,11 @@ fn tally(shelved: [Count], lent: [Lent], year: Year, rates: [ReturnRate]) -> Sto
 
   claim every place: Place {
     stock.expected_back(result, place) <= due_at(lent, place, year)
+  }
+
+  // Once a class has returned as many books of a wear as were expected, no more are counted on.
+  claim every place: Place {
+    stock.expected_back(result, place) <= awaited_at(lent, place, year, rates)
   }
 
   var holdings = Stock(), due = Map<Place, List<Due>>()
