@@ -1,9 +1,6 @@
 # Notes
 
 ## Open questions
-- **Should the books that a class failed to bring back be expected?** If it has returned 90 of 100 good
-  copies, 9 of the last 10 are still counted on, until they're written off. The alternative is to
-  subtract what's already back from the estimate for the whole loan.
 - **Is a day long enough for a retry?** After that, the same idempotency key records the books again.
   The alternative is to keep each record's key for good.
 
@@ -25,6 +22,8 @@
     its body or for a plan.
 11. A cancelled record has no effect on any count, rate or estimate, and no record is edited or
     removed.
+12. Once a class has returned as many books of a wear as were expected of it, no more of those are
+    counted on.
 
 ## Other rules
 - Any edition of a title will do for a class, at any wear short of worn out. Classes in one school may
@@ -51,7 +50,11 @@
   poor. A plan adds no margin, and may send a school's shelf away while its own classes count on
   returns.
 - A title's return rates blend the starting guess, which counts as 100 loans, with the history of its
-  classes that have no books left on loan. The estimate is rounded down for each school and edition.
+  classes that have no books left on loan.
+- Of each class and wear, a forecast or a plan expects back the lesser of these, and never less than
+  nothing: the copies still on loan times the rate, or all that were handed out times the rate, less
+  those returned. It counts only the edition that the class now holds, and goes by the wear that the
+  books went out with. These are added up for each school and edition, and only then rounded down.
 - Only loans to the previous year's classes are expected back. Older ones aren't counted on.
 - Expected returns count only at the school that lent them. So a plan made in spring can ask for more
   purchases than one made once the books are back.

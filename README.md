@@ -120,8 +120,10 @@ Of the savings (`make` and `totals`, and `report` in src/plans.stet):
 
 Of the counts that a plan starts from (`tally` in src/forecast.stet, and src/planning/returns.stet):
 - A school's shelf count is the sum of its shelf rows, and no loan adds to it (3).
-- It expects back only its own loans of the previous year, each at the rate for its wear, with the sum
+- It expects back only its own loans of the previous year, each by the rule in NOTES.md, with the sum
   rounded down. That's never more than those loans.
+- Once a class has returned as many books of a wear as were expected, the rest add nothing (12).
+  Counting what it was handed and has returned is only tested.
 - A rate lies between the starting guess and the title's history, to within a thousandth.
 
 The proofs begin at the rows of shelves and loans, and at the classes and editions once they've been

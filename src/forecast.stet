@@ -128,7 +128,9 @@ spec fn rate_for(rates: [ReturnRate], wear: Wear) -> Int {
 
 spec fn thousandths_due(lent: [Lent], place: Place, year: Year, rates: [ReturnRate]) -> Int {
   lent.sum(loan => {
-    if is_due(loan, place, year) { loan.count.copies * rate_for(rates, loan.count.wear) } else { 0 }
+    rate = rate_for(rates, loan.count.wear)
+    left = returns.thousandths_left(loan.count.copies, loan.handed_out, loan.returned, rate)
+    if is_due(loan, place, year) { left } else { 0 }
   })
 }
 
@@ -151,7 +153,8 @@ fn tally(shelved: [Count], lent: [Lent], year: Year, rates: [ReturnRate]) -> Sto
   // No loan adds to the count that a plan may transfer.
   claim has_counts(result, shelved, lent)
 
-  // A school expects back its own loans of the year before, each at the rate for its wear.
+  // A school expects back its own loans of the year before, each at the rate for its wear, and
+  // allowing for what the class has already returned.
   claim every place: Place {
     stock.expected_back(result, place) == thousandths_due(lent, place, year, rates) / 1000
   }
@@ -187,7 +190,12 @@ fn tally(shelved: [Count], lent: [Lent], year: Year, rates: [ReturnRate]) -> Sto
     if loan.year == year - 1 {
       rate = rates[Int(count.wear)].usable_per_thousand
       prove rate == rate_for(rates, count.wear)
-      due.get_or_insert(count.place(), []).push(Due { copies: count.copies, rate })
+      due.get_or_insert(count.place(), []).push(Due {
+        copies: count.copies,
+        handed_out: loan.handed_out,
+        returned: loan.returned,
+        rate,
+      })
     }
   }
 

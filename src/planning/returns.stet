@@ -31,31 +31,53 @@ pub fn rate(wear: Wear, history: History) -> Rate {
   thousandths / (assumed_loans + history.returned + history.written_off)
 }
 
-pub data Due { copies: Size, rate: Rate }
+// One class's copies of one wear. `copies` are those that it still has.
+pub data Due { copies: Size, handed_out: Size, returned: Size, rate: Rate }
 
 // The copies that should come back, in thousandths of a book.
-pub spec fn thousandths_back(loans: [Due]) -> Int { loans.sum(loan => loan.copies * loan.rate) }
+pub spec fn thousandths_back(loans: [Due]) -> Int {
+  loans.sum(loan => thousandths_left(loan.copies, loan.handed_out, loan.returned, loan.rate))
+}
+
+pub spec fn thousandths_left(copies: Int, handed_out: Int, returned: Int, rate: Int) -> Int {
+  max(0, min(copies * rate, handed_out * rate - returned * 1000))
+}
 
 // This rounds down, since a student can't be given part of a book.
 pub fn expected_back(loans: [Due]) -> Size {
   claim result * 1000 <= thousandths_back(loans) < (result + 1) * 1000
   claim result <= loans.sum(loan => loan.copies)
 
-  // If each loan has at least some rate, so does the estimate, to within a book.
+  // Until books come back, if each loan has at least some rate, so does the estimate, to within a
+  // book.
   claim every least: Rate {
-    if loans.all(loan => loan.rate >= least) {
+    if loans.all(
+      loan => loan.rate >= least and loan.returned == 0 and loan.copies <= loan.handed_out
+    ) {
       (result + 1) * 1000 > least * loans.sum(loan => loan.copies)
     }
   } by {
-    sum_le(loans, loan => least * loan.copies, loan => loan.copies * loan.rate)
+    sum_le(
+      loans,
+      loan => least * loan.copies,
+      loan => thousandths_left(loan.copies, loan.handed_out, loan.returned, loan.rate),
+    )
   }
 
-  loans.sum(loan => loan.copies * loan.rate) / 1000
+  loans.sum(loan => {
+    of_whole_loan = loan.handed_out * loan.rate - loan.returned * 1000
+    min(loan.copies * loan.rate, max(of_whole_loan, 0))
+  }) / 1000
 }
 
 expect rate(:good, History {}) == 920
 expect rate(:good, History { returned: 50, written_off: 50 }) == 710
 expect rate(:poor, History { returned: 90_000, written_off: 10_000 }) == 899
 expect expected_back([]) == 0
-expect expected_back([Due { copies: 1, rate: 970 }]) == 0
-expect expected_back([Due { copies: 30, rate: 920 }, Due { copies: 1, rate: 500 }]) == 28
+expect expected_back([Due { copies: 1, handed_out: 1, returned: 0, rate: 970 }]) == 0
+expect expected_back([Due { copies: 10, handed_out: 100, returned: 90, rate: 920 }]) == 2
+
+expect expected_back([
+  Due { copies: 30, handed_out: 30, returned: 0, rate: 920 },
+  Due { copies: 1, handed_out: 1, returned: 0, rate: 500 },
+]) == 28
