@@ -1,6 +1,7 @@
 // The tables. `stet test` checks every statement in the program against them.
 import sql
 import server/db
+import server/db_rules
 import server/idempotency_sql
 
 pub type Migrations {}
@@ -150,5 +151,53 @@ pub Migrations is db.Schema {
     ).ignorable(),
     db.step("validate_movement_ends", "alter table movement validate constraint ends_fit_kind")
       .ignorable(),
+    // An older build would count a cancelled record in its rates, so it mustn't start.
+    db.step(
+      "add_cancellations",
+      """
+        alter table movement
+          add cancels_id bigint references movement,
+          drop constraint ends_fit_kind,
+          add constraint ends_fit_kind check ((
+            (from_school_id is null) = (from_wear is null)
+            and (to_school_id is null) = (to_wear is null)
+            and (kind = 'cancelled') = (cancels_id is not null)
+            and case kind
+              when 'received' then num_nonnulls(from_school_id, from_class_id, to_class_id) = 0
+                and to_school_id is not null
+              when 'transferred' then num_nonnulls(from_class_id, to_class_id) = 0
+                and from_school_id <> to_school_id and from_wear = to_wear
+              when 'handed_out' then from_class_id is null and to_class_id is not null
+                and from_school_id = to_school_id and from_wear = to_wear
+              when 'returned' then from_class_id is not null and to_class_id is null
+                and from_school_id = to_school_id
+              when 'cancelled' then num_nonnulls(from_class_id, to_class_id) = 1
+              else kind in ('worn_out', 'lost') and num_nonnulls(to_school_id, to_class_id) = 0
+                and from_school_id is not null
+            end) is true) not valid
+        """,
+    ).block_rollback(),
+    db.step("validate_cancellations", "alter table movement validate constraint ends_fit_kind"),
+    db.step(
+      "cancel_only_once",
+      """
+        create unique index concurrently if not exists cancelled_once on movement (cancels_id)
+        where cancels_id is not null
+        """,
+    ),
+    db_rules.on_insert(
+      "cancellation_reverses_record",
+      "movement",
+      """
+        new.cancels_id is null or exists (
+          select 1 from movement undone
+          where undone.id = new.cancels_id and undone.kind <> 'cancelled'
+            and undone.edition_id = new.edition_id and undone.copies = new.copies
+            and (undone.from_school_id, undone.from_class_id, undone.from_wear)
+              is not distinct from (new.to_school_id, new.to_class_id, new.to_wear)
+            and (undone.to_school_id, undone.to_class_id, undone.to_wear)
+              is not distinct from (new.from_school_id, new.from_class_id, new.from_wear))
+        """,
+    ),
   ]
 }

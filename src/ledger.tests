@@ -214,6 +214,65 @@ test "a record's ends have to fit its kind, so a loan is never transferred" {
   })
 }
 
+// Adds a cancellation of record `id`, along with the changes to the counts that it describes.
+fn try_cancelling(id: Int?, from: End, to: End, copies: Int = 5) -> Text {
+  var statements: List<sql.Statement> = [
+    """
+      insert into movement (
+        kind, cancels_id, edition_id, copies, recorded_by,
+        from_school_id, from_class_id, from_wear, to_school_id, to_class_id, to_wear)
+      values (
+        'cancelled', {id}, 1, {copies}, 1,
+        {from.0}, {from.1}, {from.2}, {to.0}, {to.1}, {to.2})
+      """,
+  ]
+  for ((school, class, wear), change) in [(from, -copies), (to, copies)] {
+    statements.push("""
+      update shelf set copies = copies + {change}
+      where (school_id, edition_id, wear) = ({school}, 1, {wear}) and {class is none}
+      """)
+    statements.push("""
+      update loan set copies = copies + {change}
+      where (class_id, wear) = ({class}, {wear})
+      """)
+  }
+
+  try_sql(statements)
+}
+
+test "a cancellation has to be the exact reverse of a class's record, and the only one" {
+  with_server(() => {
+    set_up()
+    scene.lend(1, 1, 1, 5)
+    (receipt, handout) = (4, 5)
+    scene.lend(1, 2, 1, 10)
+    for (school, wear) in [(1, "fair"), (2, "good")] { scene.receive(school, 1, 5, wear) }
+    (shelf, loan, outside): (End, End, End) = ((1, none, :good), (1, 1, :good), (none, none, none))
+
+    expect try_cancelling(none, loan, shelf) == scene.breaks_check
+    expect try_cancelling(receipt, shelf, outside) == scene.breaks_check
+    expect try_cancelling(99, loan, shelf) == scene.breaks_foreign_key
+    expect try_cancelling(handout, loan, shelf, copies: 4) == breaks_rule
+    wrong_ends: List<(End, End)> = [
+      (shelf, loan),
+      (loan, outside),
+      (loan, (1, none, :fair)),
+      (loan, (2, none, :good)),
+      ((1, 2, :good), shelf),
+    ]
+    for (from, to) in wrong_ends { expect try_cancelling(handout, from, to) == breaks_rule }
+
+    expect try_cancelling(handout, loan, shelf) == "saved"
+    expect try_cancelling(handout, loan, shelf) == breaks_unique_key
+    newest = test_db.rows("select max(id) from movement")[0][0]?.to_int()
+    expect try_cancelling(newest, shelf, loan) == breaks_rule
+    expect piles("/loans") == ["10 good", "10 good"]
+  })
+}
+
+const breaks_unique_key: Str = "23505"
+const breaks_rule: Str = "23R01"  // One from server/db_rules.
+
 test "the server only starts on an older database if its counts match its ledger" {
   is_right = each(true, false)
   before = 10  // The steps before hold_counts_to_ledger.
