@@ -40,6 +40,7 @@ Lists also take `limit` there, and `after` for the last page's `next`. Below, *b
 | `POST /classes/:id/handouts` | books | | |
 | `POST /classes/:id/returns` | books, `wear_now` | | `wear` is what they went out with |
 | `POST /classes/:id/write-offs`, `/schools/:id/write-offs` | books, `reason` | | The reason is `worn_out` or `lost` |
+| `POST /movements/:id/cancellation` | | | Undoes a class's hand-out, return or write-off |
 | `GET /classes` | | `school_id`, `title_id`, `year` | |
 | `GET /shelves` | | `school_id`, `edition_id` | |
 | `GET /loans` | | `school_id`, `class_id` | |
@@ -66,6 +67,14 @@ Lists also take `limit` there, and `after` for the last page's `next`. Below, *b
 | `DELETE /plans/:year/assignments` | `title_id`, or nothing | `title_id` | Frees the classes that hold no books, even those set by hand |
 
 `GET /healthz` needs no token.
+
+A cancellation is a new record, of kind `cancelled`, whose `cancels_id` is the old one's id. Both stay in
+the list. The copies go back where they came from, at the wear that they had there, and rates and
+estimates are as if neither had been made. A record that the caller can't see gets 404. These get 409,
+with a `code` that says why, and change nothing:
+- `already_cancelled`, or `not_cancellable` for a record of any other kind.
+- `not_on_shelf` or `not_on_loan`, if the pile that it put its copies in now has too few.
+- `other_edition`, if it would put books on loan to a class that now has another edition.
 
 To assign or free one title, put its `title_id` in the body, in the address, or in both if they agree.
 Only that title's classes change, and the reply counts only those. With nothing after the path, and no
@@ -138,8 +147,10 @@ break each.
 - Each count of a shelf or a loan changes by just what the new records say, and no record is edited or
   removed (6). The counts are compared with the whole ledger once, when that check is installed. If
   one differs, the server doesn't start, and Postgres's log names the pile.
-- Books only appear by a receipt and leave by a write-off (6), and a transfer only goes from one
-  school's shelf to another's (3).
+- Books only appear by a receipt or by cancelling a write-off, and only leave by a write-off (6). A
+  transfer only goes from one school's shelf to another's (3).
+- A cancellation is the exact reverse of a class's hand-out, return or write-off, and no record has two.
+  So together they change no count (11).
 
 ### Only tested
 

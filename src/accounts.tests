@@ -63,7 +63,7 @@ test "a clerk whose token is revoked can't finish a request for a new one" {
 }
 
 // Every route that writes, with a request that works once `set_up_writes` has run. A teacher
-// may send the first four.
+// may send the first five.
 fn writes() -> List<(Text, Text, Text)> {
   lost = books(1, 1, more: `"reason":"lost"`)
   [
@@ -71,6 +71,7 @@ fn writes() -> List<(Text, Text, Text)> {
     ("POST", "/classes/1/returns", books(1, 1, more: `"wear_now":"fair"`)),
     ("POST", "/classes/1/write-offs", lost),
     ("POST", "/schools/1/write-offs", lost),
+    ("POST", "/movements/4/cancellation", `{  }`),
     ("POST", "/schools", named("East")),
     ("POST", "/titles", named("Biology")),
     ("POST", "/editions", `{"title_id":1,"number":2,"price":50,"in_print":true}`),
@@ -94,8 +95,9 @@ fn set_up_writes() {
   _ = (new_teacher("ann", north), scene.new_edition(title, 1))
   _ = admin().post("/accounts", `{"name":"clerk","role":"office"}`)
   for name in ["7A", "7B"] { _ = scene.new_class(name, north, title) }
-  scene.lend(north, 1, 1, 10)
+  scene.lend(north, 1, 1, 11)
   scene.receive(north, 1, 10)
+  scene.lose(1, 1, 1)
 }
 
 fn saved_rows() -> List<List<Text?>> {
@@ -115,7 +117,7 @@ test "a write that's under way saves nothing once its token is revoked or replac
   (ending, is_teacher) = (each("DELETE", "POST"), each(true, false))
   with_server(() => {
     set_up_writes()
-    (account, allowed) = if is_teacher { (2, 4) } else { (3, writes().size) }
+    (account, allowed) = if is_teacher { (2, 5) } else { (3, writes().size) }
     for (method, path, body) in writes()[..allowed] {
       user = new_token(account).with_slow_body(1s)
       (slow, before) = tasks.all(

@@ -7,6 +7,7 @@ import server/http
 import server/verbs { Verbs }
 import ./access { EditionId, Office, SchoolId, TitleId }
 import ./catalog
+import ./ledger
 import ./planning/returns { Due, History, Rate }
 import ./planning/stock { Holding, Place, Stock }
 import ./values { Wear, Year }
@@ -46,7 +47,7 @@ fn read_rates(edit tx: Tx, office: Office, id: TitleId) -> List<ReturnRate> {
       coalesce(sum(movement.copies) filter (where kind = 'returned'), 0)::bigint as returned,
       coalesce(sum(movement.copies) filter (where kind <> 'returned'), 0)::bigint as written_off
     from {access.classes(office.user)}
-    join {access.movements(office.user)} on movement.from_class_id = class.id
+    join {ledger.standing(office.user)} on movement.from_class_id = class.id
     where class.title_id = {id} and movement.from_wear is not null
       and not exists (select 1 from {access.loans(office.user)} where loan.class_id = class.id)
     group by movement.from_wear
@@ -91,7 +92,7 @@ fn stock_at_rates(
     cross join lateral (
       select coalesce(sum(movement.copies), 0)::bigint as copies,
         coalesce(sum(movement.copies) filter (where kind = 'returned'), 0)::bigint as returned
-      from {access.movements(office.user)}
+      from {ledger.standing(office.user)}
       where movement.from_class_id = loan.class_id and movement.edition_id = loan.edition_id
         and movement.from_wear = loan.wear) gone
     where class.title_id = {id} order by loan.school_id, loan.edition_id

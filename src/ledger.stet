@@ -14,7 +14,7 @@ pub fn add_routes(edit router: http.Router<access.Bearer>) {
   router.query("GET /movements", list_movements)
 }
 
-pub type Kind = received | transferred | handed_out | returned | worn_out | lost
+pub type Kind = received | transferred | handed_out | returned | worn_out | lost | cancelled
 pub Kind is Json
 pub Kind is Row
 
@@ -31,7 +31,14 @@ pub Reason is Json
 pub data Pile { school_id: SchoolId, class_id: ClassId? = none, wear: Wear }
 
 // An end that's none is outside the district's stock.
-pub data Movement { kind: Kind, edition_id: EditionId, copies: Copies, from: Pile?, to: Pile? }
+pub data Movement {
+  kind: Kind,
+  edition_id: EditionId,
+  copies: Copies,
+  from: Pile?,
+  to: Pile?,
+  cancels_id: Int? = none,
+}
 
 pub data Entry is Json, Row {
   id: Int,
@@ -46,11 +53,29 @@ pub data Entry is Json, Row {
   to_wear: Wear?,
   recorded_by: Int,
   recorded_at: Moment,
+  cancels_id: Int?,
+}
+
+pub fn Entry.source(self) -> Pile? {
+  Pile { school_id: try @from_school_id, class_id: @from_class_id, wear: try @from_wear }
+}
+
+pub fn Entry.destination(self) -> Pile? {
+  Pile { school_id: try @to_school_id, class_id: @to_class_id, wear: try @to_wear }
+}
+
+// The records that a rate or an estimate may count: a cancellation and what it cancels are left
+// out.
+pub fn standing(user: User) -> sql.Rows<access.Movements> {
+  access.movements(user).where("""
+    movement.cancels_id is null and not exists (
+      select 1 from {access.movements(user)} later where later.cancels_id = movement.id)
+    """)
 }
 
 // Fails with 409 if the pile that the copies come from has too few.
 pub fn record(edit tx: Tx, user: User, movement: Movement) -> Created<Entry> {
-  Movement { kind, edition_id, copies, from, to } = movement
+  Movement { kind, edition_id, copies, from, to, cancels_id } = movement
   var changes = List<(Pile, Change)>()
   if from is some(pile) {
     changes.push((pile, :leave(copies_left(edit tx, user, edition_id, pile, copies))))
@@ -66,11 +91,11 @@ pub fn record(edit tx: Tx, user: User, movement: Movement) -> Created<Entry> {
 
   Created(row.required(tx.execute_one<Entry>("""
     insert into {access.movements_to_edit(user)} (
-      kind, edition_id, copies, recorded_by,
+      kind, edition_id, copies, recorded_by, cancels_id,
       from_school_id, from_class_id, from_wear,
       to_school_id, to_class_id, to_wear)
     values (
-      {kind}, {edition_id}, {copies}, {user.id},
+      {kind}, {edition_id}, {copies}, {user.id}, {cancels_id},
       {from?.school_id}, {from?.class_id}, {from?.wear},
       {to?.school_id}, {to?.class_id}, {to?.wear})
     returning *

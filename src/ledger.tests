@@ -11,7 +11,7 @@ with scenarios
 with Keys, keys.KeyChecks = scene.fake_keys()
 
 // There are two schools, editions and wears, so that requests often want the same pile.
-fn random_request(edit rng: random.Rng) -> (Text, Text) {
+fn random_request(edit rng: random.Rng, recorded: Int) -> (Text, Text) {
   (id, edition, wear) = (rng.between(1, 2), rng.between(1, 2), Wear.all[rng.below(2)].name)
   requests: List<(Text, Text)> = [
     ("/schools/{id}/receipts", ""),
@@ -21,6 +21,10 @@ fn random_request(edit rng: random.Rng) -> (Text, Text) {
     ("/classes/{id}/returns", `"wear_now":"good"`),
     ("/classes/{id}/write-offs", `"reason":"lost"`),
   ]
+  if rng.below(7) == 0 {
+    return ("/movements/{rng.between(1, recorded)}/cancellation", "")
+  }
+
   (path, more) = requests[rng.below(requests.size)]
   (path, books(edition, rng.between(1, 4), wear, more))
 }
@@ -48,7 +52,7 @@ test "the counts match the ledger, after many requests that overlap" {
 
     var rng = random.new(1), recorded = test_db.rows("select id from movement").size
     for _ in 0..60 {
-      requests = List.filled_by(3, _ => random_request(edit rng))
+      requests = List.filled_by(3, _ => random_request(edit rng, recorded))
       statuses = tasks.map_index(3, i => admin().post(requests[i].0, requests[i].1).status())
       expect statuses.all(status => status is 201 | 409)
       recorded += statuses.count(status => status == 201)

@@ -11,6 +11,7 @@ import server/db { Db, Tx }
 import server/http
 import ./access { Role }
 import ./accounts
+import ./cancellations
 import ./catalog
 import ./classes
 import ./database
@@ -29,6 +30,7 @@ fn add_routes(edit router: http.Router<access.Bearer>) {
   ledger.add_routes(edit router)
   shelves.add_routes(edit router)
   loans.add_routes(edit router)
+  cancellations.add_routes(edit router)
   forecast.add_routes(edit router)
   plans.add_routes(edit router)
   router.health("/healthz", () => true)

@@ -22,7 +22,8 @@ fn set_up_school(name: Str) -> Customer {
     returned = books(edition, 1, wear, "\"wear_now\":\"{wear}\"")
     _ = teacher.post("/classes/{class}/handouts", books(edition, 30, wear))
     _ = teacher.post("/classes/{class}/returns", returned)
-    _ = teacher.post("/classes/{class}/write-offs", lost)
+    slip = teacher.post("/classes/{class}/write-offs", lost).int_at("id")
+    if wear == "poor" { _ = teacher.post("/movements/{slip}/cancellation", "") }
     _ = teacher.post("/schools/{school}/write-offs", lost)
     _ = admin().post("/schools/{school}/transfers", books(edition, 1, wear, annex))
   }
@@ -83,6 +84,7 @@ test "nothing that a teacher is sent depends on another school's books or classe
     class = secret.int_at("to_class_id")
     _ = bo.post("/classes/{class}/handouts", books(1, 10))
     _ = bo.post("/classes/{class}/returns", books(1, 10, more: `"wear_now":"good"`))
+    _ = bo.post("/movements/{secret.int_at("id")}/cancellation", "")
     for owner in ["/classes/{class}", "/schools/{north}"] {
       _ = bo.post("{owner}/write-offs", books(1, 10, more: `"reason":"lost"`))
     }

@@ -1,0 +1,47 @@
+// Undoes a class's hand-out, return or write-off, by a new record that takes the copies back.
+import error
+import server/db { Tx }
+import server/http { Created }
+import server/verbs { Verbs }
+import ./access { User }
+import ./classes
+import ./ledger { Entry, Movement }
+
+pub fn add_routes(edit router: http.Router<access.Bearer>) {
+  router.change("POST /movements/:id/cancellation", cancel)
+}
+
+fn cancel(user: User, edit tx: Tx, id: Int) -> Created<Entry> {
+  entry = find_cancellable(edit tx, user, id)
+  if entry.from_class_id is some(class_id) {
+    class = classes.find(edit tx, user, class_id)
+    classes.settle_edition(edit tx, user, class, entry.edition_id)
+  }
+
+  ledger.record(edit tx, user, Movement {
+    kind: :cancelled,
+    cancels_id: entry.id,
+    edition_id: entry.edition_id,
+    copies: entry.copies,
+    from: entry.destination(),
+    to: entry.source(),
+  })
+}
+
+// Whoever can see a class's record could have made it, so they may cancel it.
+fn find_cancellable(edit tx: Tx, user: User, id: Int) -> Entry {
+  records = access.movements(user)
+  entry = tx.find<Entry>(records, id) else fail error.not_found("There's no such record.")
+  if entry.kind == :cancelled or (entry.from_class_id is none and entry.to_class_id is none) {
+    fail error.conflict(
+      "Only a class's hand-out, return or write-off can be cancelled.",
+      code: "not_cancellable",
+    )
+  }
+
+  if tx.one<Int>("select id from {records} where cancels_id = {id}") is not none {
+    fail error.conflict("That record is already cancelled.", code: "already_cancelled")
+  }
+
+  entry
+}

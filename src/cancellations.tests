@@ -1,0 +1,146 @@
+import keys
+import tasks
+import server/scenarios { Reply, TestClient }
+import ./scene { admin, books, lend, new_class, piles, take_back, with_server }
+
+with scenarios
+with Keys, keys.KeyChecks = scene.fake_keys()
+
+// North has class 1, and South has class 2, both of 2026. Returns North's teacher.
+fn set_up() -> TestClient {
+  algebra = scene.new_title("Algebra")
+  _ = (scene.new_edition(algebra, 1), scene.new_edition(algebra, 2, price: 60))
+  for (school, class) in [("North", "7A"), ("South", "7B")] {
+    _ = new_class(class, scene.new_school(school), algebra, 2026)
+  }
+
+  scene.new_teacher("ann", 1)
+}
+
+fn undo(client: TestClient, id: Int) -> Reply { client.post("/movements/{id}/cancellation", "") }
+
+fn last_record() -> Int { admin().get("/movements").int_at("items.0.id") }
+fn edition_of_7a() -> Int { admin().get("/classes").int_at("items.0.edition_id") }
+fn forecast() -> Reply { admin().get("/titles/1/forecasts/2027") }
+fn good_rate() -> Int { forecast().int_at("return_rates.1.usable_per_thousand") }
+
+fn everything() -> List<Text> {
+  ["/classes", "/shelves", "/loans", "/movements"].map(path => copy admin().get(path).body)
+}
+
+fn expect_refusal(client: TestClient, id: Int, code: Str) {
+  before = everything()
+  reply = undo(client, id)
+  expect reply.status() == 409 and reply.text_at("code") == code
+  expect everything() == before
+}
+
+test "a teacher cancels a mistyped hand-out, and no school's estimate changes" {
+  with_server(() => {
+    ann = set_up()
+    lend(2, 2, 1, 100, "poor")
+    lend(1, 1, 1, 300, "poor")
+    (handout, listed) = (last_record(), ann.get("/movements").json_at("items.0"))
+    reply = undo(ann, handout)
+    expect reply.status() == 201 and reply.text_at("kind") == "cancelled"
+    expect reply.int_at("copies") == 300 and reply.int_at("cancels_id") == handout
+    expect ann.get("/movements").json_at("items.0") == reply.body
+    expect ann.get("/movements").json_at("items.1") == listed
+
+    expect piles("/shelves?school_id=1") == ["300 poor"] and piles("/loans?school_id=1") == []
+    expect edition_of_7a() == 1
+    expect forecast().int_at("return_rates.3.usable_per_thousand") == 500
+    expect forecast().json_at("stock.1")
+      == `{"school_id":2,"edition_id":1,"on_shelf":0,"on_loan":100,"expected_back":50}`
+
+    expect_refusal(ann, handout, "already_cancelled")
+    expect_refusal(ann, reply.int_at("id"), "not_cancellable")
+    expect_refusal(ann, handout - 1, "not_cancellable")  // That's the receipt.
+    expect undo(scene.new_teacher("bo", 2), handout).status() == 404
+    expect undo(admin(), 99).status() == 404
+  })
+}
+
+test "cancelling a write-off puts the books back on loan" {
+  with_server(() => {
+    ann = set_up()
+    lend(1, 1, 1, 30)
+    handout = last_record()
+    scene.lose(1, 1, 30)
+    expect good_rate() == 707
+    expect_refusal(ann, handout, "not_on_loan")
+    expect undo(ann, last_record()).status() == 201
+    expect piles("/loans") == ["30 good"] and good_rate() == 920
+    expect forecast().int_at("stock.0.expected_back") == 27
+  })
+}
+
+test "a return is only cancelled if the shelf has its copies, and the class no other edition" {
+  with_server(() => {
+    ann = set_up()
+    lend(1, 1, 1, 30)
+    take_back(1, 1, 30, now: "fair")
+    returned = last_record()
+    expect good_rate() == 938
+    _ = admin().patch("/classes/1", `{"edition_id":2}`)
+    expect_refusal(ann, returned, "other_edition")
+
+    _ = admin().patch("/classes/1", `{"edition_id":null}`)
+    _ = admin().post("/schools/1/transfers", books(1, 1, "fair", `"to_school_id":2`))
+    expect_refusal(ann, returned, "not_on_shelf")
+
+    _ = admin().post("/schools/2/transfers", books(1, 1, "fair", `"to_school_id":1`))
+    expect undo(ann, returned).status() == 201
+    expect edition_of_7a() == 1 and good_rate() == 920
+    expect piles("/loans") == ["30 good"] and piles("/shelves") == []
+  })
+}
+
+test "a transfer or a shelf's write-off can't be cancelled, even by the office" {
+  with_server(() => {
+    ann = set_up()
+    scene.receive(1, 1, 30)
+    for (path, more) in [("transfers", `"to_school_id":2`), ("write-offs", `"reason":"lost"`)] {
+      id = admin().post("/schools/1/{path}", books(1, 5, more: more)).int_at("id")
+      for client in [admin(), ann] { expect_refusal(client, id, "not_cancellable") }
+    }
+  })
+}
+
+test "when several people cancel a record at once, it's cancelled once" {
+  kind = each("handouts", "returns", "write-offs")
+  with_server(() => {
+    ann = set_up()
+    lend(1, 1, 1, 50)
+    scene.receive(1, 1, 50)
+    more = match kind {
+      "returns" => `"wear_now":"good"`
+      "write-offs" => `"reason":"worn_out"`
+      else => ""
+    }
+
+    id = ann.post("/classes/1/{kind}", books(1, 10, more: more)).int_at("id")
+    replies = tasks.map_index(3, i => undo(if i == 0 { admin() } else { ann }, id))
+    expect replies.map(reply => reply.status()).sorted() == [201, 409, 409]
+    expect replies.count(reply => reply.contains("already_cancelled")) == 2
+    expect piles("/shelves") == ["50 good"] and piles("/loans") == ["50 good"]
+  })
+}
+
+test "when a cancellation races another edition's hand-out, the class gets one edition" {
+  with_server(() => {
+    ann = set_up()
+    scene.receive(1, 2, 9)
+    lend(1, 1, 1, 30)
+    take_back(1, 1, 30)
+    returned = last_record()
+    _ = admin().patch("/classes/1", `{"edition_id":null}`)
+    (cancelled, handed) = tasks.all(
+      () => undo(ann, returned).status(),
+      () => ann.post("/classes/1/handouts", books(2, 9)).status(),
+    )
+
+    outcome = (cancelled, handed, edition_of_7a(), piles("/loans").join(", "))
+    expect outcome == (201, 409, 1, "30 good") or outcome == (409, 201, 2, "9 good")
+  })
+}
