@@ -167,6 +167,8 @@ break each.
   request isn't wholly understood (9). Drawn addresses and bodies are compared with a model, which
   gives every class's edition after each request. An assignment that overlaps another change of
   edition is compared with the two in turn.
+- That a cancelled record has no effect on a rate or an estimate (11). The server is compared with a
+  model that forgets the record, and a record is also cancelled by several people at once.
 - That a teacher reaches only their own school, and that no reply to them depends on what another
   school's records or classes hold (7).
 - That a write saves nothing if its token ends while its body arrives (10). Each route is tried. The

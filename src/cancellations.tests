@@ -144,3 +144,21 @@ test "when a cancellation races another edition's hand-out, the class gets one e
     expect outcome == (201, 409, 1, "30 good") or outcome == (409, 201, 2, "9 good")
   })
 }
+
+// The class holds 10 of 100 good copies, so what it was handed and has returned both matter.
+test "a slip that's cancelled leaves a partly returned loan's estimate as it was" {
+  (kind, more) =
+    each(("handouts", ""), ("returns", `"wear_now":"poor"`), ("write-offs", `"reason":"lost"`))
+  copies = each(5, 10)
+  with_server(() => {
+    ann = set_up()
+    lend(1, 1, 1, 100)
+    take_back(1, 1, 90)
+    _ = new_class("8A", 1, 1, students: 100)
+    before = (forecast().body, admin().get("/plans/2027").body)
+    slip = ann.post("/classes/1/{kind}", books(1, copies, more: more)).int_at("id")
+    expect forecast().body != before.0
+    expect undo(ann, slip).status() == 201
+    expect (forecast().body, admin().get("/plans/2027").body) == before
+  })
+}

@@ -22,12 +22,8 @@ data Book { school: Int, edition: Int, wear: Wear, class: Class? = none }
 // A copy that left a class.
 data Outcome { class: Class, wear: Wear, is_returned: Bool }
 
-data Model {
-  classes: List<Class>,
-  books: List<Book> = [],
-  handed_out: List<Book> = [],
-  outcomes: List<Outcome> = [],
-}
+data Record { id: Int, from: Book?, to: Book?, copies: Int }
+data Model { classes: List<Class>, books: List<Book> = [], records: List<Record> = [] }
 
 fn set_up(edit rng: random.Rng) -> Model {
   for name in ["North", "South"] { _ = scene.new_school(name) }
@@ -50,7 +46,7 @@ fn set_up(edit rng: random.Rng) -> Model {
 
 // Half of the time it's one that has been lent, so that loans are often returned in part.
 fn Model.draw_pile(self, edit rng: random.Rng) -> (Class, Wear) {
-  if rng.below(2) == 0 and rng.choice(@handed_out) is some(book) and book.class is some(class) {
+  if rng.below(2) == 0 and rng.choice(@handed_out()) is some(book) and book.class is some(class) {
     return (class, book.wear)
   }
 
@@ -80,30 +76,73 @@ fn Model.take_step(edit self, edit rng: random.Rng, key: Str) {
 
   // Receipts and hand-outs are likelier, so that there's something for the others to take.
   (path, more, from, to) = steps[[0, 0, 0, 1, 1, 1, 2, 2, 3, 4, 5][rng.below(11)]]
-  (client, body) =
-    (admin().with_header("idempotency-key", key), books(class.edition, copies, wear.name, more))
-  (first, again) = (client.post(path, body), client.post(path, body))
-  is_valid = from is none or @books.count(book => book == from) >= copies
-  expect first.status() == (if is_valid { 201 } else { 409 }) and again.status() == first.status()
-  if not is_valid { return }
+  is_valid = @has(from, copies)
+  reply = send_twice(key, path, books(class.edition, copies, wear.name, more), is_valid)
+  if is_valid {
+    @move(from, to, copies)
+    @records.push(Record { id: reply.int_at("id"), from, to, copies })
+  }
+}
 
+// Tries to cancel one of the latest records. The model then forgets that it was ever made.
+fn Model.cancel_one(edit self, edit rng: random.Rng, key: Str) {
+  record = copy (rng.choice(@records.last_items(6)) else return)
+  is_of_class = record.from?.class is not none or record.to?.class is not none
+  is_valid = is_of_class and @has(record.to, record.copies)
+  _ = send_twice(key, "/movements/{record.id}/cancellation", "", is_valid)
+  if is_valid {
+    @move(record.to, record.from, record.copies)
+    @records.retain(it => it.id != record.id)
+  }
+}
+
+fn send_twice(key: Str, path: Str, body: Str, is_valid: Bool) -> Reply {
+  client = admin().with_header("idempotency-key", key)
+  (first, again) = (client.post(path, body), client.post(path, body))
+  expect first.status() == (if is_valid { 201 } else { 409 }) and again.status() == first.status()
+  first
+}
+
+fn Model.has(self, wanted: Book?, copies: Int) -> Bool {
+  wanted is none or @books.count(book => book == wanted) >= copies
+}
+
+fn Model.move(edit self, from: Book?, to: Book?, copies: Int) {
   for _ in 0..copies {
     if from is some(book) {
       _ = @books.remove(@books.find(book) else panic("it was counted"))
     }
 
     if to is some(book) { @books.push(book) }
-    if to == lent { @handed_out.push(lent) }
-    if from == lent {
-      @outcomes.push(Outcome { class, wear, is_returned: to is not none })
+  }
+}
+
+// Each copy that was handed to a class.
+fn Model.handed_out(self) -> List<Book> {
+  var handed = List<Book>()
+  for record in @records {
+    if record.to is some(book) and book.class is not none { handed.grow_by(record.copies, book) }
+  }
+
+  handed
+}
+
+fn Model.outcomes(self) -> List<Outcome> {
+  var outcomes = List<Outcome>()
+  for record in @records {
+    if record.from is some(book) and book.class is some(class) {
+      outcome = Outcome { class, wear: book.wear, is_returned: record.to is not none }
+      outcomes.grow_by(record.copies, outcome)
     }
   }
+
+  outcomes
 }
 
 fn Model.held_by(self, class: Class) -> Int { @books.count(book => book.class == class) }
 
 fn Model.rate(self, title: Int, wear: Wear) -> Int {
-  past = @outcomes.filter(it => {
+  past = @outcomes().filter(it => {
     title_of(it.class.edition) == title and it.wear == wear and @held_by(it.class) == 0
   })
 
@@ -115,8 +154,8 @@ fn Model.rate(self, title: Int, wear: Wear) -> Int {
 fn Model.still_expected(self, class: Class, wear: Wear) -> Int {
   rate = @rate(title_of(class.edition), wear)
   on_loan = @books.count(book => book.class == class and book.wear == wear)
-  handed_out = @handed_out.count(book => book.class == class and book.wear == wear)
-  returned = @outcomes.count(it => it.class == class and it.wear == wear and it.is_returned)
+  handed_out = @handed_out().count(book => book.class == class and book.wear == wear)
+  returned = @outcomes().count(it => it.class == class and it.wear == wear and it.is_returned)
   max(0, min(on_loan * rate, handed_out * rate - returned * 1000))
 }
 
@@ -191,6 +230,7 @@ test "forecasts and plans agree with a list of every copy, and a retry records n
     var rng = random.new(seed), model = set_up(edit rng)
     for step in 1..=80 {
       model.take_step(edit rng, "step {step}")
+      if rng.below(4) == 0 { model.cancel_one(edit rng, "undo {step}") }
       if step % 20 == 0 {
         for title in [1, 2] { model.check_title(title) }
       }
