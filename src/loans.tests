@@ -106,13 +106,24 @@ test "a retry doesn't hand books out twice, even if a reply is lost" {
   })
 }
 
-test "an idempotency key lasts for a day" {
+test "a retry gets the first reply however late it comes, even after a restart" {
   with_server(() => {
     ann = set_up().with_header("idempotency-key", "k")
-    for (pause, lent) in [(0h, 10), (23h, 10), (2h, 20)] {
+    first = ann.post("/classes/1/handouts", books(1, 10))
+    for pause in [0h, 23h, 2h, 24h * 400] {
+      if pause > 24h { scenarios.start([]) }
       scenarios.move_clock(pause)
-      expect ann.post("/classes/1/handouts", books(1, 10)).status() == 201
-      expect piles("/loans") == ["{lent} good"]
+      again = ann.post("/classes/1/handouts", books(1, 10))
+      expect again.status() == 201 and again.body == first.body
+      expect piles("/loans") == ["10 good"]
+    }
+
+    expect ann.post("/classes/1/handouts", books(1, 11)).status() == 409
+    office = admin().with_header("idempotency-key", "k")
+    for pause in [0h, 72h] {
+      scenarios.move_clock(pause)
+      expect office.post("/schools/1/receipts", books(1, 5)).status() == 201
+      expect piles("/shelves") == ["25 good"] and piles("/loans") == ["10 good"]
     }
   })
 }
