@@ -53,7 +53,7 @@ fn Model.draw_pile(self, edit rng: random.Rng) -> (Class, Wear) {
   (@classes[rng.below(@classes.size)], [Wear.good, :poor][rng.below(2)])
 }
 
-// Makes a request of one of the six kinds, and sends it again with the same key.
+// Makes a request of one of the six kinds, and sends it again later with the same key.
 fn Model.take_step(edit self, edit rng: random.Rng, key: Str) {
   (class, wear) = @draw_pile(edit rng)
   (copies, other_school) = (rng.between(1, 4), 3 - class.school)
@@ -77,7 +77,7 @@ fn Model.take_step(edit self, edit rng: random.Rng, key: Str) {
   // Receipts and hand-outs are likelier, so that there's something for the others to take.
   (path, more, from, to) = steps[[0, 0, 0, 1, 1, 1, 2, 2, 3, 4, 5][rng.below(11)]]
   is_valid = @has(from, copies)
-  reply = send_twice(key, path, books(class.edition, copies, wear.name, more), is_valid)
+  reply = send_twice(edit rng, key, path, books(class.edition, copies, wear.name, more), is_valid)
   if is_valid {
     @move(from, to, copies)
     @records.push(Record { id: reply.int_at("id"), from, to, copies })
@@ -89,16 +89,19 @@ fn Model.cancel_one(edit self, edit rng: random.Rng, key: Str) {
   record = copy (rng.choice(@records.last_items(6)) else return)
   is_of_class = record.from?.class is not none or record.to?.class is not none
   is_valid = is_of_class and @has(record.to, record.copies)
-  _ = send_twice(key, "/movements/{record.id}/cancellation", "", is_valid)
+  _ = send_twice(edit rng, key, "/movements/{record.id}/cancellation", "", is_valid)
   if is_valid {
     @move(record.to, record.from, record.copies)
     @records.retain(it => it.id != record.id)
   }
 }
 
-fn send_twice(key: Str, path: Str, body: Str, is_valid: Bool) -> Reply {
+fn send_twice(edit rng: random.Rng, key: Str, path: Str, body: Str, is_valid: Bool) -> Reply {
+  pause = [0h, 0h, 23h, 25h, 24h * 400][rng.below(5)]
   client = admin().with_header("idempotency-key", key)
-  (first, again) = (client.post(path, body), client.post(path, body))
+  first = client.post(path, body)
+  scenarios.move_clock(pause)
+  again = client.post(path, body)
   expect first.status() == (if is_valid { 201 } else { 409 }) and again.status() == first.status()
   first
 }
