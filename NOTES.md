@@ -1,8 +1,7 @@
 # Notes
 
 ## Open questions
-- **Is a day long enough for a retry?** After that, the same idempotency key records the books again.
-  The alternative is to keep each record's key for good.
+None.
 
 ## Rules that must always hold
 1. My class gets one edition, never a mix.
@@ -13,7 +12,7 @@
 5. Trading never leaves the district worse off than each school buying alone, as long as the plan is
    free to choose the editions. Fewer students without a book counts as better, even if it costs more.
 6. No book appears or vanishes without a record, and nothing is recorded twice by a retry that
-   has an idempotency key and comes within a day.
+   has an idempotency key, however late it comes.
 7. A teacher sees and changes only the books and classes of their own school.
 8. When I name a title to assign or free, no class of another title changes.
 9. A request to assign or free editions (`/plans/:year/assignments`) that isn't wholly understood is
@@ -76,6 +75,9 @@
 - A school buying alone picks its own best editions, apart from books that are already handed out. So
   the savings are those still to be made from today's counts, and are negative if the assigned editions
   cost more than that, or if trading spends more to leave fewer students short.
+- An idempotency key is its account's own, and a blank one gets 400. A request that's refused
+  doesn't use it up. A retry has the same method, address and body, byte for byte, and gets the first
+  reply even if that record has since been cancelled.
 - Records and classes are numbered across the district. Gaps in their ids may show a teacher how busy
   other schools are, though not what they hold.
 - Money is in one currency, with two places. A price is at most 10,000, a class has at most 10,000

@@ -29,9 +29,13 @@ The plan moves South's 10 copies to North, and saves the 1500.00 that North woul
 
 ## Routes
 
-Every caller sends a bearer token. A write that's sent again within a day with the same
-`idempotency-key` header is done once, except that each request for a token issues a new one. A body
-is a JSON object. Names in the address follow a `?`, as in `/classes?year=2027`, and are all optional.
+A receipt, transfer, hand-out, return, write-off or cancellation that its account sends again with the
+same `idempotency-key` header gets the first reply, however late. Another such request under that key
+gets 409. The keys of other writes last for a day, as do those saved by a build that had no
+cancellations, and each request for a token issues a new one.
+
+Every caller sends a bearer token. A body is a JSON object. Names in the address follow a `?`, as in
+`/classes?year=2027`, and are all optional.
 Lists also take `limit` there, and `after` for the last page's `next`. Below, *books* stands for
 `edition_id`, `wear` (`new`, `good`, `fair` or `poor`) and `copies`.
 
@@ -155,9 +159,11 @@ break each.
 ### Only tested
 
 - That a plan is given the right classes, editions, prices, shelves, loans and history, and is told
-  which editions are in print (4), that a valid record is accepted, and that a retry with a key records
-  nothing twice (6). The server is compared with a list of every copy, and requests are also sent at the
-  same time. A script sends records together to the built server, to see that they don't deadlock.
+  which editions are in print (4), and that a valid record is accepted. The server is compared with a
+  list of every copy, and requests are also sent at the same time. A script sends records together to
+  the built server, to see that they don't deadlock.
+- That a retry with a key records nothing twice (6). Each kind of record is sent again at once, and
+  after restarts and up to ten years.
 - That the search chooses well, for the district and for each school alone. A poor choice for a school
   alone would overstate the savings. It's compared with trying every choice, for ten free classes with
   three editions at three schools. In districts of up to 60 classes, no more students go short than must.

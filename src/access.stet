@@ -90,6 +90,17 @@ pub Office is verbs.Caller<Bearer> {
   }
 }
 
+// Either of those callers.
+pub trait Account: verbs.Caller<Bearer> { user(self) -> User }
+
+pub User is Account {
+  fn user(self) -> User { self }
+}
+
+pub Office is Account {
+  fn user(self) -> User { @user }
+}
+
 // ## Tables
 
 pub type Accounts {}
@@ -157,6 +168,13 @@ pub fn classes(user: User) -> sql.Writable<Classes, sql.Everyone> {
     :district => Classes.rows()
     :school(id) => Classes.rows().restrict_to("school_id = {id}")
   }
+}
+
+pub type RecordKeys {}
+RecordKeys is tables.Shared { name = "record_key" }
+
+pub fn record_keys(user: User) -> sql.Writable<RecordKeys, sql.Everyone> {
+  RecordKeys.rows().restrict_to("account_id = {user.id}")
 }
 
 // package.stet lets only ledger.stet edit the tables below, so every change to a count is recorded.

@@ -1,17 +1,17 @@
 // Undoes a class's hand-out, return or write-off, by a new record that takes the copies back.
 import error
 import server/db { Tx }
-import server/http { Created }
-import server/verbs { Verbs }
+import server/http
 import ./access { User }
 import ./classes
-import ./ledger { Entry, Movement }
+import ./ledger { Entry, Movement, Recorded }
+import ./recording
 
 pub fn add_routes(edit router: http.Router<access.Bearer>) {
-  router.change("POST /movements/:id/cancellation", cancel)
+  recording.add_route(edit router, "POST /movements/:id/cancellation", cancel)
 }
 
-fn cancel(user: User, edit tx: Tx, id: Int) -> Created<Entry> {
+fn cancel(user: User, edit tx: Tx, id: Int) -> Recorded {
   entry = find_cancellable(edit tx, user, id)
   if entry.from_class_id is some(class_id) {
     class = classes.find(edit tx, user, class_id)

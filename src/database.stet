@@ -199,5 +199,16 @@ pub Migrations is db.Schema {
               is not distinct from (new.from_school_id, new.from_class_id, new.from_wear))
         """,
     ),
+    db.step(
+      "create_record_key",
+      """
+        create table record_key (
+          account_id bigint not null references account,
+          key_hash bytea not null,
+          request_hash bytea not null,
+          movement_id bigint not null references movement,
+          primary key (account_id, key_hash))
+        """,
+    ),
   ]
 }

@@ -98,12 +98,13 @@ test "a refused record doesn't use up its key, and a key that another write has 
   })
 }
 
-test "a key may be long, and an empty one counts as none" {
-  (key, made) = each(("k".repeat(1000), 1), ("", 2))
+test "a key may be long, but not blank" {
+  (key, status, made) = each(("k".repeat(1000), 201, 1), (" ", 400, 0))
   with_server(() => {
     set_up()
-    for _ in 0..2 {
-      expect with_key(key).post("/schools/1/receipts", books(1, 1)).status() == 201
+    for pause in [0h, 72h] {
+      move_clock(pause)
+      expect with_key(key).post("/schools/1/receipts", books(1, 1)).status() == status
     }
 
     expect record_count() == 4 + made

@@ -4,7 +4,7 @@ import error
 import json { Json }
 import sql { Row }
 import server/db { Page, Tx }
-import server/http { Created }
+import server/http
 import server/row
 import server/verbs { Verbs }
 import ./access { ClassId, EditionId, SchoolId, User }
@@ -73,8 +73,11 @@ pub fn standing(user: User) -> sql.Rows<access.Movements> {
     """)
 }
 
+// This isn't a reply, so a handler that returns one has to be added by `recording.add_route`.
+pub data Recorded { entry: Entry }
+
 // Fails with 409 if the pile that the copies come from has too few.
-pub fn record(edit tx: Tx, user: User, movement: Movement) -> Created<Entry> {
+pub fn record(edit tx: Tx, user: User, movement: Movement) -> Recorded {
   Movement { kind, edition_id, copies, from, to, cancels_id } = movement
   var changes = List<(Pile, Change)>()
   if from is some(pile) {
@@ -89,7 +92,7 @@ pub fn record(edit tx: Tx, user: User, movement: Movement) -> Created<Entry> {
     }
   }
 
-  Created(row.required(tx.execute_one<Entry>("""
+  entry = row.required(tx.execute_one<Entry>("""
     insert into {access.movements_to_edit(user)} (
       kind, edition_id, copies, recorded_by, cancels_id,
       from_school_id, from_class_id, from_wear,
@@ -99,7 +102,8 @@ pub fn record(edit tx: Tx, user: User, movement: Movement) -> Created<Entry> {
       {from?.school_id}, {from?.class_id}, {from?.wear},
       {to?.school_id}, {to?.class_id}, {to?.wear})
     returning *
-    """)))
+    """))
+  Recorded { entry }
 }
 
 // What a record does to a pile's count. An empty pile has no row.

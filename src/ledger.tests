@@ -129,11 +129,12 @@ test "a record can't be changed, and no table of books can be emptied" {
       "update movement set copies = copies + 1",
       "update movement set recorded_at = now()",
       "delete from movement",
-      "truncate movement",
+      "truncate movement cascade",
       "truncate shelf",
       "truncate loan",
     ]
     for write in writes { expect try_sql([write]) == breaks_ledger }
+    expect try_sql(["truncate movement"]) == "0A000"  // Another table refers to it.
   })
 }
 

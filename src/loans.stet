@@ -2,18 +2,19 @@
 import json { Json }
 import sql { Row }
 import server/db { Page, Tx }
-import server/http { Created }
+import server/http
 import server/verbs { Verbs }
 import ./access { ClassId, EditionId, SchoolId, User }
 import ./classes { Class }
-import ./ledger { Entry, Movement, Pile, Reason }
+import ./ledger { Movement, Pile, Reason, Recorded }
+import ./recording
 import ./values { Copies, Paging, Wear }
 
 pub fn add_routes(edit router: http.Router<access.Bearer>) {
   router.query("GET /loans", list_loans)
-  router.change("POST /classes/:id/handouts", hand_out)
-  router.change("POST /classes/:id/returns", take_back)
-  router.change("POST /classes/:id/write-offs", write_off)
+  recording.add_route(edit router, "POST /classes/:id/handouts", hand_out)
+  recording.add_route(edit router, "POST /classes/:id/returns", take_back)
+  recording.add_route(edit router, "POST /classes/:id/write-offs", write_off)
 }
 
 data Loan is Json, Row {
@@ -41,7 +42,7 @@ fn on_loan(class: Class, wear: Wear) -> Pile {
 
 data Handout is Json { edition_id: EditionId, wear: Wear, copies: Copies }
 
-fn hand_out(user: User, edit tx: Tx, id: ClassId, books: Handout) -> Created<Entry> {
+fn hand_out(user: User, edit tx: Tx, id: ClassId, books: Handout) -> Recorded {
   class = classes.find(edit tx, user, id)
   classes.settle_edition(edit tx, user, class, books.edition_id)
   ledger.record(edit tx, user, Movement {
@@ -55,7 +56,7 @@ fn hand_out(user: User, edit tx: Tx, id: ClassId, books: Handout) -> Created<Ent
 
 data Return is Json { edition_id: EditionId, wear: Wear, copies: Copies, wear_now: Wear }
 
-fn take_back(user: User, edit tx: Tx, id: ClassId, books: Return) -> Created<Entry> {
+fn take_back(user: User, edit tx: Tx, id: ClassId, books: Return) -> Recorded {
   class = classes.find(edit tx, user, id)
   ledger.record(edit tx, user, Movement {
     kind: :returned,
@@ -68,7 +69,7 @@ fn take_back(user: User, edit tx: Tx, id: ClassId, books: Return) -> Created<Ent
 
 data WriteOff is Json { edition_id: EditionId, wear: Wear, copies: Copies, reason: Reason }
 
-fn write_off(user: User, edit tx: Tx, id: ClassId, books: WriteOff) -> Created<Entry> {
+fn write_off(user: User, edit tx: Tx, id: ClassId, books: WriteOff) -> Recorded {
   class = classes.find(edit tx, user, id)
   ledger.record(edit tx, user, Movement {
     kind: books.reason.kind,

@@ -3,19 +3,20 @@ import error
 import json { Json }
 import sql { Row }
 import server/db { Page, Tx }
-import server/http { Created }
+import server/http
 import server/verbs { Verbs }
 import ./access { EditionId, Office, SchoolId, User }
 import ./catalog
-import ./ledger { Entry, Movement, Pile, Reason }
+import ./ledger { Movement, Pile, Reason, Recorded }
+import ./recording
 import ./schools
 import ./values { Copies, Paging, Wear }
 
 pub fn add_routes(edit router: http.Router<access.Bearer>) {
   router.query("GET /shelves", list_shelves)
-  router.change("POST /schools/:id/receipts", receive)
-  router.change("POST /schools/:id/write-offs", write_off)
-  router.change("POST /schools/:id/transfers", transfer)
+  recording.add_route(edit router, "POST /schools/:id/receipts", receive)
+  recording.add_route(edit router, "POST /schools/:id/write-offs", write_off)
+  recording.add_route(edit router, "POST /schools/:id/transfers", transfer)
 }
 
 data Shelf is Json, Row { school_id: SchoolId, edition_id: EditionId, wear: Wear, copies: Int }
@@ -31,7 +32,7 @@ fn list_shelves(user: User, edit tx: Tx, filter: Filter, paging: Paging) -> Page
 data Receipt is Json { edition_id: EditionId, wear: Wear, copies: Copies }
 
 // This is for the first count of a school's books, a delivery, or a lost book that has turned up.
-fn receive(office: Office, edit tx: Tx, id: SchoolId, books: Receipt) -> Created<Entry> {
+fn receive(office: Office, edit tx: Tx, id: SchoolId, books: Receipt) -> Recorded {
   schools.check_exists(edit tx, id)
   ledger.record(edit tx, office.user, Movement {
     kind: :received,
@@ -44,7 +45,7 @@ fn receive(office: Office, edit tx: Tx, id: SchoolId, books: Receipt) -> Created
 
 data WriteOff is Json { edition_id: EditionId, wear: Wear, copies: Copies, reason: Reason }
 
-fn write_off(user: User, edit tx: Tx, id: SchoolId, books: WriteOff) -> Created<Entry> {
+fn write_off(user: User, edit tx: Tx, id: SchoolId, books: WriteOff) -> Recorded {
   if not user.reaches(id) { fail error.forbidden() }
   ledger.record(edit tx, user, Movement {
     kind: books.reason.kind,
@@ -57,7 +58,7 @@ fn write_off(user: User, edit tx: Tx, id: SchoolId, books: WriteOff) -> Created<
 
 data Transfer is Json { edition_id: EditionId, wear: Wear, copies: Copies, to_school_id: SchoolId }
 
-fn transfer(office: Office, edit tx: Tx, id: SchoolId, books: Transfer) -> Created<Entry> {
+fn transfer(office: Office, edit tx: Tx, id: SchoolId, books: Transfer) -> Recorded {
   if books.to_school_id == id { fail error.bad_request("A transfer goes to another school.") }
   schools.check_exists(edit tx, books.to_school_id)
   ledger.record(edit tx, office.user, Movement {
