@@ -1,12 +1,12 @@
 // The tables. `stet test` checks every statement in the program against them.
 import sql
 import server/db
-import server/db_rules
 import server/idempotency_sql
 
 pub type Migrations {}
 
 const hold_counts_to_ledger: Sql = embed "hold_counts_to_ledger.sql"
+const check_reversal: Sql = embed "check_reversal.sql"
 
 // At startup the server runs any of these that it hasn't run before. To change a table, add a step
 // at the end, and never edit one that has run. For a rule that spans rows, such as a total, add a
@@ -185,20 +185,7 @@ pub Migrations is db.Schema {
         where cancels_id is not null
         """,
     ),
-    db_rules.on_insert(
-      "cancellation_reverses_record",
-      "movement",
-      """
-        new.cancels_id is null or exists (
-          select 1 from movement undone
-          where undone.id = new.cancels_id and undone.kind <> 'cancelled'
-            and undone.edition_id = new.edition_id and undone.copies = new.copies
-            and (undone.from_school_id, undone.from_class_id, undone.from_wear)
-              is not distinct from (new.to_school_id, new.to_class_id, new.to_wear)
-            and (undone.to_school_id, undone.to_class_id, undone.to_wear)
-              is not distinct from (new.from_school_id, new.from_class_id, new.from_wear))
-        """,
-    ),
+    db.step("check_reversal", check_reversal),
     db.step(
       "create_record_key",
       """

@@ -257,7 +257,7 @@ test "a cancellation has to be the exact reverse of a class's record, and the on
     expect try_cancelling(none, loan, shelf) == scene.breaks_check
     expect try_cancelling(receipt, shelf, outside) == scene.breaks_check
     expect try_cancelling(99, loan, shelf) == scene.breaks_foreign_key
-    expect try_cancelling(handout, loan, shelf, copies: 4) == breaks_rule
+    expect try_cancelling(handout, loan, shelf, copies: 4) == breaks_ledger
     wrong_ends: List<(End, End)> = [
       (shelf, loan),
       (loan, outside),
@@ -265,18 +265,17 @@ test "a cancellation has to be the exact reverse of a class's record, and the on
       (loan, (2, none, :good)),
       ((1, 2, :good), shelf),
     ]
-    for (from, to) in wrong_ends { expect try_cancelling(handout, from, to) == breaks_rule }
+    for (from, to) in wrong_ends { expect try_cancelling(handout, from, to) == breaks_ledger }
 
     expect try_cancelling(handout, loan, shelf) == "saved"
     expect try_cancelling(handout, loan, shelf) == breaks_unique_key
     newest = test_db.rows("select max(id) from movement")[0][0]?.to_int()
-    expect try_cancelling(newest, shelf, loan) == breaks_rule
+    expect try_cancelling(newest, shelf, loan) == breaks_ledger
     expect piles("/loans") == ["10 good", "10 good"]
   })
 }
 
 const breaks_unique_key: Str = "23505"
-const breaks_rule: Str = "23R01"  // One from server/db_rules.
 
 test "the server only starts on an older database if its counts match its ledger" {
   is_right = each(true, false)
