@@ -13,10 +13,12 @@ LOG = "server.log"
 local = threading.local()
 
 
-def call(method, path, body=None):
+def call(method, path, body=None, key=None):
     if not hasattr(local, "connection"):
         local.connection = http.client.HTTPConnection("127.0.0.1", int(os.environ["PORT"]), 60)
     headers = {"authorization": f"Bearer {TOKEN}", "content-type": "application/json"}
+    if key:
+        headers["idempotency-key"] = key
     local.connection.request(method, path, body and json.dumps(body), headers)
     reply = local.connection.getresponse()
     text = reply.read()

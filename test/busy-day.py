@@ -5,6 +5,7 @@ Postgres takes a second to notice a deadlock, and other requests pile up behind 
 show one, since its transactions don't really write at the same time.
 """
 import itertools
+import random
 
 from api import LOG, books, call, post_all, running_server
 
@@ -24,9 +25,10 @@ def set_up():
 
 
 def send_together(requests):
-    post_all(requests)
+    replies = post_all(requests)
     with open(LOG) as log:
         assert "deadlock" not in log.read(), f"these deadlocked: {requests[:2]}"
+    return replies
 
 
 def swap_piles():
@@ -51,7 +53,30 @@ def mix_every_kind():
     send_together(records * 20)
 
 
+def cancel_among_other_records():
+    """Each slip and each cancellation is sent twice with one key. They leave the counts as they were."""
+    def counts():
+        return [call("GET", path) for path in ("/shelves", "/loans", "/titles/1/forecasts/2028")]
+
+    def send_twice(requests):
+        replies = send_together([request for request in requests for _ in range(2)])
+        assert replies[::2] == replies[1::2]
+        return replies[::2]
+
+    slips = [it for school in SCHOOLS for wear in WEARS for it in records_at(school, wear)
+             if it[0].startswith("/classes")]
+    slips += [(f"/classes/{school}/write-offs", books(1, 1, reason="lost")) for school in SCHOOLS]
+    before, standing = counts(), []
+    for turn in range(11):
+        requests = [(path, body, f"{turn} {i}") for i, (path, body) in enumerate(slips) if turn < 10]
+        requests += [(f"/movements/{it['id']}/cancellation", None, f"undo {it['id']}") for it in standing]
+        random.Random(turn).shuffle(requests)
+        standing = [it for it in send_twice(requests) if it["kind"] != "cancelled"]
+    assert counts() == before
+
+
 with running_server():
     set_up()
     mix_every_kind()
     swap_piles()
+    cancel_among_other_records()
