@@ -43,6 +43,8 @@ None.
 - A book may come back less worn than it went out.
 - A class's hand-out, return or write-off is undone by cancelling the whole of it. Any other mistake is
   put right by another record, such as a receipt.
+- Whoever could have made a record may cancel it, so a teacher may cancel one that a colleague or the
+  office made for a class at their school. A body is ignored, even one that gives fewer copies.
 - Cancelling never frees a class's edition. If it puts books on loan to a class that has no edition,
   the class gets theirs.
 - The starting return rates are 97% of the books handed out new, 92% of good, 80% of fair and 50% of

@@ -13,6 +13,7 @@ Build it with `stet build`. It needs Postgres 14 or later.
 
 That starts a development database. In production, set `DATABASE_URL` and run the program itself.
 `HOST` and `PORT` default to 127.0.0.1 and 8080, and `HOSTS` lists the names that it answers to.
+A build that has no cancellations won't start on a database that this one has used.
 
     api() { curl -s "127.0.0.1:8080$1" -H "Authorization: Bearer $ADMIN_TOKEN" ${2:+--json "$2"}; echo; }
     api /schools '{"name":"North"}'
