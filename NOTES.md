@@ -23,6 +23,9 @@ None.
     removed.
 12. Once a class has returned as many books of a wear as were expected of it, no more of those are
     counted on.
+13. No more copies of an edition are awaited than its pool holds, so no returning book is promised
+    twice, and the margin is never spent.
+14. No class buys or goes short while its edition's pool has a copy left.
 
 ## Other rules
 - Any edition of a title will do for a class, at any wear short of worn out. Classes in one school may
@@ -48,8 +51,8 @@ None.
 - Cancelling never frees a class's edition. If it puts books on loan to a class that has no edition,
   the class gets theirs.
 - The starting return rates are 97% of the books handed out new, 92% of good, 80% of fair and 50% of
-  poor. A plan adds no margin, and may send a school's shelf away while its own classes count on
-  returns.
+  poor. A plan keeps no margin on the returns that a school's own classes need, and may send its shelf
+  away while they count on those.
 - A title's return rates blend the starting guess, which counts as 100 loans, with the history of its
   classes that have no books left on loan.
 - Of each class and wear, a forecast or a plan expects back the lesser of these, and never less than
@@ -57,14 +60,24 @@ None.
   those returned. It counts only the edition that the class now holds, and goes by the wear that the
   books went out with. These are added up for each school and edition, and only then rounded down.
 - Only loans to the previous year's classes are expected back. Older ones aren't counted on.
-- Expected returns count only at the school that lent them. So a plan made in spring can ask for more
-  purchases than one made once the books are back.
+- Unless a title pools its returns, they count only at the school that lent them. So its plan in spring
+  can ask for more purchases than one made once the books are back.
+- If a title pools, each edition's pool is the schools' spare returns less the margin, and never less
+  than nothing. A school's spare returns are those that it expects, less what its own classes of that
+  edition still need, even if it has no class that year. The margin is `margin_percent` of all that the
+  district expects back of the edition, rounded up once.
+- A class draws on its school's returns, its school's shelf, other schools' shelves and the pool, in
+  that order, and only then buys or goes short. Copies from the pool are awaited, even if they're out of
+  print. Nobody is asked to send one, and a school buying alone awaits none.
+- A plan would rather await a copy than buy one, and would rather transfer any number than await one.
+- Changing a title's settings changes no class, so one that was assigned an out-of-print edition on the
+  strength of the pool may then be short. A body of `{}` gets 200 and changes nothing.
 - A plan counts every shelf copy, and holds none back for this year's classes.
 - Transfers cost nothing, so a plan will move many books to save buying one.
 - Fewer students without a book is better, even if it costs more. A school may give its out-of-print
   copies to a class that's tied to them, and buy new ones.
 - If there are too few copies, a school's own classes come first, and then the schools and classes
-  that were entered earliest.
+  that were entered earliest. That goes for transfers and for the pool.
 - A free class with no students gets the cheapest edition in print, or the newest if none is.
 - A class keeps an assigned edition that goes out of print, and is reported short, until the office
   frees it.
