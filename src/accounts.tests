@@ -74,6 +74,7 @@ fn writes() -> List<(Text, Text, Text)> {
     ("POST", "/movements/4/cancellation", `{  }`),
     ("POST", "/schools", named("East")),
     ("POST", "/titles", named("Biology")),
+    ("PATCH", "/titles/1", `{"pool_returns":true}`),
     ("POST", "/editions", `{"title_id":1,"number":2,"price":50,"in_print":true}`),
     ("PATCH", "/editions/1", `{"in_print":false}`),
     ("POST", "/accounts", `{"name":"friend","role":"office"}`),

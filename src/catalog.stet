@@ -6,17 +6,18 @@ import server/db { Page, Tx }
 import server/http { Created }
 import server/verbs { Verbs }
 import ./access { EditionId, Office, TitleId, User }
-import ./values { EditionNumber, Name, Paging, Price }
+import ./values { EditionNumber, Name, Paging, Percent, Price }
 
 pub fn add_routes(edit router: http.Router<access.Bearer>) {
   router.query("GET /titles", list_titles)
   router.change("POST /titles", add_title)
+  router.change("PATCH /titles/:id", change_settings)
   router.query("GET /editions", list_editions)
   router.change("POST /editions", add_edition)
   router.change("PATCH /editions/:id", change_offer)
 }
 
-pub data Title is Json, Row { id: TitleId, name: Text }
+pub data Title is Json, Row { id: TitleId, name: Text, pool_returns: Bool, margin_percent: Percent }
 
 pub data Edition is Json, Row {
   id: EditionId,
@@ -53,6 +54,21 @@ fn add_title(office: Office, edit tx: Tx, new: NewTitle) -> Created<Title> {
     """)
     else fail error.conflict("A title already has that name.", code: "name_taken")
   Created(added)
+}
+
+// What the office can change about a title.
+data Settings is Json { pool_returns: Bool, margin_percent: Percent }
+
+fn change_settings(office: Office, edit tx: Tx, id: TitleId, patch: http.Patch<Settings>) -> Title {
+  title = find_title(edit tx, id)
+  Settings { pool_returns, margin_percent } = patch.applied_to(Settings {
+    pool_returns: title.pool_returns,
+    margin_percent: title.margin_percent,
+  })
+
+  changed = Title { ..copy title, pool_returns, margin_percent }
+  tx.save(access.titles_to_edit(office), title, changed)
+  changed
 }
 
 data Filter is http.Query { title_id: TitleId? = none }

@@ -197,5 +197,13 @@ pub Migrations is db.Schema {
           primary key (account_id, key_hash))
         """,
     ),
+    db.step(
+      "add_pool_settings",
+      """
+        alter table title
+          add pool_returns boolean not null default false,
+          add margin_percent bigint not null default 2 check (margin_percent between 0 and 100)
+        """,
+    ),
   ]
 }

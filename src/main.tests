@@ -29,6 +29,7 @@ fn set_up_school(name: Str) -> Customer {
   }
 
   _ = admin().post("/accounts", `{"name":"clerk","role":"office"}`)
+  _ = admin().patch("/titles/{title}", `{"pool_returns":true}`)
   _ = admin().get("/titles/{title}/forecasts/2027")
   _ = admin().get("/plans/2027")
   _ = admin().post("/plans/2027/assignments", "")
@@ -45,6 +46,7 @@ fn set_up_school(name: Str) -> Customer {
       "/titles/:id/forecasts/:year",
       "POST /schools",
       "POST /titles",
+      "PATCH /titles/:id",
       "POST PATCH /editions/*",
       "POST /classes",
       "PATCH DELETE /classes/:id",

@@ -19,6 +19,8 @@ pub type Students = Int where 0 <= it <= 10_000
 // How many copies one request records.
 pub type Copies = Int where 1 <= it <= 100_000
 
+pub type Percent = Int where 0 <= it <= 100
+
 // A copy is usable at any of these. One that's worn out is written off.
 pub type Wear = new | good | fair | poor
 pub Wear is Json
