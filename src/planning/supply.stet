@@ -1,8 +1,9 @@
 // Finds the copies for classes whose editions have been chosen. Each class draws first on its own
-// school, then on other schools' shelves, and last on the publisher.
+// school, then on other schools' shelves, then on any pool, and last on the publisher.
 import json { Json }
 import ../access { ClassId, EditionId, SchoolId }
 import ../values { Price, Students }
+import ./pool { Pool, Pooling, Pools }
 import ./stock { Place, Stock, available, on_shelf }
 
 pub data Edition { id: EditionId, price: Price, in_print: Bool }
@@ -22,6 +23,7 @@ pub data Allotment is Json {
   in_hand: Size,
   from_school: Size,
   transferred: Size = 0,
+  awaited: Size = 0,
   purchased: Size = 0,
   short: Size,
 }
@@ -33,15 +35,21 @@ pub data Transfer is Json {
   copies: Size,
 }
 
+// Copies that a school is to get from the pool. They're still on loan, so it names no sender.
+pub data Awaited is Json { school_id: SchoolId, edition_id: EditionId, copies: Size }
+
 pub data Purchase is Json { school_id: SchoolId, edition_id: EditionId, price: Price, copies: Size }
 
 pub data Supply is Json {
   classes: List<Allotment>,
   transfers: List<Transfer>,
+  awaited: List<Awaited>,
   purchases: List<Purchase>,
+  pools: List<Pool>,
 }
 
 pub fn Allotment.place(self) -> Place { Place { school_id: @school_id, edition_id: @edition_id } }
+pub fn Awaited.place(self) -> Place { Place { school_id: @school_id, edition_id: @edition_id } }
 pub fn Purchase.place(self) -> Place { Place { school_id: @school_id, edition_id: @edition_id } }
 
 pub fn Transfer.from(self) -> Place {
@@ -57,7 +65,12 @@ pub spec fn accounts_for(class: Allotment, need: Need) -> Bool {
     and class.school_id == need.school_id
     and class.students == need.students
     and class.in_hand == need.in_hand
-    and class.in_hand + class.from_school + class.transferred + class.purchased + class.short
+    and class.in_hand
+        + class.from_school
+        + class.transferred
+        + class.awaited
+        + class.purchased
+        + class.short
       == need.students
 }
 
@@ -182,7 +195,8 @@ pub spec fn short_without_trade(books: Stock, choices: [Choice]) -> Int {
 // ## Finding the copies
 
 // If there are too few copies to go around, the earlier classes get them.
-pub fn find(books: Stock, choices: [Choice], may_trade: Bool) -> Supply {
+pub fn find(books: Stock, choices: [Choice], may_trade: Bool, pooling: Pooling? = none) -> Supply {
+  require may_trade or pooling is none
   claim result.classes.size == choices.size
   claim every i, choice in choices {
     accounts_for(result.classes[i], choice.need)
@@ -207,13 +221,16 @@ pub fn find(books: Stock, choices: [Choice], may_trade: Bool) -> Supply {
 
   var left = copy books
   var classes = draw_on_own_schools(edit left, choices)
+  var pools = if pooling is some(terms) { pool.gather(books, left, terms) } else { Pools() }
   transfers: List<Transfer> = if may_trade { trade(edit classes, edit left) } else { [] }
+  draw_on_pools(edit classes, edit pools)
   prove every i, class in classes {
-    class.transferred + class.short == lacking(books, choices, i)
+    class.transferred + class.awaited + class.short == lacking(books, choices, i)
   }
 
   purchases = buy(edit classes, choices)
-  Supply { classes, transfers, purchases }
+  awaited = list_awaited(classes)
+  Supply { classes, transfers, awaited, purchases, pools: pool.in_order(pools) }
 }
 
 pub spec fn is_on_sale(purchase: Purchase, edition: Edition) -> Bool {
@@ -404,6 +421,34 @@ fn add_transfer(edit transfers: List<Transfer>, new: Transfer) {
     some(at) => transfers[at].copies += new.copies
     none => transfers.push(new)
   }
+}
+
+fn draw_on_pools(edit classes: List<Allotment>, edit pools: Pools) {
+  for at in 0..classes.size {
+    class = classes[at]
+    edit from = pools.get(class.edition_id) else continue
+    copies = min(class.short, from.copies_left())
+    from.awaited += copies
+    classes[at] = Allotment {
+      ..class,
+      awaited: class.awaited + copies,
+      short: class.short - copies,
+    }
+  }
+}
+
+fn list_awaited(classes: [Allotment]) -> List<Awaited> {
+  var lines = List<Awaited>()
+  for class in classes {
+    if class.awaited == 0 { continue }
+    Allotment { school_id, edition_id, awaited, .. } = class
+    match lines.find_where(line => line.place() == class.place()) {
+      some(at) => lines[at].copies += awaited
+      none => lines.push(Awaited { school_id, edition_id, copies: awaited })
+    }
+  }
+
+  lines.sorted_by(line => (line.school_id.value, line.edition_id.value))
 }
 
 fn buy(edit classes: List<Allotment>, choices: [Choice]) -> List<Purchase> {
