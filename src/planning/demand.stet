@@ -2,60 +2,88 @@
 // search tries millions of choices, so this uses totals and positions where supply.stet uses lists
 // and ids. demand.tests holds the two to the same answers.
 import ../access { SchoolId }
+import ./pool { Pooling }
 import ./stock { Holding, Place, Stock }
 import ./supply { Edition }
 
 // The fields are in order of importance. `age` only breaks ties, in favor of newer editions.
-pub data Cost { short: Int = 0, cents: Int = 0, transferred: Int = 0, age: Int = 0 }
+pub data Cost {
+  short: Int = 0,
+  cents: Int = 0,
+  awaited: Int = 0,
+  transferred: Int = 0,
+  age: Int = 0,
+}
+
 pub Cost is Ordered
 
 // One edition at one school.
 data Cell { holding: Holding, wanted: Int = 0 }
 
+fn Cell.spare_returns(self) -> Int { max(@holding.expected_back - @wanted, 0) }
 fn Cell.beyond_returns(self) -> Int { max(@wanted - @holding.expected_back, 0) }
 fn Cell.beyond_school(self) -> Int { max(@beyond_returns() - @holding.on_shelf, 0) }
 
-// One edition at all the schools together.
-data Pool { edition: Edition, on_shelves: Int, beyond_returns: Int = 0 }
+// One edition at all the schools together. `over_margin` is their spare returns less the margin. If
+// the title doesn't pool, it starts at 0, and classes only lower it.
+data Total { edition: Edition, on_shelves: Int, over_margin: Int, beyond_returns: Int = 0 }
 
-fn Pool.missing(self) -> Int { max(@beyond_returns - @on_shelves, 0) }
+fn Total.beyond_shelves(self) -> Int { max(@beyond_returns - @on_shelves, 0) }
+fn Total.awaited(self) -> Int { min(@beyond_shelves(), max(@over_margin, 0)) }
 
-pub type Demand { cells: List<Cell>, pools: List<Pool>, pub readonly cost: Cost = Cost {} }
+pub type Demand { cells: List<Cell>, totals: List<Total>, pub readonly cost: Cost = Cost {} }
 
 // Starts with no classes. The editions go from newest to oldest.
-pub fn Demand.new(editions: [Edition], schools: [SchoolId], books: Stock) -> Demand {
+pub fn Demand.new(
+  editions: [Edition],
+  schools: [SchoolId],
+  books: Stock,
+  pooling: Pooling?,
+) -> Demand {
   cells = schools.flat_map(school_id => editions.map(edition => {
     Cell { holding: books.get(Place { school_id, edition_id: edition.id }) else Holding {} }
   }))
 
-  pools = editions.map(edition => {
-    var on_shelves = 0
+  totals = editions.map(edition => {
+    var on_shelves = 0, expected_back = 0
     for place, holding in books {
-      if place.edition_id == edition.id { on_shelves += holding.on_shelf }
+      if place.edition_id != edition.id { continue }
+      on_shelves += holding.on_shelf
+      expected_back += holding.expected_back
     }
 
-    Pool { edition, on_shelves }
+    over_margin = if pooling is some(terms) {
+      expected_back - terms.margin(expected_back)
+    } else {
+      0
+    }
+
+    Total { edition, on_shelves, over_margin }
   })
 
-  Demand { cells, pools }
+  Demand { cells, totals }
 }
 
 // `school` and `edition` are positions in the lists that `new` was given. To remove a class, pass a
 // negative number of copies.
 pub fn Demand.add(edit self, school: Size, edition: Size, copies: Int) {
-  edit cell = @cells[school * @pools.size + edition]
-  edit pool = @pools[edition]
-  (cell_before, missing_before) = (copy cell, pool.missing())
+  edit cell = @cells[school * @totals.size + edition]
+  edit total = @totals[edition]
+  (cell_before, total_before) = (copy cell, copy total)
   cell.wanted += copies
-  pool.beyond_returns += cell.beyond_returns() - cell_before.beyond_returns()
+  total.beyond_returns += cell.beyond_returns() - cell_before.beyond_returns()
+  total.over_margin += cell.spare_returns() - cell_before.spare_returns()
 
-  missing = pool.missing() - missing_before
-  if pool.edition.in_print {
-    @cost.cents += missing * pool.edition.price.units
+  beyond_shelves = total.beyond_shelves() - total_before.beyond_shelves()
+  awaited = total.awaited() - total_before.awaited()
+  missing = beyond_shelves - awaited
+  if total.edition.in_print {
+    @cost.cents += missing * total.edition.price.units
   } else {
     @cost.short += missing
   }
 
-  @cost.transferred += cell.beyond_school() - cell_before.beyond_school() - missing
+  @cost.awaited += awaited
+  @cost.transferred += cell.beyond_school() - cell_before.beyond_school() - beyond_shelves
   @cost.age += copies * edition
 }

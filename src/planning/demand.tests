@@ -5,15 +5,18 @@ test "the running cost is that of the lists, and removing a class undoes adding 
   sample: Sample,
 ) {
   (editions, needs) = (sample.editions(), sample.needs())
-  var demand = Demand(editions, List.filled_by(3, i => SchoolId(i)), sample.books())
+  var demand = Demand(editions, List.filled_by(3, i => SchoolId(i)), sample.books(), sample.pooling)
   var choices = List<Choice>()
   for i, class in sample.classes {
+    before = demand.cost
     demand.add(class.school, class.edition, needs[i].students - needs[i].in_hand)
+    expect demand.cost >= before  // The exact search relies on this to drop a branch.
     choices.push(Choice { need: needs[i], edition: editions[class.edition] })
   }
 
-  found = supply.find(sample.books(), choices, may_trade: true)
-  expect samples.measure(found) == (demand.cost.short, demand.cost.cents, demand.cost.transferred)
+  found = supply.find(sample.books(), choices, may_trade: true, pooling: sample.pooling)
+  Cost { short, cents, awaited, transferred, .. } = demand.cost
+  expect samples.measure(found) == (short, cents, awaited, transferred)
   expect found.transfers.all(line => line.copies > 0 and line.from_school_id != line.to_school_id)
 
   for i, class in sample.classes {

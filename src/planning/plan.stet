@@ -2,6 +2,7 @@
 import json { Json }
 import ../access { EditionId, SchoolId }
 import ../values { Money }
+import ./pool { Pooling }
 import ./search { Pick }
 import ./stock { Place, Stock }
 import ./supply { Allotment, Choice, Edition, Need, Supply, cents_spent, copies_short }
@@ -9,8 +10,13 @@ import ./supply { Allotment, Choice, Edition, Need, Supply, cents_spent, copies_
 // A class, and the edition that it has to keep, if it has been given one.
 pub data Request { need: Need, edition_id: EditionId? }
 
-// `editions` has the newest first.
-pub data Problem { editions: List<Edition>, books: Stock, requests: List<Request> }
+// `editions` has the newest first. `pooling` is none if the title doesn't pool its returns.
+pub data Problem {
+  editions: List<Edition>,
+  books: Stock,
+  requests: List<Request>,
+  pooling: Pooling? = none,
+}
 
 pub data Plan { together: Supply, alone: Supply }
 
@@ -59,9 +65,9 @@ fn supply_picks(problem: Problem, picks: [Pick], picks_alone: [Pick]) -> Plan {
   })
 
   alone = supply.find(books, choices_alone, may_trade: false)
-  var together = supply.find(books, choices, may_trade: true)
+  var together = supply.find(books, choices, may_trade: true, pooling: problem.pooling)
   if problem.is_free_to_choose() and burden(together) > burden(alone) {
-    together = supply.find(books, choices_alone, may_trade: true)
+    together = supply.find(books, choices_alone, may_trade: true, pooling: problem.pooling)
   }
 
   Plan { together, alone }
@@ -161,7 +167,7 @@ fn choose_together(problem: Problem, take picks: List<Pick>) -> List<Pick> {
     }
   }
 
-  search.improve(edit picks, problem.editions, problem.books)
+  search.improve(edit picks, problem.editions, problem.books, problem.pooling)
   picks
 }
 

@@ -4,6 +4,10 @@ import ./samples { Sample, SampleClass, in_print, measure, need, out_of_print, p
 
 fn free(class: Need) -> Request { Request { need: class, edition_id: none } }
 
+fn problem_of(sample: Sample, requests: List<Request>) -> Problem {
+  Problem { editions: sample.editions(), books: sample.books(), requests, pooling: sample.pooling }
+}
+
 // Alone, each school has to top up its pile of edition 2, which takes 20 copies and 10.
 fn split_district(editions: [Edition]) -> Problem {
   Problem {
@@ -60,7 +64,7 @@ test "picks that do worse than the schools alone give way to theirs, which still
 test "an empty class at a school with no books still gets an edition" {
   plan =
     make(Problem { editions: [out_of_print(1)], books: Map(), requests: [free(need(1, 1, 0))] })
-  expect plan.together.classes.size == 1 and measure(plan.together) == (0, 0, 0)
+  expect plan.together.classes.size == 1 and measure(plan.together) == (0, 0, 0, 0)
 }
 
 test "a plan that's free to choose is no worse than each school alone" (sample: Sample) {
@@ -70,7 +74,7 @@ test "a plan that's free to choose is no worse than each school alone" (sample: 
     Request { need: needs[i], edition_id: if needs[i].in_hand > 0 { held } else { none } }
   })
 
-  sums = totals([make(Problem { editions: sample.editions(), books: sample.books(), requests })])
+  sums = totals([make(problem_of(sample, requests))])
   expect sums.short <= sums.short_alone
   expect sums.savings >= 0 or sums.short < sums.short_alone
 }
@@ -99,7 +103,7 @@ test "each school alone makes the best of its own books, whatever the office ass
 test "nobody goes short while an edition can be bought" (sample: Sample) {
   requests = sample.needs().map(class => free(Need { ..class, in_hand: 0 }))
   editions = sample.editions() + [in_print(3, 10_000)]
-  sums = totals([make(Problem { editions, books: sample.books(), requests })])
+  sums = totals([make(Problem { ..problem_of(sample, requests), editions })])
   expect sums.short == 0 and sums.savings >= 0
 }
 
@@ -157,4 +161,29 @@ test "no more students go short than if every free class bought its books" (seed
   plan = make(problem)
   expect measure(plan.together).0 == measure(supply.find(problem.books, buying, may_trade: true)).0
   expect measure(plan.alone).0 == measure(supply.find(problem.books, buying, may_trade: false)).0
+}
+
+// ## Pooled returns
+
+test "pooling changes nothing for the schools alone, or for anyone if the margin is 100" (
+  sample: Sample,
+) {
+  // Beyond ten classes, the longer search for a title that pools may find a better choice.
+  requests = sample.needs().first_items(10).map(class => free(Need { ..class, in_hand: 0 }))
+  problem = problem_of(sample, requests)
+  unpooled = make(Problem { ..problem, pooling: none })
+  expect make(problem).alone == unpooled.alone
+  expect unpooled.together.pools.is_empty() and unpooled.together.awaited.is_empty()
+
+  held_back = make(Problem { ..problem, pooling: Pooling { margin_percent: 100 } }).together
+  expect Supply { ..held_back, pools: [] } == unpooled.together
+}
+
+test "picks that give way to the schools' own still draw on the pool" {
+  var problem = split_district([in_print(3, 100), in_print(2), out_of_print(1)])
+  problem.pooling = Pooling { margin_percent: 0 }
+  problem.books[pile(3, 2, 0).0] = pile(3, 2, 0, returning: 4).1
+  alone = choose_alone(problem)
+  plan = supply_picks(problem, alone.map(pick => Pick { ..pick, edition: 0 }), alone)
+  expect totals([plan]).savings == 200
 }

@@ -1,6 +1,7 @@
 // Short ways to write the planner's inputs.
 import ../access { ClassId, EditionId, SchoolId }
 import ../values { Price, Students }
+import ./pool { Pooling }
 import ./stock { Holding, Place }
 import ./supply { Edition, Need }
 
@@ -28,7 +29,13 @@ pub type Few = Int where 0 <= it <= 40
 pub data SampleClass { school: Third, students: Few, in_hand: Few, edition: Third, is_fixed: Bool }
 pub data SamplePile { school: Third, edition: Third, on_shelf: Few, returning: Few }
 pub data SampleOffer { price: Third, is_in_print: Bool }
-pub data Sample { offers: [SampleOffer; 3], piles: List<SamplePile>, classes: List<SampleClass> }
+
+pub data Sample {
+  offers: [SampleOffer; 3],
+  piles: List<SamplePile>,
+  classes: List<SampleClass>,
+  pooling: Pooling? = none,
+}
 
 // An edition's id is its position.
 pub fn Sample.editions(self) -> List<Edition> {
@@ -51,11 +58,13 @@ pub fn Sample.needs(self) -> List<Need> {
   })
 }
 
-// The copies short, the cents spent and the copies transferred, counted from a plan's own lists.
-pub fn measure(found: supply.Supply) -> (Int, Int, Int) {
+// The copies short, the cents spent, and the copies awaited and transferred, from a plan's own
+// lists.
+pub fn measure(found: supply.Supply) -> (Int, Int, Int, Int) {
   (
     found.classes.sum(class => class.short),
     found.purchases.sum(line => line.copies * line.price.units),
+    found.awaited.sum(line => line.copies),
     found.transfers.sum(line => line.copies),
   )
 }

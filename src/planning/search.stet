@@ -4,6 +4,7 @@
 import random
 import ../access { SchoolId }
 import ./demand { Cost, Demand }
+import ./pool { Pooling }
 import ./stock { Stock }
 import ./supply { Edition, Need }
 
@@ -14,13 +15,16 @@ pub data Pick { need: Need, edition: Size, is_fixed: Bool }
 const exact_steps = 100_000
 const most_exact_classes = 24
 
+// A pool puts off the first purchase, and so the point at which a branch can be dropped.
+const pooled_exact_steps = 1_000_000
+
 const least_annealing_steps = 200_000
 const annealing_steps_per_class = 1000
 const temperatures = 50
 
 // Changes the editions that aren't fixed, if that lowers the cost. `editions` has the newest first.
-pub fn improve(edit picks: [Pick], editions: [Edition], books: Stock) {
-  var search = Search(picks, editions, books)
+pub fn improve(edit picks: [Pick], editions: [Edition], books: Stock, pooling: Pooling? = none) {
+  var search = Search(picks, editions, books, pooling)
   if not search.try_everything() { search.anneal(editions) }
   for i, class in search.classes { picks[class.position].edition = search.best[i] }
 }
@@ -40,13 +44,14 @@ type Search {
   candidates: List<Size>,
   best: List<Size>,
   best_cost: Cost,
+  most_steps: Int,
 }
 
-fn Search.new(picks: [Pick], editions: [Edition], books: Stock) -> Search {
+fn Search.new(picks: [Pick], editions: [Edition], books: Stock, pooling: Pooling?) -> Search {
   var schools = Map<SchoolId, Size>()
   school_of = picks.map(pick => schools.get_or_insert(pick.need.school_id, schools.size))
 
-  var total = Demand(editions, schools.keys(), books), classes = List<Class>()
+  var total = Demand(editions, schools.keys(), books, pooling), classes = List<Class>()
   for position, pick in picks {
     (school, copies) = (school_of[position], pick.need.students - pick.need.in_hand)
     total.add(school, pick.edition, copies)
@@ -61,6 +66,7 @@ fn Search.new(picks: [Pick], editions: [Edition], books: Stock) -> Search {
   Search {
     best: classes.map(class => class.edition),
     best_cost: total.cost,
+    most_steps: if pooling is none { exact_steps } else { pooled_exact_steps },
     candidates: worth_trying(editions, books),
     demand: total,
     classes,
@@ -97,7 +103,7 @@ fn Search.switch(edit self, at: Size, edition: Size) -> Size {
 fn Search.try_everything(edit self) -> Bool {
   if @classes.size > most_exact_classes { return false }
 
-  var steps_left = exact_steps
+  var steps_left = @most_steps
   for class in @classes { @demand.add(class.school, class.edition, -class.copies) }
   @branch(0, edit steps_left)
   for class in @classes { @demand.add(class.school, class.edition, class.copies) }
@@ -105,7 +111,9 @@ fn Search.try_everything(edit self) -> Bool {
 }
 
 // The classes before `at` have been added. No edition is free of charge, so adding another class
-// never lowers the cost, and a branch that's already no better than the best can be dropped.
+// never lowers the cost, and a branch that's already no better than the best can be dropped. (One
+// that takes its school's returns out of a pool may leave fewer awaited, but then more are
+// missing.)
 fn Search.branch(edit self, at: Size, edit steps_left: Int) {
   if steps_left == 0 or @demand.cost >= @best_cost { return }
   steps_left -= 1
@@ -130,6 +138,7 @@ fn Search.branch(edit self, at: Size, edit steps_left: Int) {
 fn energy(cost: Cost, book_cents: F64) -> F64 {
   F64(cost.short) * 3.0
     + F64(cost.cents) / book_cents
+    + F64(cost.awaited) * 0.3
     + F64(cost.transferred) * 0.05
     + F64(cost.age) * 0.0001
 }

@@ -2,9 +2,14 @@ import ./model
 import ./samples { Sample, in_print, measure, need, out_of_print, pile }
 import ./supply { Choice }
 
-fn cost_of(picks: [Pick], editions: [Edition], books: Stock) -> (Int, Int, Int) {
+fn cost_of(
+  picks: [Pick],
+  editions: [Edition],
+  books: Stock,
+  pooling: Pooling? = none,
+) -> (Int, Int, Int, Int) {
   choices = picks.map(pick => Choice { need: pick.need, edition: editions[pick.edition] })
-  measure(supply.find(books, choices, may_trade: true))
+  measure(supply.find(books, choices, may_trade: true, pooling: pooling))
 }
 
 fn picks_of(sample: Sample) -> List<Pick> {
@@ -19,7 +24,12 @@ fn picks_of(sample: Sample) -> List<Pick> {
 }
 
 // Counts through every choice, and builds the full lists for each.
-fn least_cost(picks: [Pick], editions: [Edition], books: Stock) -> (Int, Int, Int)? {
+fn least_cost(
+  picks: [Pick],
+  editions: [Edition],
+  books: Stock,
+  pooling: Pooling? = none,
+) -> (Int, Int, Int, Int)? {
   List
     .filled_by(3.pow(picks.size), number => {
       var tried = copy picks
@@ -27,7 +37,7 @@ fn least_cost(picks: [Pick], editions: [Edition], books: Stock) -> (Int, Int, In
         if not tried[i].is_fixed { tried[i].edition = number / 3.pow(i) % 3 }
       }
 
-      cost_of(tried, editions, books)
+      cost_of(tried, editions, books, pooling)
     })
     .min()
 }
@@ -36,33 +46,55 @@ test "a few classes get the best choice that there is" (sample: Sample) {
   (editions, books) = (sample.editions(), sample.books())
   var picks = picks_of(sample)
   picks.truncate(5)
-  least = least_cost(picks, editions, books)
-  improve(edit picks, editions, books)
-  expect cost_of(picks, editions, books) == least
+  least = least_cost(picks, editions, books, sample.pooling)
+  improve(edit picks, editions, books, sample.pooling)
+  expect cost_of(picks, editions, books, sample.pooling) == least
 }
 
 test "ten free classes of three editions get the best choice, from the exact search" (seed: u64) {
   set_time_limit(2m)
-  sample = model.tight_sample(seed, free: 10)
+  expect_best_choice(model.tight_sample(seed, free: 10))
+}
+
+test "so do ten free classes whose title pools its returns" (seed: u64) {
+  set_time_limit(2m)
+  expect_best_choice(model.in_spring(model.tight_sample(seed, free: 10), seed))
+}
+
+fn expect_best_choice(sample: Sample) {
   (editions, books) = (sample.editions(), sample.books())
-  var picks = picks_of(sample), search = Search(picks, editions, books)
+  var picks = picks_of(sample), search = Search(picks, editions, books, sample.pooling)
   expect search.try_everything()  // Annealing would often find it too.
 
-  improve(edit picks, editions, books)
-  (short, cents, transferred) = cost_of(picks, editions, books)
+  improve(edit picks, editions, books, sample.pooling)
+  (short, cents, awaited, transferred) = cost_of(picks, editions, books, sample.pooling)
   age = picks.sum(pick => pick.edition * (pick.need.students - pick.need.in_hand))
-  expect (short, cents, transferred, age) == model.best_score(sample)
+  expect (short, cents, awaited, transferred, age) == model.best_score(sample)
 }
 
 // There are steps for every branch of ten classes, even if none could be dropped.
 expect List.filled_by(11, depth => 3.pow(depth)).sum() < exact_steps
 
+// With a pool, there are steps for every branch of twelve.
+expect List.filled_by(13, depth => 3.pow(depth)).sum() < pooled_exact_steps
+
+type Seed = u8 where it < 24
+
+test "fourteen classes that get the exact search without a pool get it with one" (seed: Seed) {
+  set_time_limit(2m)
+  sample = model.in_spring(model.tight_sample(seed, free: 14), seed)
+  (picks, editions, books) = (picks_of(sample), sample.editions(), sample.books())
+  var unpooled = Search(picks, editions, books, none)
+  var pooled = Search(picks, editions, books, sample.pooling)
+  expect not unpooled.try_everything() or pooled.try_everything()
+}
+
 test "annealing never ends worse than it began" (sample: Sample) {
   (editions, books) = (sample.editions(), sample.books())
   var picks = List.filled(9, picks_of(sample)).flat_map(same => same)
-  before = cost_of(picks, editions, books)
-  improve(edit picks, editions, books)
-  expect cost_of(picks, editions, books) <= before
+  before = cost_of(picks, editions, books, sample.pooling)
+  improve(edit picks, editions, books, sample.pooling)
+  expect cost_of(picks, editions, books, sample.pooling) <= before
 }
 
 test "a tie goes to the newer edition" {
@@ -94,6 +126,20 @@ test "a large district with just enough books buys none" {
   (dealt, books, misplaced) = dealt_district(u64(each(1..4)), each(100, 500))
   var picks = copy dealt
   improve(edit picks, editions, books)
-  (short, cents, transferred) = cost_of(picks, editions, books)
-  expect short == 0 and cents == 0 and transferred <= misplaced
+  (short, cents, awaited, transferred) = cost_of(picks, editions, books)
+  expect short == 0 and cents == 0 and awaited == 0 and transferred <= misplaced
+}
+
+test "nor does it buy any while they're all on loan, if it pools them with no margin" {
+  (editions, pooling) =
+    ([in_print(0), out_of_print(1), out_of_print(2)], Pooling { margin_percent: 0 })
+  (dealt, shelved, misplaced) = dealt_district(u64(each(1..4)), each(100, 500))
+  books = Map.of(shelved.entry_list(), it => {
+    pile(it.key.school_id.value, it.key.edition_id.value, 0, returning: it.value.on_shelf)
+  })
+
+  var picks = copy dealt
+  improve(edit picks, editions, books, pooling)
+  (short, cents, awaited, transferred) = cost_of(picks, editions, books, pooling)
+  expect short == 0 and cents == 0 and awaited <= misplaced and transferred == 0
 }
