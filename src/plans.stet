@@ -10,7 +10,10 @@ import ./access { ClassId, EditionId, Office, SchoolId, TitleId }
 import ./catalog { Title }
 import ./forecast
 import ./planning/plan { Plan, Problem, Request, Totals }
-import ./planning/supply { Allotment, Edition, Need, Purchase, Transfer, cents_spent, copies_short }
+import ./planning/pool { Pool, Pooling }
+import ./planning/supply {
+  Allotment, Awaited, Edition, Need, Purchase, Transfer, cents_spent, copies_short,
+}
 import ./scope
 import ./values { Students, Year }
 
@@ -33,8 +36,10 @@ data TitleReport is Json {
   totals: Totals,
   classes: List<Allotment>,
   transfers: List<Transfer>,
+  awaited: List<Awaited>,
   purchases: List<Purchase>,
   purchases_alone: List<Purchase>,
+  pools: List<Pool>,
 }
 
 data Report is Json { year: Year, totals: Totals, titles: List<TitleReport> }
@@ -80,8 +85,10 @@ fn report_title(title: Title, made: Plan) -> TitleReport {
     totals: plan.totals([made]),
     classes: made.together.classes,
     transfers: made.together.transfers,
+    awaited: made.together.awaited,
     purchases: made.together.purchases,
     purchases_alone: made.alone.purchases,
+    pools: made.together.pools,
   }
 }
 
@@ -184,7 +191,7 @@ fn read_problems(
   titles = tx.all<Title>(
     "select * from {access.titles()} where id in (select title_id from {classes}) order by id"
   )
-  titles.map(title => (copy title, read_problem(edit tx, office, title.id, year)))
+  titles.map(title => (copy title, read_problem(edit tx, office, title, year)))
 }
 
 data ClassSize is Row {
@@ -195,21 +202,26 @@ data ClassSize is Row {
   in_hand: Students,
 }
 
-fn read_problem(edit tx: Tx, office: Office, id: TitleId, year: Year) -> Problem {
+fn read_problem(edit tx: Tx, office: Office, title: Title, year: Year) -> Problem {
   // A class may hold spare copies, but those serve no student.
   classes = tx.all<ClassSize>("""
     select id, school_id, edition_id, students, least(students, (
       select coalesce(sum(loan.copies), 0)::bigint from {access.loans(office.user)}
       where loan.class_id = class.id)) as in_hand
     from {access.classes(office.user)}
-    where title_id = {id} and year = {year} order by school_id, id
+    where title_id = {title.id} and year = {year} order by school_id, id
     """)
   Problem {
-    editions: catalog.editions_newest_first(edit tx, id).map(edition => {
+    editions: catalog.editions_newest_first(edit tx, title.id).map(edition => {
       Edition { id: edition.id, price: edition.price, in_print: edition.in_print }
     }),
-    books: forecast.read_stock(edit tx, office, id, year),
+    books: forecast.read_stock(edit tx, office, title.id, year),
     requests: classes.map(class => class.request()),
+    pooling: if title.pool_returns {
+      Pooling { margin_percent: title.margin_percent }
+    } else {
+      none
+    },
   }
 }
 

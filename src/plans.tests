@@ -26,7 +26,7 @@ test "a plan assigns editions, and lists transfers, purchases and savings" {
     set_up()
     reply = get_plan()
     expect reply.json_at("totals")
-      == `{"cost":200.00,"cost_alone":1700.00,"savings":1500.00,"short":0,"short_alone":0}`
+      == `{"cost":200.00,"cost_alone":1700.00,"savings":1500.00,"short":0,"short_alone":0,"awaited":0}`
     expect reply.json_at("titles.0.classes.1")
       == `{"class_id":2,"school_id":2,"edition_id":2,"students":30,"in_hand":0,`
         + `"from_school":20,"transferred":6,"awaited":0,"purchased":4,"short":0}`

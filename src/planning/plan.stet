@@ -177,6 +177,7 @@ pub data Totals is Json {
   savings: Money,
   short: Int,
   short_alone: Int,
+  awaited: Int,
 }
 
 pub spec fn adds_up(sums: Totals, plans: [Plan]) -> Bool {
@@ -206,6 +207,7 @@ pub fn totals(plans: [Plan]) -> Totals {
     savings: cost_alone - cost,
     short: plans.sum(plan => shortage_of(plan.together)),
     short_alone: plans.sum(plan => shortage_of(plan.alone)),
+    awaited: plans.sum(plan => plan.together.classes.sum(class => class.awaited)),
   }
 }
 

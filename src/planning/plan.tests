@@ -22,12 +22,13 @@ test "two schools swap their smaller piles, and buy nothing" {
   expect plan.together.classes.map(class => class.edition_id.value) == [1, 2]
   expect plan.together.transfers.map(line => line.copies) == [10, 10]
   expect totals([plan])
-    == Totals { cost: 0, cost_alone: 1500, savings: 1500, short: 0, short_alone: 0 }
+    == Totals { cost: 0, cost_alone: 1500, savings: 1500, short: 0, short_alone: 0, awaited: 0 }
 }
 
 test "with nothing in print, trading saves students from going without" {
   plan = make(split_district([out_of_print(2), out_of_print(1)]))
-  expect totals([plan]) == Totals { cost: 0, cost_alone: 0, savings: 0, short: 0, short_alone: 20 }
+  expect totals([plan])
+    == Totals { cost: 0, cost_alone: 0, savings: 0, short: 0, short_alone: 20, awaited: 0 }
 }
 
 test "an edition that the office fixed badly shows as a loss" {
@@ -45,7 +46,7 @@ test "a free plan may cost more than the schools alone, to leave fewer students 
   })
 
   expect totals([plan])
-    == Totals { cost: 1500, cost_alone: 0, savings: -1500, short: 0, short_alone: 30 }
+    == Totals { cost: 1500, cost_alone: 0, savings: -1500, short: 0, short_alone: 30, awaited: 0 }
 }
 
 test "picks that do worse than the schools alone give way to theirs, which still trade" {
