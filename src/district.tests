@@ -223,6 +223,38 @@ fn Model.check_title(self, title: Int) {
   }
 }
 
+// Has the title pool its returns for one plan, whose pools should follow from the model's stock.
+fn Model.check_pools(self, title: Int, percent: Int) {
+  _ = admin().patch("/titles/{title}", "\{\"pool_returns\":true,\"margin_percent\":{percent}}")
+  plan = admin().get("/plans/2027?title_id={title}")
+  _ = admin().patch("/titles/{title}", `{"pool_returns":false}`)
+  if plan.json_at("titles") == "[]" { return }
+
+  fields: List<Str> = ["school_id", "edition_id", "students", "in_hand", "awaited"]
+  planned = numbers(plan, "titles.0.classes", fields)
+  var pools = List<List<Int>>()
+  for edition in [2 * title - 1, 2 * title] {
+    var expected = 0, spare = 0, lacking = 0, shelved = 0
+    for school in [1, 2] {
+      line = @stock(title).first_where(it => it[..2] == [school, edition])
+      (on_shelf, due) = if line is some(it) { (it[2], it[4]) } else { (0, 0) }
+      needed = planned.filter(it => it[..2] == [school, edition]).sum(it => it[2] - it[3])
+      expected += due
+      spare += max(due - needed, 0)
+      lacking += max(needed - due, 0)
+      shelved += on_shelf
+    }
+
+    margin = (expected * percent + 99) / 100
+    awaited = max(min(lacking - shelved, spare - margin), 0)
+    expect planned.filter(it => it[1] == edition).sum(it => it[4]) == awaited
+    if expected > 0 { pools.push([edition, expected, spare, margin, awaited]) }
+  }
+
+  counts: List<Str> = ["edition_id", "expected_back", "spare", "margin", "awaited"]
+  expect numbers(plan, "titles.0.pools", counts) == pools
+}
+
 type Seed = u8 where it < 32
 
 test "forecasts and plans agree with a list of every copy, and a retry records nothing" (
@@ -235,7 +267,10 @@ test "forecasts and plans agree with a list of every copy, and a retry records n
       model.take_step(edit rng, "step {step}")
       if rng.below(4) == 0 { model.cancel_one(edit rng, "undo {step}") }
       if step % 20 == 0 {
-        for title in [1, 2] { model.check_title(title) }
+        for title in [1, 2] {
+          model.check_title(title)
+          model.check_pools(title, percent: [0, 2, 30][seed % 3])
+        }
       }
     }
   })

@@ -1,7 +1,8 @@
 #!/usr/bin/env python3
 """Enters a large district through the built server, checks its plan, and carries the plan out.
 
-SCHOOLS, TITLES, EDITIONS and CLASSES set the size. CLASSES is for each school and title.
+SCHOOLS, TITLES, EDITIONS and CLASSES set the size. CLASSES is for each school and title. The last
+POOLED of the titles pool their returns, and have nearly all of their books on loan.
 """
 import collections
 import os
@@ -12,7 +13,8 @@ from concurrent.futures import ThreadPoolExecutor
 from api import books, call, post_all, running_server
 
 SCHOOLS = int(os.environ.get("SCHOOLS", 60))
-TITLES = int(os.environ.get("TITLES", 4))
+TITLES = int(os.environ.get("TITLES", 6))
+POOLED = int(os.environ.get("POOLED", 2))
 EDITIONS = int(os.environ.get("EDITIONS", 3))
 CLASSES = int(os.environ.get("CLASSES", 5))
 rng = random.Random(1)
@@ -24,6 +26,22 @@ def timed(method, path, body=None):
         reply = pool.submit(call, method, path, body).result()
     print(f"{method} {path} took {time.monotonic() - began:.2f} s")
     return reply
+
+
+def lend_most(title, editions, schools, shelves):
+    """Takes nine tenths of the title's copies off `shelves`, and returns the hand-outs that do so."""
+    places = [(school["id"], edition["id"]) for school in schools for edition in editions
+              if edition["title_id"] == title["id"] and shelves[school["id"], edition["id"]] > 1]
+    borrowers = post_all(
+        ("/classes", dict(school_id=school, title_id=title["id"], year=2026,
+                          name=f"Edition {edition}", students=30))
+        for school, edition in places)
+    handouts = []
+    for place, borrower in zip(places, borrowers):
+        copies = shelves[place] * 9 // 10
+        shelves[place] -= copies
+        handouts.append((f"/classes/{borrower['id']}/handouts", books(place[1], copies)))
+    return handouts
 
 
 def enter_district():
@@ -51,6 +69,9 @@ def enter_district():
         edition = rng.choice([it for it in editions if it["title_id"] == borrower["title_id"]])
         owned[borrower["school_id"], edition["id"]] += 30
         handouts.append((f"/classes/{borrower['id']}/handouts", books(edition["id"], 30)))
+    for title in titles[TITLES - POOLED:]:
+        call("PATCH", f"/titles/{title['id']}", dict(pool_returns=True))
+        handouts += lend_most(title, editions, schools, shelves)
     post_all((f"/schools/{school}/receipts", books(edition, copies))
              for (school, edition), copies in owned.items())
     post_all(handouts)
@@ -65,7 +86,7 @@ def check_rules(plan, editions, shelves):
     classes = lines(plan, "classes")
     assert len(classes) == len({it["class_id"] for it in classes}) == SCHOOLS * TITLES * CLASSES
     for it in classes:
-        sources = ("in_hand", "from_school", "transferred", "purchased", "short")
+        sources = ("in_hand", "from_school", "transferred", "awaited", "purchased", "short")
         assert sum(it[source] for source in sources) == it["students"]
 
     sent = collections.Counter()
@@ -79,6 +100,32 @@ def check_rules(plan, editions, shelves):
     assert plan["totals"]["savings"] > 0
 
 
+def check_pools(title):
+    """Works out a title's pools from its forecast, and compares them with the plan's."""
+    needed, awaited, missing = (collections.Counter() for _ in range(3))
+    for it in title["classes"]:
+        needed[it["school_id"], it["edition_id"]] += it["students"] - it["in_hand"]
+        awaited[it["edition_id"]] += it["awaited"]
+        missing[it["edition_id"]] += it["purchased"] + it["short"]
+    assert sum(it["copies"] for it in title["awaited"]) == sum(awaited.values())
+    if not title["title"]["pool_returns"]:
+        assert title["pools"] == title["awaited"] == []
+        return
+
+    expected, spare = collections.Counter(), collections.Counter()
+    for it in call("GET", f"/titles/{title['title']['id']}/forecasts/2027")["stock"]:
+        edition = it["edition_id"]
+        expected[edition] += it["expected_back"]
+        spare[edition] += max(it["expected_back"] - needed[it["school_id"], edition], 0)
+    assert title["pools"] == [
+        dict(edition_id=edition, expected_back=copies, spare=spare[edition],
+             margin=(2 * copies + 99) // 100, awaited=awaited[edition])
+        for edition, copies in sorted(expected.items()) if copies]
+    for it in title["pools"]:
+        left = max(it["spare"] - it["margin"], 0) - it["awaited"]
+        assert left == 0 or (left > 0 and missing[it["edition_id"]] == 0)
+
+
 def carry_out(plan):
     timed("POST", "/plans/2027/assignments")
     post_all((f"/schools/{it['from_school_id']}/transfers",
@@ -90,6 +137,7 @@ def carry_out(plan):
     after = timed("GET", "/plans/2027")
     assert lines(after, "transfers") == lines(after, "purchases") == []
     assert after["totals"]["short"] == plan["totals"]["short"]
+    assert lines(after, "awaited") == lines(plan, "awaited")
 
 
 def free_and_assign_again(title_id):
@@ -104,5 +152,8 @@ with running_server():
     plan = timed("GET", "/plans/2027")
     print(plan["totals"])
     check_rules(plan, editions, shelves)
+    with ThreadPoolExecutor(1) as fresh:
+        list(fresh.map(check_pools, plan["titles"]))
+    assert (plan["totals"]["awaited"] > 0) == (POOLED > 0)
     carry_out(plan)
     free_and_assign_again(plan["titles"][0]["title"]["id"])
