@@ -24,12 +24,11 @@ fn Cell.spare_returns(self) -> Int { max(@holding.expected_back - @wanted, 0) }
 fn Cell.beyond_returns(self) -> Int { max(@wanted - @holding.expected_back, 0) }
 fn Cell.beyond_school(self) -> Int { max(@beyond_returns() - @holding.on_shelf, 0) }
 
-// One edition at all the schools together. `over_margin` is their spare returns less the margin. If
-// the title doesn't pool, it starts at 0, and classes only lower it.
-data Total { edition: Edition, on_shelves: Int, over_margin: Int, beyond_returns: Int = 0 }
+// One edition at all the schools together. `over_margin` is their spare returns less the margin, if
+// the title pools them.
+data Total { edition: Edition, on_shelves: Int, over_margin: Int?, beyond_returns: Int = 0 }
 
 fn Total.beyond_shelves(self) -> Int { max(@beyond_returns - @on_shelves, 0) }
-fn Total.awaited(self) -> Int { min(@beyond_shelves(), max(@over_margin, 0)) }
 
 pub type Demand { cells: List<Cell>, totals: List<Total>, pub readonly cost: Cost = Cost {} }
 
@@ -52,12 +51,7 @@ pub fn Demand.new(
       expected_back += holding.expected_back
     }
 
-    over_margin = if pooling is some(terms) {
-      expected_back - terms.margin(expected_back)
-    } else {
-      0
-    }
-
+    over_margin = pooling.map(terms => expected_back - terms.margin(expected_back))
     Total { edition, on_shelves, over_margin }
   })
 
@@ -69,21 +63,26 @@ pub fn Demand.new(
 pub fn Demand.add(edit self, school: Size, edition: Size, copies: Int) {
   edit cell = @cells[school * @totals.size + edition]
   edit total = @totals[edition]
-  (cell_before, total_before) = (copy cell, copy total)
+  (cell_before, lacking_before) = (copy cell, total.beyond_shelves())
   cell.wanted += copies
   total.beyond_returns += cell.beyond_returns() - cell_before.beyond_returns()
-  total.over_margin += cell.spare_returns() - cell_before.spare_returns()
 
-  beyond_shelves = total.beyond_shelves() - total_before.beyond_shelves()
-  awaited = total.awaited() - total_before.awaited()
-  missing = beyond_shelves - awaited
+  lacking = total.beyond_shelves()
+  var missing = lacking - lacking_before
+  @cost.transferred += cell.beyond_school() - cell_before.beyond_school() - missing
+  if edit total.over_margin is some(over_margin) {
+    awaited_before = min(lacking_before, max(over_margin, 0))
+    over_margin += cell.spare_returns() - cell_before.spare_returns()
+    awaited = min(lacking, max(over_margin, 0)) - awaited_before
+    @cost.awaited += awaited
+    missing -= awaited
+  }
+
   if total.edition.in_print {
     @cost.cents += missing * total.edition.price.units
   } else {
     @cost.short += missing
   }
 
-  @cost.awaited += awaited
-  @cost.transferred += cell.beyond_school() - cell_before.beyond_school() - beyond_shelves
   @cost.age += copies * edition
 }

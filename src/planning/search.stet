@@ -146,11 +146,15 @@ fn energy(cost: Cost, book_cents: F64) -> F64 {
 fn Search.anneal(edit self, editions: [Edition]) {
   book_cents = F64(editions[default_edition(editions)].price.units)
   steps = max(least_annealing_steps, @classes.size * annealing_steps_per_class) / temperatures
-  var rng = random.new(1), temperature = 5.0
+  var rng = random.new(1), temperature = 5.0, current = energy(@demand.cost, book_cents)
   for _ in 0..temperatures {
     for _ in 0..steps {
-      limit = energy(@demand.cost, book_cents) + temperature * rng.float()
-      @try_move(edit rng, cost => energy(cost, book_cents) <= limit)
+      limit = current + temperature * rng.float()
+      @try_move(edit rng, cost => {
+        tried = energy(cost, book_cents)
+        if tried <= limit { current = tried }
+        tried <= limit
+      })
     }
 
     temperature *= 0.9
