@@ -61,6 +61,7 @@ fn report(year: Year, problems: [(Title, Problem)]) -> Report {
     == result.titles.sum(part => cents_spent(part.purchases_alone))
   claim result.totals.savings == result.totals.cost_alone - result.totals.cost
   claim result.totals.short == result.titles.sum(part => copies_short(part.classes))
+  claim result.totals.awaited == result.titles.sum(part => supply.copies_awaited(part.classes))
   claim result.totals.short_alone == result.titles.sum(part => part.totals.short_alone)
   claim if problems.all(((_, problem)) => problem.is_free_to_choose()) {
     plan.shows_no_loss(result.totals)
@@ -74,6 +75,8 @@ fn report(year: Year, problems: [(Title, Problem)]) -> Report {
 spec fn shows(part: TitleReport, made: Plan) -> Bool {
   part.classes == made.together.classes
     and part.transfers == made.together.transfers
+    and part.awaited == made.together.awaited
+    and part.pools == made.together.pools
     and part.purchases == made.together.purchases
     and part.purchases_alone == made.alone.purchases
     and plan.adds_up(part.totals, [made])

@@ -34,6 +34,20 @@ pub fn make(problem: Problem) -> Plan {
     supply.sent(result.together.transfers, place) <= stock.on_shelf(problem.books, place)
   }
 
+  // The classes await no more than the pools hold, and none buys or goes short until its own is
+  // empty.
+  claim supply.keeps_to_pools(result.together.classes, problem.books, problem.pooling)
+  claim supply.empties_pools_first(result.together.classes, problem.books, problem.pooling)
+  claim supply.lists_pools(result.together, problem.books, problem.pooling)
+
+  // However the pools are worked out, the margin's share of the district's returns is never
+  // awaited.
+  claim every id: EditionId {
+    supply.spares_margin(result.together.classes, problem.books, problem.pooling, id)
+  } by {
+    supply.pool_spares_margin(result.together.classes, problem.books, problem.pooling, id)
+  }
+
   // Alone, the schools serve the same students by the same rules, but from their own books. A class
   // that has been handed some keeps their edition.
   claim serves(result.alone, problem) and supply.has_no_trade(result.alone)
@@ -186,6 +200,7 @@ pub spec fn adds_up(sums: Totals, plans: [Plan]) -> Bool {
     and sums.savings.units == sums.cost_alone.units - sums.cost.units
     and sums.short == plans.sum(plan => copies_short(plan.together.classes))
     and sums.short_alone == plans.sum(plan => copies_short(plan.alone.classes))
+    and sums.awaited == plans.sum(plan => supply.copies_awaited(plan.together.classes))
 }
 
 pub spec fn shows_no_loss(sums: Totals) -> Bool {

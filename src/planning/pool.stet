@@ -2,7 +2,7 @@
 import json { Json }
 import ../access { EditionId }
 import ../values { Percent }
-import ./stock { Stock }
+import ./stock { Holding, Place, Stock }
 
 // The terms on which a title pools its returns.
 pub data Pooling { margin_percent: Percent }
@@ -25,11 +25,54 @@ pub fn Pool.copies_left(self) -> Int { max(@spare - @margin, 0) - @awaited }
 
 pub type Pools = Map<EditionId, Pool>
 
+type Pile = MapEntry<Place, Holding>
+
+spec fn expected_in(piles: [Pile], id: EditionId) -> Int {
+  piles.sum(it => if it.key.edition_id == id { it.value.expected_back } else { 0 })
+}
+
+pub spec fn expected_in_district(books: Stock, id: EditionId) -> Int {
+  expected_in(books.entry_list(), id)
+}
+
+pub spec fn margin_of(terms: Pooling, expected_back: Int) -> Int {
+  (terms.margin_percent * expected_back + 99) / 100
+}
+
+// The returns of an edition that `left` still has, at the places of these piles.
+pub spec fn unclaimed(piles: [Pile], left: Stock, id: EditionId) -> Int {
+  piles.sum(it => if it.key.edition_id == id { stock.expected_back(left, it.key) } else { 0 })
+}
+
+spec fn is_gathered(pools: Pools, piles: [Pile], left: Stock, terms: Pooling) -> Bool {
+  every id: EditionId {
+    if pools.get(id) is some(pool) {
+      pool.edition_id == id
+        and pool.awaited == 0
+        and pool.expected_back == expected_in(piles, id) > 0
+        and pool.spare == unclaimed(piles, left, id)
+        and pool.margin == margin_of(terms, pool.expected_back)
+    } else {
+      expected_in(piles, id) == 0 and unclaimed(piles, left, id) == 0
+    }
+  }
+}
+
 // Returns a pool for each edition that has any expected back. `left` is what remains of `books`
 // once each class has drawn on its own school.
 pub fn gather(books: Stock, left: Stock, pooling: Pooling) -> Pools {
+  proved require every place: Place {
+    stock.expected_back(left, place) <= stock.expected_back(books, place)
+  }
+
+  claim is_gathered(result, books.entry_list(), left, pooling)
+
   var pools = Pools()
-  for place, holding in books {
+  piles = books.entry_list()
+  for at, pile in piles {
+    invariant is_gathered(pools, piles[..at], left, pooling)
+
+    (place, holding) = (pile.key, pile.value)
     if holding.expected_back == 0 { continue }
     empty = Pool { edition_id: place.edition_id, expected_back: 0, spare: 0, margin: 0 }
     edit pool = pools.get_or_insert(place.edition_id, empty)
@@ -42,6 +85,10 @@ pub fn gather(books: Stock, left: Stock, pooling: Pooling) -> Pools {
 }
 
 pub fn in_order(pools: Pools) -> List<Pool> {
+  proved require every id, pool in pools { pool.edition_id == id }
+  claim every line in result { pools.get(line.edition_id) == line }
+  claim every _, pool in pools { result.has(pool) }
+
   pools.values().sorted_by(pool => pool.edition_id.value)
 }
 

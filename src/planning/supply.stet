@@ -88,6 +88,10 @@ spec fn received(transfers: [Transfer], place: Place) -> Int {
   transfers.sum(transfer => if transfer.to() == place { transfer.copies } else { 0 })
 }
 
+spec fn listed(awaited: [Awaited], place: Place) -> Int {
+  awaited.sum(line => if line.place() == place { line.copies } else { 0 })
+}
+
 spec fn ordered(purchases: [Purchase], place: Place) -> Int {
   purchases.sum(purchase => if purchase.place() == place { purchase.copies } else { 0 })
 }
@@ -100,6 +104,10 @@ spec fn promised_transferred(classes: [Allotment], place: Place) -> Int {
   classes.sum(class => if class.place() == place { class.transferred } else { 0 })
 }
 
+spec fn promised_awaited(classes: [Allotment], place: Place) -> Int {
+  classes.sum(class => if class.place() == place { class.awaited } else { 0 })
+}
+
 spec fn promised_purchased(classes: [Allotment], place: Place) -> Int {
   classes.sum(class => if class.place() == place { class.purchased } else { 0 })
 }
@@ -110,11 +118,14 @@ pub spec fn cents_spent(purchases: [Purchase]) -> Int {
 
 pub spec fn copies_short(classes: [Allotment]) -> Int { classes.sum(class => class.short) }
 
+pub spec fn copies_awaited(classes: [Allotment]) -> Int { classes.sum(class => class.awaited) }
+
 // No copy is promised twice, and the lists bring each school just what its classes were promised.
 pub spec fn is_backed(supply: Supply, books: Stock) -> Bool {
   every place: Place {
     promised_own(supply.classes, place) + sent(supply.transfers, place) <= available(books, place)
       and promised_transferred(supply.classes, place) == received(supply.transfers, place)
+      and promised_awaited(supply.classes, place) == listed(supply.awaited, place)
       and promised_purchased(supply.classes, place) == ordered(supply.purchases, place)
   }
 }
@@ -124,10 +135,11 @@ spec fn unused(supply: Supply, books: Stock, place: Place) -> Int {
   available(books, place) - promised_own(supply.classes, place) - sent(supply.transfers, place)
 }
 
-// No class buys or goes short while a copy of its edition is unused, at its school or on any shelf.
+// No class awaits, buys or goes short while a copy of its edition is unused, at its school or on
+// any shelf.
 pub spec fn wastes_nothing(supply: Supply, books: Stock) -> Bool {
   every class in supply.classes {
-    if class.purchased + class.short > 0 {
+    if class.awaited + class.purchased + class.short > 0 {
       unused(supply, books, class.place()) == 0 and every place: Place {
         if place.edition_id == class.edition_id {
           unused(supply, books, place) == 0
@@ -139,7 +151,7 @@ pub spec fn wastes_nothing(supply: Supply, books: Stock) -> Bool {
 }
 
 // Each transfer takes some copies to another school, from one whose own classes of that edition
-// have all that they need without a transfer or a purchase.
+// have all that they need at home.
 pub spec fn sends_only_spares(classes: [Allotment], transfers: [Transfer]) -> Bool {
   every transfer in transfers {
     transfer.copies > 0
@@ -148,7 +160,7 @@ pub spec fn sends_only_spares(classes: [Allotment], transfers: [Transfer]) -> Bo
   }
 }
 
-// No class gets a transfer, buys or goes short until its school's classes have all of its copies.
+// No class looks beyond its school until that school's classes have all of its copies.
 pub spec fn uses_own_books_first(classes: [Allotment], books: Stock) -> Bool {
   every class in classes {
     is_served_at_home(class)
@@ -157,11 +169,90 @@ pub spec fn uses_own_books_first(classes: [Allotment], books: Stock) -> Bool {
 }
 
 pub spec fn has_no_trade(supply: Supply) -> Bool {
-  supply.transfers.is_empty() and every class in supply.classes { class.transferred == 0 }
+  supply.transfers.is_empty()
+    and every class in supply.classes { class.transferred + class.awaited == 0 }
 }
 
 spec fn is_served_at_home(class: Allotment) -> Bool {
-  class.transferred + class.purchased + class.short == 0
+  class.transferred + class.awaited + class.purchased + class.short == 0
+}
+
+pub spec fn awaited_of(classes: [Allotment], id: EditionId) -> Int {
+  classes.sum(class => if class.edition_id == id { class.awaited } else { 0 })
+}
+
+// The returns of an edition that aren't promised to a class at the school that expects them.
+spec fn spare_returns(classes: [Allotment], books: Stock, id: EditionId) -> Int {
+  books.entry_list().sum(it => {
+    if it.key.edition_id == id {
+      max(it.value.expected_back - promised_own(classes, it.key), 0)
+    } else {
+      0
+    }
+  })
+}
+
+pub spec fn pool_size(classes: [Allotment], books: Stock, pooling: Pooling?, id: EditionId) -> Int {
+  terms = pooling else return 0
+  max(
+    spare_returns(classes, books, id) - pool.margin_of(terms, pool.expected_in_district(books, id)),
+    0,
+  )
+}
+
+// No more copies of an edition are awaited than its pool holds.
+pub spec fn keeps_to_pools(classes: [Allotment], books: Stock, pooling: Pooling?) -> Bool {
+  every id: EditionId {
+    awaited_of(classes, id) <= pool_size(classes, books, pooling, id)
+  }
+}
+
+// If the title doesn't pool, it's as if all of its returns were held back.
+pub spec fn spares_margin(
+  classes: [Allotment],
+  books: Stock,
+  pooling: Pooling?,
+  id: EditionId,
+) -> Bool {
+  percent = pooling?.margin_percent else 100
+  awaited_of(classes, id) * 100 <= (100 - percent) * pool.expected_in_district(books, id)
+}
+
+pub proof fn pool_spares_margin(
+  classes: [Allotment],
+  books: Stock,
+  pooling: Pooling?,
+  id: EditionId,
+) {
+  require keeps_to_pools(classes, books, pooling)
+  claim spares_margin(classes, books, pooling, id)
+
+  prove every place: Place { promised_own(classes, place) >= 0 }
+  prove 0 <= spare_returns(classes, books, id) <= pool.expected_in_district(books, id)
+}
+
+// No class buys or goes short while its edition's pool has a copy left.
+pub spec fn empties_pools_first(classes: [Allotment], books: Stock, pooling: Pooling?) -> Bool {
+  every class in classes {
+    class.purchased + class.short == 0
+      or awaited_of(classes, class.edition_id)
+        == pool_size(classes, books, pooling, class.edition_id)
+  }
+}
+
+// Each edition that has any expected back has a line with its figures, if the title pools.
+pub spec fn lists_pools(supply: Supply, books: Stock, pooling: Pooling?) -> Bool {
+  terms = pooling else return supply.pools.is_empty()
+  every line in supply.pools {
+    line.expected_back == pool.expected_in_district(books, line.edition_id) > 0
+      and line.spare == spare_returns(supply.classes, books, line.edition_id)
+      and line.margin == pool.margin_of(terms, line.expected_back)
+      and line.awaited == awaited_of(supply.classes, line.edition_id)
+  }
+    and every id: EditionId {
+      pool.expected_in_district(books, id) == 0
+        or any line in supply.pools { line.edition_id == id }
+    }
 }
 
 spec fn place_of(choice: Choice) -> Place {
@@ -196,7 +287,7 @@ pub spec fn short_without_trade(books: Stock, choices: [Choice]) -> Int {
 
 // If there are too few copies to go around, the earlier classes get them.
 pub fn find(books: Stock, choices: [Choice], may_trade: Bool, pooling: Pooling? = none) -> Supply {
-  require may_trade or pooling is none
+  proved require may_trade or pooling is none
   claim result.classes.size == choices.size
   claim every i, choice in choices {
     accounts_for(result.classes[i], choice.need)
@@ -209,6 +300,9 @@ pub fn find(books: Stock, choices: [Choice], may_trade: Bool, pooling: Pooling? 
   claim if may_trade { wastes_nothing(result, books) } else { has_no_trade(result) }
   claim every place: Place { sent(result.transfers, place) <= on_shelf(books, place) }
   claim sends_only_spares(result.classes, result.transfers)
+  claim keeps_to_pools(result.classes, books, pooling)
+  claim empties_pools_first(result.classes, books, pooling)
+  claim lists_pools(result, books, pooling)
   claim every purchase in result.purchases {
     any choice in choices { is_on_sale(purchase, choice.edition) }
   }
@@ -221,6 +315,12 @@ pub fn find(books: Stock, choices: [Choice], may_trade: Bool, pooling: Pooling? 
 
   var left = copy books
   var classes = draw_on_own_schools(edit left, choices)
+  prove every place: Place {
+    stock.expected_back(left, place)
+      == max(stock.expected_back(books, place) - promised_own(classes, place), 0)
+  }
+
+  spec drawn = left
   var pools = if pooling is some(terms) { pool.gather(books, left, terms) } else { Pools() }
   transfers: List<Transfer> = if may_trade { trade(edit classes, edit left) } else { [] }
   draw_on_pools(edit classes, edit pools)
@@ -229,6 +329,10 @@ pub fn find(books: Stock, choices: [Choice], may_trade: Bool, pooling: Pooling? 
   }
 
   purchases = buy(edit classes, choices)
+  prove every id: EditionId {
+    spare_returns(classes, books, id) == pool.unclaimed(books.entry_list(), drawn, id)
+  }
+
   awaited = list_awaited(classes)
   Supply { classes, transfers, awaited, purchases, pools: pool.in_order(pools) }
 }
@@ -240,7 +344,9 @@ pub spec fn is_on_sale(purchase: Purchase, edition: Edition) -> Bool {
 spec fn is_drawn(classes: [Allotment], left: Stock, books: Stock) -> Bool {
   uses_returns_first(left, books)
     and every class in classes { class.short == 0 or available(left, class.place()) == 0 }
-    and every class in classes { class.purchased == 0 and class.transferred == 0 }
+    and every class in classes {
+      class.purchased == 0 and class.transferred == 0 and class.awaited == 0
+    }
     and every place: Place {
       promised_own(classes, place) + available(left, place) == available(books, place)
         and promised_transferred(classes, place) == 0
@@ -423,8 +529,52 @@ fn add_transfer(edit transfers: List<Transfer>, new: Transfer) {
   }
 }
 
+// What awaiting has done to the classes is just what the pools say, and it has overdrawn none.
+spec fn is_pooled(
+  classes: [Allotment],
+  pools: Pools,
+  first_classes: [Allotment],
+  first_pools: Pools,
+) -> Bool {
+  classes.size == first_classes.size
+    and every i in 0..classes.size { only_gained_awaited(classes[i], first_classes[i]) }
+    and every place: Place {
+      promised_own(classes, place) == promised_own(first_classes, place)
+        and promised_transferred(classes, place) == promised_transferred(first_classes, place)
+        and promised_purchased(classes, place) == promised_purchased(first_classes, place)
+    }
+    and every id: EditionId {
+      if first_pools.get(id) is some(was) {
+        pools.get(id) is some(now)
+          and now == Pool { ..was, awaited: now.awaited }
+          and now.awaited == awaited_of(classes, id) <= max(now.spare - now.margin, 0)
+      } else {
+        not pools.has(id) and awaited_of(classes, id) == 0
+      }
+    }
+}
+
+spec fn only_gained_awaited(class: Allotment, was: Allotment) -> Bool {
+  class == Allotment { ..was, awaited: class.awaited, short: class.short }
+    and class.awaited + class.short == was.short
+}
+
+spec fn has_had_its_turn(class: Allotment, pools: Pools) -> Bool {
+  from = pools.get(class.edition_id) else return class.awaited == 0
+  class.short == 0 or from.awaited == max(from.spare - from.margin, 0)
+}
+
 fn draw_on_pools(edit classes: List<Allotment>, edit pools: Pools) {
+  proved require every class in classes { class.awaited == 0 }
+  proved require every _, from in pools { from.awaited == 0 }
+  claim is_pooled(classes, pools, old classes, old pools)
+  claim every class in classes { has_had_its_turn(class, pools) }
+
   for at in 0..classes.size {
+    invariant is_pooled(classes, pools, old classes, old pools)
+    invariant every i in 0..at { has_had_its_turn(classes[i], pools) }
+    invariant every i in at..classes.size { classes[i].awaited == 0 }
+
     class = classes[at]
     edit from = pools.get(class.edition_id) else continue
     copies = min(class.short, from.copies_left())
@@ -438,8 +588,14 @@ fn draw_on_pools(edit classes: List<Allotment>, edit pools: Pools) {
 }
 
 fn list_awaited(classes: [Allotment]) -> List<Awaited> {
+  claim every place: Place { listed(result, place) == promised_awaited(classes, place) }
+
   var lines = List<Awaited>()
-  for class in classes {
+  for done, class in classes {
+    invariant every place: Place {
+      listed(lines, place) == promised_awaited(classes[..done], place)
+    }
+
     if class.awaited == 0 { continue }
     Allotment { school_id, edition_id, awaited, .. } = class
     match lines.find_where(line => line.place() == class.place()) {
@@ -499,7 +655,9 @@ spec fn is_bought(classes: [Allotment], purchases: [Purchase], first_classes: [A
     and every i, was in first_classes {
       classes[i].purchased + classes[i].short == was.purchased + was.short
         and classes[i].transferred == was.transferred
+        and classes[i].awaited == was.awaited
     }
+    and every id: EditionId { awaited_of(classes, id) == awaited_of(first_classes, id) }
     and every place: Place {
       promised_purchased(classes, place)
           == promised_purchased(first_classes, place) + ordered(purchases, place)
