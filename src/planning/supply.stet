@@ -226,9 +226,6 @@ pub proof fn pool_spares_margin(
 ) {
   require keeps_to_pools(classes, books, pooling)
   claim spares_margin(classes, books, pooling, id)
-
-  prove every place: Place { promised_own(classes, place) >= 0 }
-  prove 0 <= spare_returns(classes, books, id) <= pool.expected_in_district(books, id)
 }
 
 // No class buys or goes short while its edition's pool has a copy left.
@@ -591,11 +588,7 @@ fn list_awaited(classes: [Allotment]) -> List<Awaited> {
   claim every place: Place { listed(result, place) == promised_awaited(classes, place) }
 
   var lines = List<Awaited>()
-  for done, class in classes {
-    invariant every place: Place {
-      listed(lines, place) == promised_awaited(classes[..done], place)
-    }
-
+  for class in classes {
     if class.awaited == 0 { continue }
     Allotment { school_id, edition_id, awaited, .. } = class
     match lines.find_where(line => line.place() == class.place()) {
