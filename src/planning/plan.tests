@@ -188,3 +188,21 @@ test "picks that give way to the schools' own still draw on the pool" {
   plan = supply_picks(problem, alone.map(pick => Pick { ..pick, edition: 0 }), alone)
   expect totals([plan]).savings == 200
 }
+
+// A free class could also take its school's returns out of the pool that a tied class awaits.
+test "with a pool, no more students go short than if every free class bought" (seed: Seed) {
+  set_time_limit(2m)
+  var problem = crowded_district(seed)
+  problem.pooling = Pooling { margin_percent: 2 }
+  problem.books = Map.of(problem.books.entry_list(), it => {
+    (place, copies) = (it.key, it.value.on_shelf)
+    pile(place.school_id.value, place.edition_id.value, copies / 4, returning: copies)
+  })
+
+  buying = problem.requests.map(request => {
+    Choice { need: request.need, edition: problem.editions[request.edition_id?.value else 0] }
+  })
+
+  least = supply.find(problem.books, buying, may_trade: true, pooling: problem.pooling)
+  expect measure(make(problem).together).0 == measure(least).0
+}
