@@ -181,7 +181,14 @@ fn choose_together(problem: Problem, take picks: List<Pick>) -> List<Pick> {
     }
   }
 
-  search.improve(edit picks, problem.editions, problem.books, problem.pooling)
+  search.improve(edit picks, problem.editions, problem.books)
+
+  // Annealing with a pool can settle on a choice that leaves a whole margin unused, and buys more
+  // than if there were no pool. So it starts from the best choice without one.
+  if problem.pooling is not none {
+    search.improve(edit picks, problem.editions, problem.books, problem.pooling)
+  }
+
   picks
 }
 

@@ -206,3 +206,28 @@ test "with a pool, no more students go short than if every free class bought" (s
   least = supply.find(problem.books, buying, may_trade: true, pooling: problem.pooling)
   expect measure(make(problem).together).0 == measure(least).0
 }
+
+// Sixty schools of five classes, with too few books, of which nine in ten are on loan.
+fn spring_district(seed: u64) -> Problem {
+  var rng = random.new(seed), books = Stock(), requests = List<Request>()
+  for school in 0..60 {
+    for edition in 0..3 {
+      copies = rng.below(55)
+      (place, holding) = pile(school, edition, copies / 10, returning: copies - copies / 10)
+      books[place] = holding
+    }
+
+    for _ in 0..5 {
+      requests.push(free(need(requests.size, school, rng.between(18, 34))))
+    }
+  }
+
+  Problem { editions: [in_print(0), out_of_print(1), out_of_print(2)], books, requests }
+}
+
+test "pooling never makes a large district buy more" {
+  set_time_limit(2m)
+  problem = spring_district(u64(each(0..6)))
+  pooled = make(Problem { ..problem, pooling: Pooling { margin_percent: 10 } })
+  expect burden(pooled.together) <= burden(make(problem).together)
+}
