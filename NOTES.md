@@ -1,7 +1,10 @@
 # Notes
 
 ## Open questions
-None.
+- Does "exact wherever it's exact today" mean more than the ten classes and three editions that README.md
+  promises? It's taken to mean those. The search often finishes for 11 to 24 classes too, though nothing
+  says when. With a pool it always does for 12, and about as often as without one beyond that, but not
+  always for the same districts.
 
 ## Rules that must always hold
 1. My class gets one edition, never a mix.
@@ -70,6 +73,7 @@ None.
   that order, and only then buys or goes short. Copies from the pool are awaited, even if they're out of
   print. Nobody is asked to send one, and a school buying alone awaits none.
 - A plan would rather await a copy than buy one, and would rather transfer any number than await one.
+- Turning pooling on never leaves more students short, or as many at a higher cost.
 - Changing a title's settings changes no class, so one that was assigned an out-of-print edition on the
   strength of the pool may then be short. A body of `{}` gets 200 and changes nothing.
 - A plan counts every shelf copy, and holds none back for this year's classes.

@@ -56,6 +56,7 @@ Lists also take `limit` there, and `after` for the last page's `next`. Below, *b
 | The office | In the body | In the address | Notes |
 |-|-|-|-|
 | `POST /schools`, `/titles` | `name` | | |
+| `PATCH /titles/:id` | Any of `pool_returns`, `margin_percent` | | They begin as `false` and 2. The margin is a whole number from 0 to 100 |
 | `POST /editions` | `title_id`, `number`, `price`, `in_print` | | |
 | `PATCH /editions/:id` | Any of `price`, `in_print` | | |
 | `GET /accounts` | | | |
@@ -93,14 +94,23 @@ The other routes ignore a name in the address that they don't take, and a body i
 ## A plan
 
 A plan is made afresh from the current counts. It aims for the fewest students without a book, then
-the least money, then the fewest copies moved, and then newer editions. For each class, `students` is
-`in_hand + from_school + transferred + purchased + short`, where `from_school` includes the returns
-that its own school expects. Once the assignments are posted, classes keep their editions, and the
-lists shrink as transfers and deliveries are recorded.
+the least money, then the fewest copies awaited, then the fewest transferred, and then newer editions.
+For each class, `students` is `in_hand + from_school + transferred + awaited + purchased + short`, where
+`from_school` includes the returns that its own school expects. Once the assignments are posted, classes
+keep their editions, and the lists shrink as transfers and deliveries are recorded.
 
-The search is exact for up to ten classes of a title with three editions. Beyond that it may miss the
-best choice, for the district or for a school alone. A plan for 50,000 classes, of 10 titles with
-three editions in 500 schools, took 3 seconds. One for 32,000 classes in 100 very large schools took 20.
+If a title has `pool_returns`, a class *awaits* the returns that other schools won't need, before it buys
+or goes short. A margin is held back for a poor return (NOTES.md has the rule). Nobody is asked to send
+an awaited copy, but once it's back on a shelf the next plan can transfer it. The totals have `awaited`,
+and each title has two lists, which are empty if it doesn't pool:
+- `awaited` has `school_id`, `edition_id` and `copies`, in order of those ids.
+- `pools` has `edition_id`, `expected_back`, `spare`, `margin` and `awaited`, for each edition that has
+  any expected back, in order of id. The margin is in copies, and may be more than are spare.
+
+The search is exact for up to ten classes of a title with three editions, whether or not it pools. Beyond
+that it may miss the best choice, for the district or for a school alone. A plan for 50,000 classes, of
+10 titles with three editions in 500 schools, took 3 seconds. One for 32,000 classes in 100 very large
+schools took 20. A title that pools is searched twice, so it takes longer.
 
 ## What's proved, and what's tested
 
@@ -113,19 +123,24 @@ These hold for any counts, and whichever editions the search picks. They're abou
 Of each title's plan (`make`, in src/planning/plan.stet):
 - Each class has one edition, and keeps one that it was given (1). Each student has a copy or is
   counted as short, and a class is only short if its edition is out of print (2).
-- No copy is promised twice, and the transfers and purchases bring each school just what its classes
-  were promised (2).
+- No copy is promised twice, and the transfers, awaited copies and purchases that are listed for each
+  school are just what its classes were promised (2).
 - A school is never asked to send more than is on its shelf (3), to send to itself, or to send an
-  edition that one of its own classes then buys, lacks or gets by transfer.
+  edition that one of its own classes then awaits, buys, lacks or gets by transfer.
 - Only editions that are in print are bought, at their listed price (4).
-- No class buys or goes short while a copy of its edition is unused, at its school or on any shelf.
+- No class awaits, buys or goes short while a copy of its edition is unused, at its school or on any
+  shelf. So the margin holds back none of those.
+- No more copies of an edition are awaited than its pool holds, and never more than the district expects
+  back less the margin (13). None is awaited if the title doesn't pool.
+- No class buys or goes short while its edition's pool has a copy left (14).
+- If the title pools, each edition that has any expected back is in `pools`, with the right figures.
 
 Of the savings (`make` and `totals`, and `report` in src/plans.stet):
-- The schools alone serve the same students from their own books, with no transfer. They keep the
-  editions that they've handed out, buy only in print at the listed price, and never buy or go short
-  while a copy of that edition is unused at the school.
-- The report has each title's own plan. Its costs and shortages are the exact sums over those plans,
-  and the savings are the cost alone less the cost together.
+- The schools alone serve the same students from their own books, with nothing transferred or awaited.
+  They keep the editions that they've handed out, buy only in print at the listed price, and never buy
+  or go short while a copy of that edition is unused at the school.
+- The report has each title's own plan. Its costs, shortages and awaited copies are the exact sums over
+  those plans, and the savings are the cost alone less the cost together.
 - If the only classes with a fixed edition are those that hold books or have no students, trading
   leaves fewer students short than the schools alone, or as many and costs no more (5). That holds
   for each title, and for the year's totals if it's so of every title. The search's choice is checked
@@ -140,9 +155,10 @@ Of the counts that a plan starts from (`tally` in src/forecast.stet, and src/pla
   Counting what it was handed and has returned is only tested.
 - A rate lies between the starting guess and the title's history, to within a thousandth.
 
-The proofs begin at the rows of shelves and loans, and at the classes and editions once they've been
-copied from their rows. They end at the report before it's written as JSON. They don't say that a class
-gets a good edition: a plan that left a free class short while another edition is in print would meet them.
+The proofs begin at the rows of shelves and loans, and at the classes, editions and settings once
+they've been copied from their rows. They end at the report before it's written as JSON. They don't say
+that a class gets a good edition: a plan that left a free class short while another edition is in print
+would meet them.
 
 ### Checked by the database at each commit
 
@@ -159,16 +175,21 @@ break each.
 
 ### Only tested
 
-- That a plan is given the right classes, editions, prices, shelves, loans and history, and is told
-  which editions are in print (4), and that a valid record is accepted. The server is compared with a
-  list of every copy, and requests are also sent at the same time. A script sends records together to
+- That a plan is given the right classes, editions, prices, shelves, loans, history and settings, and is
+  told which editions are in print (4), and that a valid record is accepted. The server is compared with
+  a list of every copy, and requests are also sent at the same time. A script sends records together to
   the built server, to see that they don't deadlock.
 - That a retry with a key records nothing twice (6). Each kind of record is sent again at once, and
   after restarts and up to ten years.
 - That the search chooses well, for the district and for each school alone. A poor choice for a school
   alone would overstate the savings. It's compared with trying every choice, for ten free classes with
-  three editions at three schools. In districts of up to 60 classes, no more students go short than must.
-- Who gets the copies when there are too few.
+  three editions at three schools, with and without a pool. In districts of up to 60 classes, no more
+  students go short than must.
+- That pooling never makes a plan buy more for the same shortage, and changes neither the forecasts nor
+  what the schools would do alone.
+- Who gets the copies when there are too few, and that `awaited` and `pools` are in order, with no line
+  twice.
+- That only the office changes a title's settings, and that a refused change leaves both as they were.
 - That a plan is always made, how a rate weighs the guess against the history, and the reply's JSON.
 - That assigning or freeing editions changes only the title that's named (8), and nothing if the
   request isn't wholly understood (9). Drawn addresses and bodies are compared with a model, which
