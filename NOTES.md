@@ -1,10 +1,10 @@
 # Notes
 
 ## Open questions
-- Does "exact wherever it's exact today" mean more than the ten classes and three editions that README.md
-  promises? It's taken to mean those. The search often finishes for 11 to 24 classes too, though nothing
-  says when. With a pool it always does for 12, and about as often as without one beyond that, but not
-  always for the same districts.
+- Should a class be able to move while it holds books? The ticket doesn't say. Its loans would change
+  schools with no record, against rules 3 and 6, or stay one school's books in another's care, against
+  rule 7. So it gets 409 with `books_on_loan`. The office can record their return, transfer them, move
+  the class and hand them out again, though that counts as a return in the rates and estimates.
 
 ## Rules that must always hold
 1. My class gets one edition, never a mix.
@@ -29,6 +29,8 @@
 13. No more copies of an edition are awaited than its pool holds, so no returning book is promised
     twice, and the margin is never spent.
 14. No class buys or goes short while its edition's pool has a copy left.
+15. A class that's moved is still the same class, and is in a year's plan just once, at its new school.
+16. A change to a class that's refused leaves all of it as it was.
 
 ## Other rules
 - Any edition of a title will do for a class, at any wear short of worn out. Classes in one school may
@@ -43,6 +45,12 @@
 - `/healthz` says only that the server is running, so it gives 200 while the database is down.
 - A class's first hand-out fixes its edition. Only the office can change it, and only while the class
   holds no books.
+- Only the office can move a class to another school, and only while it holds no books. It keeps its
+  edition, and adds no record. No shelf, return rate or other class changes.
+- A moved class's earlier records stay with the school where they were made, for that school's teachers
+  to see. They can't be cancelled unless the class moves back.
+- A move or a rename gets 409 with `name_taken` if the class would share its name with another of that
+  school, title and year.
 - A class may be handed more copies than it has students. The spares stay on loan.
 - A class can't be entered until its title has an edition, or deleted once it has been handed books,
   even if that hand-out was cancelled.
@@ -61,7 +69,8 @@
 - Of each class and wear, a forecast or a plan expects back the lesser of these, and never less than
   nothing: the copies still on loan times the rate, or all that were handed out times the rate, less
   those returned. It counts only the edition that the class now holds, and goes by the wear that the
-  books went out with. These are added up for each school and edition, and only then rounded down.
+  books went out with. What a moved class was handed and returned at its earlier schools counts too.
+  These are added up for each school and edition, and only then rounded down.
 - Only loans to the previous year's classes are expected back. Older ones aren't counted on.
 - Unless a title pools its returns, they count only at the school that lent them. So its plan in spring
   can ask for more purchases than one made once the books are back.
@@ -81,13 +90,15 @@
 - Fewer students without a book is better, even if it costs more. A school may give its out-of-print
   copies to a class that's tied to them, and buy new ones.
 - If there are too few copies, a school's own classes come first, and then the schools and classes
-  that were entered earliest. That goes for transfers and for the pool.
+  that were entered earliest. That goes for transfers and for the pool. A class that's moved counts as
+  entered when it first was.
 - A free class with no students gets the cheapest edition in print, or the newest if none is.
 - A class keeps an assigned edition that goes out of print, and is reported short, until the office
   frees it.
 - Posting the assignments makes the plan again, so it differs from the one last shown only if the
   data has changed. It gets 409 and changes nothing if, while the plan is made, one of its classes is
-  deleted, freed or given an edition other than the plan's.
+  deleted, freed or given an edition other than the plan's. One that's only moved meanwhile gets the
+  plan's edition, as if it had moved just afterwards.
 - A request to assign or free editions gets 400 if it has `title_id` twice in the address, or twice in
   the body, even if they agree. Any whole number counts as an id, so 0 gets 404. A `?` with no names
   after it counts as nothing after the path.
