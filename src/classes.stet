@@ -84,8 +84,19 @@ fn change_class(office: Office, edit tx: Tx, id: ClassId, patch: http.Patch<Deta
   }
 
   changed = Class { ..copy class, name, students, edition_id }
+  if changed.name != class.name { check_name_is_free(edit tx, office.user, changed) }
   tx.save(access.classes(office.user), class, changed)
   changed
+}
+
+fn check_name_is_free(edit tx: Tx, user: User, class: Class) {
+  namesake = tx.one<Int>("""
+    select 1 from {access.classes(user)} where school_id = {class.school_id}
+    and year = {class.year} and title_id = {class.title_id} and name = {class.name}
+    """)
+  if namesake is not none {
+    fail error.conflict("The school already has a class of that name.", code: "name_taken")
+  }
 }
 
 fn holds_books(edit tx: Tx, user: User, id: ClassId) -> Bool {

@@ -25,6 +25,22 @@ test "the office enters, corrects and deletes a class" {
   })
 }
 
+test "a class can't take the name of another of its school, title and year" {
+  with_server(() => {
+    for name in ["North", "South"] { _ = new_school(name) }
+    for name in ["Algebra", "Biology"] { _ = new_edition(new_title(name), 1) }
+    for name in ["7A", "7B"] { _ = new_class(name, 1, 1) }
+    _ = (new_class("7C", 2, 1), new_class("7C", 1, 2), new_class("7C", 1, 1, year: 2028))
+    before = admin().get("/classes").body
+    refusal = admin().patch("/classes/1", `{"name":"7B","students":25}`)
+    expect refusal.status() == 409 and refusal.text_at("code") == "name_taken"
+    expect admin().get("/classes").body == before
+    for name in ["7A", "7b", "7C"] {
+      expect admin().patch("/classes/1", scene.named(name)).text_at("name") == name
+    }
+  })
+}
+
 test "a class can only be given an edition of its own title" {
   with_server(() => {
     for name in ["Algebra", "Biology"] { _ = new_edition(new_title(name), 1) }
