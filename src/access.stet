@@ -155,7 +155,7 @@ pub type ClassId = Id<Classes>
 
 Classes is tables.Shared {
   name = "class"
-  fixed = ["school_id", "title_id", "year"]
+  fixed = ["title_id", "year"]
 }
 
 pub Classes is row_ids.Table {

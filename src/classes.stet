@@ -68,23 +68,28 @@ fn add_class(office: Office, edit tx: Tx, new: NewClass) -> Created<Class> {
   Created(added)
 }
 
-data Details is Json { name: Name, students: Students, edition_id: EditionId? }
+data Details is Json { school_id: SchoolId, name: Name, students: Students, edition_id: EditionId? }
 
 fn change_class(office: Office, edit tx: Tx, id: ClassId, patch: http.Patch<Details>) -> Class {
   class = find(edit tx, office.user, id)
-  Details { name, students, edition_id } = patch.applied_to(Details {
+  Details { school_id, name, students, edition_id } = patch.applied_to(Details {
+    school_id: class.school_id,
     name: class.name,
     students: class.students,
     edition_id: class.edition_id,
   })
 
+  is_moving = school_id != class.school_id
+  if is_moving { schools.check_exists(edit tx, school_id) }
   if edition_id is some(wanted) { check_title(edit tx, class, wanted) }
-  if edition_id != class.edition_id and holds_books(edit tx, office.user, id) {
+
+  // A move would transfer the books that the class has on loan, and with no record.
+  if (is_moving or edition_id != class.edition_id) and holds_books(edit tx, office.user, id) {
     fail error.conflict("The class has to return its books first.", code: "books_on_loan")
   }
 
-  changed = Class { ..copy class, name, students, edition_id }
-  if changed.name != class.name { check_name_is_free(edit tx, office.user, changed) }
+  changed = Class { ..copy class, school_id, name, students, edition_id }
+  if is_moving or changed.name != class.name { check_name_is_free(edit tx, office.user, changed) }
   tx.save(access.classes(office.user), class, changed)
   changed
 }

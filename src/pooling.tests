@@ -1,7 +1,9 @@
 // Plans for a title that pools its returns, through the server.
 import keys
 import server/scenarios { Reply }
-import ./scene { admin, books, new_class, new_edition, new_title, receive, with_server }
+import ./scene {
+  admin, books, classes, costs, new_class, new_edition, new_title, receive, with_server,
+}
 
 with scenarios
 with Keys, keys.KeyChecks = scene.fake_keys()
@@ -40,22 +42,6 @@ fn set_up_spring() -> Int {
 }
 
 fn get_plan() -> Reply { admin().get("/plans/2027") }
-
-// Each class's edition and where its copies come from, as in "edition 2: 90 awaited, 5 purchased".
-fn classes(plan: Reply, title: Int = 0) -> List<Text> {
-  sources: List<Str> = ["in_hand", "from_school", "transferred", "awaited", "purchased", "short"]
-  List.filled_by(plan.int_at("titles.{title}.classes.size"), i => {
-    class = "titles.{title}.classes.{i}"
-    used = sources.filter(source => plan.int_at("{class}.{source}") > 0)
-    counts = used.map(source => "{plan.int_at("{class}.{source}")} {source}")
-    "edition {plan.int_at("{class}.edition_id")}: {counts.join(", ")}"
-  })
-}
-
-// The cost together and alone.
-fn costs(plan: Reply) -> (Text, Text) {
-  (plan.json_at("totals.cost"), plan.json_at("totals.cost_alone"))
-}
 
 // The copies expected back, spare, held back and awaited, of the only pool.
 fn pool(plan: Reply) -> List<Int> {

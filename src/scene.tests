@@ -3,7 +3,7 @@ import json
 import keys { FakeKeys }
 import sql
 import server/db { Schema }
-import server/scenarios { TestClient, as_user }
+import server/scenarios { Reply, TestClient, as_user }
 import server/test_db
 import ./database
 import ./main
@@ -92,6 +92,22 @@ pub fn piles(path: Str) -> List<Text> {
   List.filled_by(reply.int_at("items.size"), i => {
     "{reply.int_at("items.{i}.copies")} {reply.text_at("items.{i}.wear")}"
   })
+}
+
+// Each class's edition and where its copies come from, as in "edition 2: 90 awaited, 5 purchased".
+pub fn classes(plan: Reply, title: Int = 0) -> List<Text> {
+  sources: List<Str> = ["in_hand", "from_school", "transferred", "awaited", "purchased", "short"]
+  List.filled_by(plan.int_at("titles.{title}.classes.size"), i => {
+    class = "titles.{title}.classes.{i}"
+    used = sources.filter(source => plan.int_at("{class}.{source}") > 0)
+    counts = used.map(source => "{plan.int_at("{class}.{source}")} {source}")
+    "edition {plan.int_at("{class}.edition_id")}: {counts.join(", ")}"
+  })
+}
+
+// The cost together and alone.
+pub fn costs(plan: Reply) -> (Text, Text) {
+  (plan.json_at("totals.cost"), plan.json_at("totals.cost_alone"))
 }
 
 // Sends these in one transaction, as another program might. Returns "saved", or else the code with

@@ -1,0 +1,193 @@
+// Moving a class to another school.
+import keys
+import server/scenarios { Reply }
+import ./scene {
+  admin, books, classes, costs, lend, new_class, new_edition, new_teacher, piles, receive,
+  take_back, with_server,
+}
+
+with scenarios
+with Keys, keys.KeyChecks = scene.fake_keys()
+
+const north = 1
+const south = 2
+const algebra = 1
+
+// Edition 1 costs 50 and is out of print, and edition 2 costs 60. Class 1 is North's 7A.
+fn set_up(students: Int = 30) {
+  for name in ["North", "South"] { _ = scene.new_school(name) }
+  _ = scene.new_title("Algebra")
+  _ = (new_edition(algebra, 1, in_print: false), new_edition(algebra, 2, price: 60))
+  _ = new_class("7A", north, algebra, students: students)
+}
+
+fn change_7a(body: Str) -> Reply { admin().patch("/classes/1", body) }
+fn move_7a(school: Int) -> Reply { change_7a("\{\"school_id\":{school}}") }
+fn get_plan() -> Reply { admin().get("/plans/2027") }
+
+fn bodies(paths: [Str]) -> List<Text> { paths.map(path => copy admin().get(path).body) }
+
+// Returns the reply, once it has seen that the request changed nothing.
+fn refused(request: fn() -> Reply) -> Reply {
+  lists: List<Str> = ["/classes", "/shelves", "/loans", "/movements"]
+  before = bodies(lists)
+  reply = request()
+  expect bodies(lists) == before
+  reply
+}
+
+fn expect_conflict(code: Str, request: fn() -> Reply) {
+  reply = refused(request)
+  expect reply.status() == 409 and reply.text_at("code") == code
+}
+
+test "a moved class is the same class, in the lists and the plan of its new school" {
+  with_server(() => {
+    set_up()
+    receive(south, 1, 30)
+    expect get_plan().json_at("titles.0.transfers")
+      == `[{"edition_id":1,"from_school_id":2,"to_school_id":1,"copies":30}]`
+    expect costs(get_plan()) == ("0.00", "1800.00")
+
+    stock = bodies(["/shelves", "/movements"])
+    moved = move_7a(south)
+    expect moved.status() == 200
+    expect moved.body == `{"id":1,"school_id":2,"title_id":1,"year":2027,"name":"7A","students":30}`
+    for is_restarted in [false, true] {
+      if is_restarted { scenarios.start([]) }
+      plan = get_plan()
+      expect classes(plan) == ["edition 1: 30 from_school"]
+      expect plan.int_at("titles.0.classes.0.school_id") == south
+      expect plan.json_at("titles.0.transfers") == "[]"
+      expect costs(plan) == ("0.00", "0.00") and plan.json_at("totals.savings") == "0.00"
+      expect admin().get("/classes?school_id={south}").json_at("items") == "[{moved.body}]"
+      expect admin().get("/classes?school_id={north}").json_at("items") == "[]"
+      expect bodies(["/shelves", "/movements"]) == stock
+    }
+  })
+}
+
+test "a moved class is for the new school's teachers, and not the old one's" {
+  with_server(() => {
+    set_up()
+    receive(south, 1, 30)
+    (ann, bo) = (new_teacher("ann", north), new_teacher("bo", south))
+    moved = move_7a(south)
+    expect ann.get("/classes").json_at("items") == "[]"
+    expect ann.post("/classes/1/handouts", books(1, 30)).status() == 404
+    expect bo.get("/classes").json_at("items") == "[{moved.body}]"
+    expect bo.post("/classes/1/handouts", books(1, 30)).status() == 201
+    expect piles("/loans?school_id={south}") == ["30 good"] and piles("/shelves") == []
+  })
+}
+
+test "a moved class keeps its edition, and its place in line for scarce copies" {
+  with_server(() => {
+    set_up()
+    _ = new_class("7B", south, algebra)
+    for id in [1, 2] { _ = admin().patch("/classes/{id}", `{"edition_id":1}`) }
+    receive(south, 1, 40)
+    expect classes(get_plan())
+      == ["edition 1: 10 transferred, 20 short", "edition 1: 30 from_school"]
+
+    expect move_7a(south).int_at("edition_id") == 1
+    plan = get_plan()
+    expect classes(plan) == ["edition 1: 30 from_school", "edition 1: 10 from_school, 20 short"]
+    expect plan.int_at("titles.0.classes.0.class_id") == 1
+    expect plan.json_at("titles.0.transfers") == "[]"
+  })
+}
+
+test "a moved class counts on its new school's returns, and no longer awaits them" {
+  with_server(() => {
+    set_up(students: 95)
+    _ = admin().patch("/titles/{algebra}", `{"pool_returns":true,"margin_percent":2}`)
+    lend(south, new_class("7A", south, algebra, 2026, 100), 2, 100)
+    expect classes(get_plan()) == ["edition 2: 90 awaited, 5 purchased"]
+
+    expect move_7a(south).status() == 200
+    plan = get_plan()
+    expect classes(plan) == ["edition 2: 92 from_school, 3 purchased"]
+    expect plan.json_at("titles.0.purchases")
+      == `[{"school_id":2,"edition_id":2,"price":60.00,"copies":3}]`
+    expect plan.json_at("totals.cost") == "180.00" and plan.json_at("titles.0.awaited") == "[]"
+    expect plan.json_at("titles.0.pools")
+      == `[{"edition_id":2,"expected_back":92,"spare":0,"margin":2,"awaited":0}]`
+  })
+}
+
+test "a class can only join its namesake's school under another name" {
+  with_server(() => {
+    set_up()
+    _ = new_class("7A", south, algebra)
+    expect_conflict("name_taken", () => move_7a(south))
+    expect_conflict("name_taken", () => change_7a(`{"school_id":2,"students":25}`))
+    moved = change_7a(`{"school_id":2,"name":"7C","students":25}`)
+    expect moved.status() == 200
+    expect moved.body == `{"id":1,"school_id":2,"title_id":1,"year":2027,"name":"7C","students":25}`
+    expect_conflict("name_taken", () => change_7a(`{"name":"7A"}`))
+  })
+}
+
+test "a name of another year or title is no obstacle, and a class can move back" {
+  with_server(() => {
+    set_up()
+    biology = scene.new_title("Biology")
+    _ = new_edition(biology, 1)
+    _ = (new_class("7A", south, algebra, year: 2028), new_class("7A", south, biology))
+    at_first = bodies(["/classes", "/plans/2027"])
+    for school in [south, south, north] {
+      moved = move_7a(school)
+      expect moved.status() == 200 and moved.int_at("school_id") == school
+    }
+
+    expect bodies(["/classes", "/plans/2027"]) == at_first
+  })
+}
+
+test "a move that's refused changes nothing else that it names" {
+  with_server(() => {
+    set_up()
+    _ = new_edition(scene.new_title("Biology"), 1)
+    refusals: List<(Str, Int)> = [
+      (`"school_id":null`, 400),
+      (`"school_id":"South"`, 400),
+      (`"school_id":"2"`, 400),
+      (`"school_id":2.5`, 400),
+      (`"school_id":99`, 404),
+      (`"school_id":0`, 404),
+      (`"school_id":-1`, 404),
+      (`"school_id":2,"year":2028`, 400),
+      (`"school_id":2,"title_id":2`, 400),
+      (`"school_id":2,"name":""`, 400),
+      (`"school_id":2,"edition_id":99`, 404),
+      (`"school_id":2,"edition_id":3`, 409),
+    ]
+    for (members, status) in refusals {
+      expect refused(() => change_7a("\{\"students\":25,{members}}")).status() == status
+    }
+
+    for teacher in [new_teacher("ann", north), new_teacher("bo", south)] {
+      expect refused(() => teacher.patch("/classes/1", `{"students":25,"school_id":2}`)).status()
+        == 403
+    }
+  })
+}
+
+test "a class only moves once it holds no books, so that no loan changes schools" {
+  with_server(() => {
+    set_up()
+    lend(north, 1, 1, 30)
+    take_back(1, 1, 29)
+    expect_conflict("books_on_loan", () => change_7a(`{"school_id":2,"students":25}`))
+    expect scene.try_sql(["update class set school_id = 2"]) == scene.breaks_foreign_key
+    expect change_7a(`{"school_id":1,"students":25}`).int_at("students") == 25
+
+    scene.lose(1, 1, 1)
+    paths: List<Str> = ["/shelves", "/movements", "/titles/1/forecasts/2028"]
+    before = bodies(paths)
+    moved = change_7a(`{"school_id":2,"edition_id":2}`)
+    expect moved.int_at("school_id") == south and moved.int_at("edition_id") == 2
+    expect bodies(paths) == before
+  })
+}
