@@ -3,7 +3,7 @@ import error
 import server/db { Tx }
 import server/http
 import ./access { User }
-import ./classes
+import ./classes { Class }
 import ./ledger { Entry, Movement, Recorded }
 import ./recording
 
@@ -14,7 +14,12 @@ pub fn add_routes(edit router: http.Router<access.Bearer>) {
 fn cancel(user: User, edit tx: Tx, id: Int) -> Recorded {
   entry = find_cancellable(edit tx, user, id)
   if entry.from_class_id is some(class_id) {
-    class = classes.find(edit tx, user, class_id)
+    // A class with a record is never deleted, so if it isn't at the record's school, it has moved.
+    class = tx.one<Class>("""
+      select * from {access.classes(user)}
+      where id = {class_id} and school_id = {entry.from_school_id}
+      """)
+      else fail error.conflict("The class has moved to another school.", code: "other_school")
     classes.settle_edition(edit tx, user, class, entry.edition_id)
   }
 

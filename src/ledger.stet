@@ -126,8 +126,10 @@ fn loan_row(
   edition_id: EditionId,
   pile: Pile,
 ) -> sql.Writable<access.Loans, sql.Everyone> {
-  access.loans_to_edit(user)
-    .where("class_id = {pile.class_id} and edition_id = {edition_id} and wear = {pile.wear}")
+  access.loans_to_edit(user).where("""
+    class_id = {pile.class_id} and school_id = {pile.school_id}
+    and edition_id = {edition_id} and wear = {pile.wear}
+    """)
 }
 
 fn copies_left(edit tx: Tx, user: User, edition_id: EditionId, pile: Pile, taken: Copies) -> Size {

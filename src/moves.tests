@@ -1,6 +1,6 @@
 // Moving a class to another school.
 import keys
-import server/scenarios { Reply }
+import server/scenarios { Reply, TestClient }
 import ./scene {
   admin, books, classes, costs, lend, new_class, new_edition, new_teacher, piles, receive,
   take_back, with_server,
@@ -189,5 +189,68 @@ test "a class only moves once it holds no books, so that no loan changes schools
     moved = change_7a(`{"school_id":2,"edition_id":2}`)
     expect moved.int_at("school_id") == south and moved.int_at("edition_id") == 2
     expect bodies(paths) == before
+  })
+}
+
+// ## The records that a class leaves behind
+
+const handout = 2
+const returned = 3
+const lost = 4
+
+// North makes those records. Then 7A moves to South, with no books.
+fn move_after_a_loan() {
+  set_up()
+  lend(north, 1, 1, 30)
+  take_back(1, 1, 20)
+  scene.lose(1, 1, 10)
+  expect move_7a(south).status() == 200
+}
+
+fn undo(client: TestClient, id: Int) -> Reply { client.post("/movements/{id}/cancellation", "") }
+
+// North's teacher gets the same replies whatever the class now holds, so they learn nothing of it.
+test "a moved class's records stay with its old school, and can't be cancelled" {
+  edition_at_south = each(none, some(1), some(2))
+  with_server(() => {
+    move_after_a_loan()
+    (ann, bo) = (new_teacher("ann", north), new_teacher("bo", south))
+    expect bo.get("/movements").json_at("items") == "[]"
+    _ = change_7a(`{"edition_id":null}`)
+    if edition_at_south is some(edition) { lend(south, 1, edition, 30) }
+
+    expect ann.get("/movements").int_at("items.size") == 4
+    for client in [admin(), ann] {
+      expect_conflict("not_on_loan", () => undo(client, handout))
+      for id in [returned, lost] { expect_conflict("other_school", () => undo(client, id)) }
+    }
+
+    for id in [handout, returned, lost] { expect refused(() => undo(bo, id)).status() == 404 }
+  })
+}
+
+test "once a class moves back, its records can be cancelled again" {
+  with_server(() => {
+    move_after_a_loan()
+    expect move_7a(north).status() == 200
+    ann = new_teacher("ann", north)
+    for id in [lost, returned, handout] { expect undo(ann, id).status() == 201 }
+    expect piles("/shelves?school_id={north}") == ["30 good"] and piles("/loans") == []
+  })
+}
+
+test "the old school's retry gets its first reply, and records nothing" {
+  with_server(() => {
+    set_up()
+    receive(north, 1, 30)
+    ann = new_teacher("ann", north).with_header("idempotency-key", "k")
+    first = ann.post("/classes/1/handouts", books(1, 30))
+    take_back(1, 1, 30)
+    expect move_7a(south).status() == 200
+    for pause in [1h, 72h] {
+      scenarios.move_clock(pause)
+      again = refused(() => ann.post("/classes/1/handouts", books(1, 30)))
+      expect again.status() == 201 and again.body == first.body
+    }
   })
 }
