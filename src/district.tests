@@ -12,7 +12,7 @@ with Keys, keys.KeyChecks = scene.fake_keys()
 // Title 1 has editions 1 and 2, and title 2 has 3 and 4.
 fn title_of(edition: Int) -> Int { (edition + 1) / 2 }
 
-data Class { id: Int, school: Int, edition: Int, year: Int }
+data Class { id: Int, edition: Int, year: Int }
 
 const students = 6
 
@@ -23,7 +23,13 @@ data Book { school: Int, edition: Int, wear: Wear, class: Class? = none }
 data Outcome { class: Class, wear: Wear, is_returned: Bool }
 
 data Record { id: Int, from: Book?, to: Book?, copies: Int }
-data Model { classes: List<Class>, books: List<Book> = [], records: List<Record> = [] }
+
+data Model {
+  classes: List<Class>,
+  school_of: Map<Class, Int>,
+  books: List<Book> = [],
+  records: List<Record> = [],
+}
 
 fn set_up(edit rng: random.Rng) -> Model {
   for name in ["North", "South"] { _ = scene.new_school(name) }
@@ -34,14 +40,14 @@ fn set_up(edit rng: random.Rng) -> Model {
     }
   }
 
-  var classes = List<Class>()
+  var school_of = Map<Class, Int>()
   for i, year in [2025, 2026, 2026, 2026, 2027, 2027, 2027] {
     (school, edition) = (rng.between(1, 2), rng.between(1, 4))
     id = scene.new_class("{i}", school, title_of(edition), year, students)
-    classes.push(Class { id, school, edition, year })
+    school_of[Class { id, edition, year }] = school
   }
 
-  Model { classes }
+  Model { classes: school_of.keys(), school_of }
 }
 
 // Half of the time it's one that has been lent, so that loans are often returned in part.
@@ -56,10 +62,11 @@ fn Model.draw_pile(self, edit rng: random.Rng) -> (Class, Wear) {
 // Makes a request of one of the six kinds, and sends it again later with the same key.
 fn Model.take_step(edit self, edit rng: random.Rng, key: Str) {
   (class, wear) = @draw_pile(edit rng)
-  (copies, other_school) = (rng.between(1, 4), 3 - class.school)
-  shelved = Book { school: class.school, edition: class.edition, wear }
+  school = @school_of[class]
+  (copies, other_school) = (rng.between(1, 4), 3 - school)
+  shelved = Book { school, edition: class.edition, wear }
   lent = Book { ..shelved, class }
-  (at_school, in_class) = ("/schools/{class.school}", "/classes/{class.id}")
+  (at_school, in_class) = ("/schools/{school}", "/classes/{class.id}")
   steps: List<(Text, Text, Book?, Book?)> = [
     ("{at_school}/receipts", "", none, shelved),
     ("{in_class}/handouts", "", shelved, lent),
@@ -88,12 +95,23 @@ fn Model.take_step(edit self, edit rng: random.Rng, key: Str) {
 fn Model.cancel_one(edit self, edit rng: random.Rng, key: Str) {
   record = copy (rng.choice(@records.last_items(6)) else return)
   is_of_class = record.from?.class is not none or record.to?.class is not none
-  is_valid = is_of_class and @has(record.to, record.copies)
+  has_left =
+    record.from is some(book) and book.class is some(class) and @school_of[class] != book.school
+  is_valid = is_of_class and not has_left and @has(record.to, record.copies)
   _ = send_twice(edit rng, key, "/movements/{record.id}/cancellation", "", is_valid)
   if is_valid {
     @move(record.to, record.from, record.copies)
     @records.retain(it => it.id != record.id)
   }
+}
+
+// Tries to move a class to the other school. No copy and no record goes with it.
+fn Model.move_class(edit self, edit rng: random.Rng) {
+  (class, _) = @draw_pile(edit rng)
+  (school, is_valid) = (3 - @school_of[class], @held_by(class) == 0)
+  reply = admin().patch("/classes/{class.id}", "\{\"school_id\":{school}}")
+  expect reply.status() == (if is_valid { 200 } else { 409 })
+  if is_valid { @school_of[class] = school }
 }
 
 fn send_twice(edit rng: random.Rng, key: Str, path: Str, body: Str, is_valid: Bool) -> Reply {
@@ -168,7 +186,10 @@ fn Model.stock(self, title: Int) -> List<List<Int>> {
   for school in [1, 2] {
     for edition in [2 * title - 1, 2 * title] {
       here = @books.filter(book => book.school == school and book.edition == edition)
-      due = @classes.filter(it => it.school == school and it.edition == edition and it.year == 2026)
+      due = @classes.filter(it => {
+        @school_of[it] == school and it.edition == edition and it.year == 2026
+      })
+
       shelved = here.count(book => book.class is none)
       expected = due.sum(class => Wear.all.sum(wear => @still_expected(class, wear))) / 1000
       if not here.is_empty() {
@@ -205,7 +226,8 @@ fn Model.check_title(self, title: Int) {
   planned = numbers(plan, "titles.0.classes", sizes).sorted()
   expect planned.size == classes.size
   for i, class in classes {
-    expect planned[i][..4] == [class.id, class.school, students, min(@held_by(class), students)]
+    expect planned[i][..4]
+      == [class.id, @school_of[class], students, min(@held_by(class), students)]
     expect @held_by(class) == 0 or planned[i][4] == class.edition
   }
 
@@ -266,6 +288,7 @@ test "forecasts and plans agree with a list of every copy, and a retry records n
     for step in 1..=80 {
       model.take_step(edit rng, "step {step}")
       if rng.below(4) == 0 { model.cancel_one(edit rng, "undo {step}") }
+      if rng.below(4) == 0 { model.move_class(edit rng) }
       if step % 20 == 0 {
         for title in [1, 2] {
           model.check_title(title)
