@@ -1,5 +1,6 @@
 // Moving a class to another school.
 import keys
+import tasks
 import server/scenarios { Reply, TestClient }
 import ./scene {
   admin, books, classes, costs, lend, new_class, new_edition, new_teacher, piles, receive,
@@ -265,5 +266,96 @@ test "an estimate counts what a moved class returned at its old school" {
     lend(south, 1, 1, 30)
     expect admin().get("/titles/1/forecasts/2028").json_at("stock.1")
       == `{"school_id":2,"edition_id":1,"on_shelf":0,"on_loan":30,"expected_back":19}`
+  })
+}
+
+// ## Requests that overlap
+
+// Sends the second request this long after the first. The database is slow, so that there's time
+// between a request's reads and its writes.
+fn overlap(
+  delay: Duration,
+  first: concurrent fn() -> Reply,
+  second: concurrent fn() -> Reply,
+) -> (Reply, Reply) {
+  scenarios.set_peer("sql", :slow(10ms))
+  replies = tasks.all(first, () => {
+    scenarios.wait(delay)
+    second()
+  })
+
+  scenarios.set_peer("sql", :ok)
+  replies
+}
+
+test "when a move overlaps a loan from the old school, just one of them happens" {
+  (is_cancellation, delay) = (each(false, true), 30ms * each(0..6))
+  with_server(() => {
+    set_up()
+    lend(north, 1, 1, 30)
+    take_back(1, 1, 30)
+    ann = new_teacher("ann", north)
+    (lent, moved) = overlap(
+      delay,
+      () => if is_cancellation {
+        undo(ann, returned)
+      } else {
+        ann.post("/classes/1/handouts", books(1, 30))
+      },
+      () => move_7a(south),
+    )
+
+    school = admin().get("/classes").int_at("items.0.school_id")
+    if moved.status() == 200 {
+      expect school == south and piles("/loans") == [] and piles("/shelves") == ["30 good"]
+      expect lent.status() == (if is_cancellation { 409 } else { 404 })
+    } else {
+      expect school == north and piles("/loans") == ["30 good"] and piles("/shelves") == []
+      expect moved.text_at("code") == "books_on_loan" and lent.status() == 201
+    }
+  })
+}
+
+test "when several classes want one name at a school at once, one gets it" {
+  with_server(() => {
+    set_up()
+    _ = (new_class("7A", scene.new_school("East"), algebra), new_class("7B", south, algebra))
+    requests: List<Str> = [`{"school_id":2}`, `{"school_id":2}`, `{"name":"7A"}`]
+    replies = tasks.map_index(3, i => admin().patch("/classes/{i + 1}", requests[i]))
+    expect replies.map(reply => reply.status()).sorted() == [200, 409, 409]
+    expect replies.count(reply => reply.contains("name_taken")) == 2
+  })
+}
+
+test "a plan that overlaps a move is the one from before it or the one from after" {
+  with_server(() => {
+    set_up()
+    receive(south, 1, 30)
+    before = get_plan().body
+    _ = move_7a(south)
+    after = get_plan().body
+    for step in 0..10 {
+      _ = move_7a(north)
+      (plan, moved) = overlap(20ms * step, get_plan, () => move_7a(south))
+      expect moved.status() == 200 and (plan.body == before or plan.body == after)
+    }
+  })
+}
+
+test "an assignment that overlaps a move leaves the class moved and assigned" {
+  with_server(() => {
+    set_up()
+    for step in 0..10 {
+      _ = change_7a(`{"school_id":1,"edition_id":null}`)
+      (assigned, moved) = overlap(
+        30ms * step,
+        () => admin().post("/plans/2027/assignments", ""),
+        () => move_7a(south),
+      )
+
+      expect assigned.int_at("classes") == 1 and moved.status() == 200
+      class = admin().get("/classes")
+      expect class.int_at("items.0.school_id") == south and class.int_at("items.0.edition_id") == 2
+    }
   })
 }

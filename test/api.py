@@ -13,7 +13,7 @@ LOG = "server.log"
 local = threading.local()
 
 
-def call(method, path, body=None, key=None):
+def call(method, path, body=None, key=None, statuses=(200, 201)):
     if not hasattr(local, "connection"):
         local.connection = http.client.HTTPConnection("127.0.0.1", int(os.environ["PORT"]), 60)
     headers = {"authorization": f"Bearer {TOKEN}", "content-type": "application/json"}
@@ -22,7 +22,7 @@ def call(method, path, body=None, key=None):
     local.connection.request(method, path, body and json.dumps(body), headers)
     reply = local.connection.getresponse()
     text = reply.read()
-    assert reply.status in (200, 201), (method, path, body, reply.status, text)
+    assert reply.status in statuses, (method, path, body, reply.status, text)
     return json.loads(text)
 
 

@@ -6,6 +6,7 @@ show one, since its transactions don't really write at the same time.
 """
 import itertools
 import random
+from concurrent.futures import ThreadPoolExecutor
 
 from api import LOG, books, call, post_all, running_server
 
@@ -75,8 +76,36 @@ def cancel_among_other_records():
     assert counts() == before
 
 
+def race_moves():
+    """Of two requests that can't both be met, one is refused, and its code says why."""
+    def codes(*requests):
+        replies = pool.map(lambda it: call(*it, statuses=(200, 201, 409)), requests)
+        return [reply.get("code") for reply in replies]
+
+    def new_class(school, name):
+        body = dict(school_id=school, title_id=1, year=2028, name=name, students=30)
+        return f"/classes/{call('POST', '/classes', body)['id']}"
+
+    with ThreadPoolExecutor(2) as pool:
+        for turn in range(50):
+            mover, other = new_class(1, f"A{turn}"), new_class(2, f"B{turn}")
+            assert codes(("PATCH", mover, dict(school_id=2)),
+                         ("PATCH", other, dict(name=f"A{turn}"))) in (
+                [None, "name_taken"], ["name_taken", None])
+
+            mover = new_class(1, f"C{turn}")
+            call("POST", f"{mover}/handouts", books(1, 1))
+            returned = call("POST", f"{mover}/returns", books(1, 1, wear_now="good"))
+            assert codes(("PATCH", mover, dict(school_id=2)),
+                         ("POST", f"/movements/{returned['id']}/cancellation")) in (
+                [None, "other_school"], ["books_on_loan", None])
+    with open(LOG) as log:
+        assert "deadlock" not in log.read()
+
+
 with running_server():
     set_up()
     mix_every_kind()
     swap_piles()
     cancel_among_other_records()
+    race_moves()

@@ -147,6 +147,22 @@ def free_and_assign_again(title_id):
     assert timed("DELETE", "/plans/2027/assignments")["classes"] == TITLES * of_title
 
 
+def close_a_school(plan):
+    """Moves the year's classes from one school to another."""
+    school_of = {it["class_id"]: it["school_id"] for it in lines(plan, "classes")}
+    closed, host = min(school_of.values()), max(school_of.values())
+    movers = [id for id, school in school_of.items() if school == closed]
+    began = time.monotonic()
+    with ThreadPoolExecutor(8) as pool:
+        list(pool.map(lambda id: call("PATCH", f"/classes/{id}", dict(school_id=host, name=f"Moved {id}")),
+                      movers))
+    print(f"{len(movers)} moves took {time.monotonic() - began:.2f} s")
+
+    school_of.update((id, host) for id in movers)
+    after = lines(timed("GET", "/plans/2027"), "classes")
+    assert sorted((it["class_id"], it["school_id"]) for it in after) == sorted(school_of.items())
+
+
 with running_server():
     editions, shelves = enter_district()
     plan = timed("GET", "/plans/2027")
@@ -157,3 +173,4 @@ with running_server():
     assert (plan["totals"]["awaited"] > 0) == (POOLED > 0)
     carry_out(plan)
     free_and_assign_again(plan["titles"][0]["title"]["id"])
+    close_a_school(plan)
