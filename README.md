@@ -63,7 +63,7 @@ Lists also take `limit` there, and `after` for the last page's `next`. Below, *b
 | `POST /accounts` | `name`, `role`, and a teacher's `school_id` | | The role is `teacher` or `office` |
 | `POST`, `DELETE /accounts/:id/token` | | | Issues a new token, or revokes it. The admin, account 1, gets 409: its only token is `ADMIN_TOKEN` |
 | `POST /classes` | `school_id`, `title_id`, `year`, `name`, `students` | | The year is the one in which it begins |
-| `PATCH /classes/:id` | Any of `name`, `students`, `edition_id` | | A null edition lets the plan choose |
+| `PATCH /classes/:id` | Any of `school_id`, `name`, `students`, `edition_id` | | A null edition lets the plan choose. Another school moves the class |
 | `DELETE /classes/:id` | | | |
 | `POST /schools/:id/receipts` | books | | Those that were counted, delivered or found |
 | `POST /schools/:id/transfers` | books, `to_school_id` | | |
@@ -81,6 +81,12 @@ with a `code` that says why, and change nothing:
 - `already_cancelled`, or `not_cancellable` for a record of any other kind.
 - `not_on_shelf` or `not_on_loan`, if the pile that it put its copies in now has too few.
 - `other_edition`, if it would put books on loan to a class that now has another edition.
+- `other_school`, if it would put books on loan to a class that has since moved to another school.
+
+A class that's moved keeps its id, its edition and its place in line for scarce copies. No books or
+records go with it. A school that doesn't exist gets 404. These get 409, and change nothing:
+- `books_on_loan`, for a move or a change of edition while the class holds books.
+- `name_taken`, for a move or a rename that would give a school two classes of one name, title and year.
 
 To assign or free one title, put its `title_id` in the body, in the address, or in both if they agree.
 Only that title's classes change, and the reply counts only those. With nothing after the path, and no
@@ -165,6 +171,7 @@ would meet them.
 These cover every route, and any other program that doesn't turn the checks off. A test tries to
 break each.
 - A class holds only one edition (1), and no count is negative.
+- A class can't change schools while it holds books (3).
 - Each count of a shelf or a loan changes by just what the new records say, and no record is edited or
   removed (6). The counts are compared with the whole ledger once, when that check is installed. If
   one differs, the server doesn't start, and Postgres's log names the pile.
@@ -190,6 +197,9 @@ break each.
 - Who gets the copies when there are too few, and that `awaited` and `pools` are in order, with no line
   twice.
 - That only the office changes a title's settings, and that a refused change leaves both as they were.
+- That a moved class is the same class, and is in a plan once, at its new school (15), and that a refused
+  change to a class leaves all of it as it was (16). Classes also move in the list of every copy, and
+  while hand-outs, cancellations, renames and plans are under way.
 - That a plan is always made, how a rate weighs the guess against the history, and the reply's JSON.
 - That assigning or freeing editions changes only the title that's named (8), and nothing if the
   request isn't wholly understood (9). Drawn addresses and bodies are compared with a model, which
