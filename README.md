@@ -124,15 +124,16 @@ The numbers are those of the rules in NOTES.md.
 
 ### Proved
 
-These hold for any counts, and whichever editions the search picks. They're about calls that return.
+These hold for every plan that's made, whatever the counts and whichever editions the search picks. A
+copy in a plan may be one that's only expected back, and no proof says that it will come back.
 
 Of each title's plan (`make`, in src/planning/plan.stet):
 - Each class has one edition, and keeps one that it was given (1). Each student has a copy or is
   counted as short, and a class is only short if its edition is out of print (2).
 - No copy is promised twice, and the transfers, awaited copies and purchases that are listed for each
   school are just what its classes were promised (2).
-- A school is never asked to send more than is on its shelf (3), to send to itself, or to send an
-  edition that one of its own classes then awaits, buys, lacks or gets by transfer.
+- A school is never asked to send more than is on its shelf (3), or to send to itself. It only sends an
+  edition if its own classes of that edition get all their copies at that school.
 - Only editions that are in print are bought, at their listed price (4).
 - No class awaits, buys or goes short while a copy of its edition is unused, at its school or on any
   shelf. So the margin holds back none of those.
@@ -145,26 +146,31 @@ Of the savings (`make` and `totals`, and `report` in src/plans.stet):
 - The schools alone serve the same students from their own books, with nothing transferred or awaited.
   They keep the editions that they've handed out, buy only in print at the listed price, and never buy
   or go short while a copy of that edition is unused at the school.
-- The report has each title's own plan. Its costs, shortages and awaited copies are the exact sums over
-  those plans, and the savings are the cost alone less the cost together.
-- If the only classes with a fixed edition are those that hold books or have no students, trading
-  leaves fewer students short than the schools alone, or as many and costs no more (5). That holds
-  for each title, and for the year's totals if it's so of every title. The search's choice is checked
-  on every call, and if it were worse the plan would trade on the schools' own editions, which is
-  proved to be no worse.
+- The reply has each title's own plan. Its costs, shortages and awaited copies are the exact sums over
+  those plans. The savings are the cost alone less the cost together, and take no account of shortage.
+- While a plan is free to choose, trading leaves fewer students short than the plan shows for the schools
+  alone, or as many and costs no more (5). That holds for each title, and for the year's totals if every
+  title is free. The search's choice is checked on every call. If it were worse, the plan would trade on
+  the editions that the schools chose alone, which is proved to be no worse.
+
+A plan stops being free to choose once a class that has students and holds no books has an edition, as
+after the assignments are posted or a hand-out is cancelled. It can then show savings while it leaves
+more students short, so compare `short` with `short_alone`.
 
 Of the counts that a plan starts from (`tally` in src/forecast.stet, and src/planning/returns.stet):
-- A school's shelf count is the sum of its shelf rows, and no loan adds to it (3).
-- It expects back only its own loans of the previous year, each by the rule in NOTES.md, with the sum
-  rounded down. That's never more than those loans.
+- A school's shelf count is the sum of its copies of that edition on the shelf, at every wear. No loan
+  adds to it (3).
+- A school expects back only its own loans of the previous year, each by the rule in NOTES.md, with the
+  sum rounded down. That's never more than those loans.
 - Once a class has returned as many books of a wear as were expected, the rest add nothing (12).
-  Counting what it was handed and has returned is only tested.
-- A rate lies between the starting guess and the title's history, to within a thousandth.
+- A return rate lies between the starting guess and the title's history, to within a thousandth.
 
-The proofs begin at the rows of shelves and loans, and at the classes, editions and settings once
-they've been copied from their rows. They end at the report before it's written as JSON. They don't say
-that a class gets a good edition: a plan that left a free class short while another edition is in print
-would meet them.
+The proofs leave out three jobs, which are only tested:
+- Reading a plan's inputs from the database. That includes adding up a title's history, and what each
+  class was handed, has returned and still holds.
+- Choosing good editions, for the district or for a school alone. A plan that left a free class short
+  while another edition is in print would meet every proof.
+- Writing the reply as JSON, and saving a plan's editions when the assignments are posted.
 
 ### Checked by the database at each commit
 
@@ -194,8 +200,9 @@ break each.
   students go short than must.
 - That pooling never makes a plan buy more for the same shortage, and changes neither the forecasts nor
   what the schools would do alone.
-- Who gets the copies when there are too few, and that `awaited` and `pools` are in order, with no line
-  twice.
+- Who gets the copies when classes of one edition have too few. If the plan chooses their editions, a
+  later class can be served first (see REVIEWS.md).
+- That `awaited` and `pools` are in order, with no line twice.
 - That only the office changes a title's settings, and that a refused change leaves both as they were.
 - That a moved class is the same class, and is in a plan once, at its new school (15), and that a refused
   change to a class leaves all of it as it was (16). Classes also move in the list of every copy, and
