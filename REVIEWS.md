@@ -56,3 +56,65 @@ Each was seen, and follows a rule or a gap that README.md or NOTES.md gives.
    15 classes, four editions and pooling, it took 60 s.
 6. **The savings can be a little too high beyond ten classes or three editions.** A district of one
    school, with 16 classes and four editions, showed savings of 120.00 with nobody to trade with.
+
+## 2027-01-08, at 550d82f
+
+This one looked where the review above didn't. The code is the same, so that review's bug and its six
+questions still stand.
+
+### What was tried
+All of it ran against the built server, on Postgres. Only what's listed below went wrong.
+- Carrying out an assigned plan a line at a time, and reading it again after a transfer or a delivery.
+- Eight years of history, loaded by SQL: 1.1 million records and 180,000 classes, of 40 titles in 100
+  schools. A year's plan took 7 s, or 19 before Postgres had statistics. Lists took under 0.1 s.
+- Two servers on that database, with eight callers recording keyed returns during eight plans at once,
+  assigning and freeing 20,000 classes, and 30 cuts of the database's connections. All 7,397 returns were
+  sent again, and each was recorded once. Only the cuts gave any 503.
+- Restoring a dump under a running server, three servers starting at once on an empty database, and a
+  new `ADMIN_TOKEN`. An upgrade from 56ba7b0 kept its counts, tokens and keys, and that build then
+  wouldn't start, as README.md says.
+- 400 districts of 12 to 40 classes, some as large as a whole grade, against the least that could be
+  bought. 371 bought just that, and the rest at most 8 copies more. Assigning changed none of the plans.
+- Every list in pages of one to three, the office's `after` in a teacher's hands, odd idempotency keys,
+  and keys on the writes that aren't records.
+
+### Bugs
+**1. Recording one transfer of an assigned plan reroutes the others.**
+- Input: Algebra has one edition, out of print. The schools are A, B, X, Y and Z, entered in that order.
+  A has 50 good copies and B has 40. X, Y and Z each have a class of 30 in 2027. Post the assignments.
+  The plan lists A to X 30, A to Y 20, B to Y 10 and B to Z 30. Record the first of those, just as it's
+  listed, and send `GET /plans/2027` again.
+- Right answer: the other three lines, as they were. README.md says that once the assignments are
+  posted, "the lists shrink as transfers and deliveries are recorded". Nothing else has changed, and
+  those lines still serve every student with the fewest copies moved.
+- What it did: B to Y 30, B to Z 10 and A to Z 20. One line has tripled, one is new, and A to Y is gone,
+  though nobody sent it. Only the total has shrunk, and each list is right if it's followed alone.
+- The harm: if A goes on with the first list and B follows the second, all their transfers get 201. Y
+  then has 50 copies and Z has 10, and the next plan has to move 20 of them again.
+- It's common. In 28 of 40 drawn districts of 30 schools, recording the first transfer added a line or
+  raised one. In the worst, 21 of the other 25 lines changed. Recording a delivery changed no other line.
+
+### For the owner to decide
+Each was seen, and follows a rule or a gap that README.md or NOTES.md gives. Copies are good, at 50.00.
+1. **Books that never come back raise the return rate, unless they're written off.** Ten classes of 2025
+   are handed 30 each. Five return all, and five return 20. Only the first five count, so the rate rises
+   from 920 to 968. With 250 on loan for 2026 and 250 students in 2027, the plan buys 8. If the missing 50
+   are written off, the rate is 855 and it buys 37. Should an overdue loan count against the rate?
+2. **A clerk who has left can keep the office's rights, under a colleague's name.** Ann issues Bob's
+   token and keeps it, and then her own is revoked. She can still write off a shelf, and the record names
+   Bob. His old token stops working, but no route shows who issued the new one. Should only the admin
+   issue the office's tokens?
+3. **Two years' plans can promise the same books.** North has 30 copies, out of print, and a class of 30
+   in 2026 that hasn't been handed them yet. South has a class of 30 in 2027. The plan for 2026 gives them
+   to North's class, and the plan for 2027 sends them to South, with no warning. Once that's recorded,
+   the plan for 2026 asks for them back.
+4. **A plan two years ahead counts on none of today's loans.** North lends its 100 copies for 2026, and has
+   100 students in each of 2027 and 2028. The plan for 2027 buys 8, and the plan for 2028 buys all 100,
+   for 5000.00. Should it warn of that?
+5. **Cancelling part of a record cancels all of it.** `{"copies":2}`, sent to cancel a hand-out of 30, gets
+   201 and takes all 30 off the loan. That can't be cancelled in turn. Should such a body get 400?
+6. **A class's spare copies are hidden from the plan.** A class of 60 holds 60, and is split into two of
+   30. The plan buys 30, for 1500.00, and shows the first class with 30 in hand and no sign of the rest.
+7. **A school can be left short by sending its shelf away.** North needs 92 of an edition that's out of
+   print, and expects 92 of its 100 loans back, so the plan sends its 30 shelf copies to South. When 88
+   come back, North is short by 4. Should a school's own returns have a margin too?
