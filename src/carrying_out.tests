@@ -1,0 +1,71 @@
+// Recording an assigned plan's transfers and purchases, a line at a time.
+import keys
+import server/scenarios
+import ./scene { admin, books, receive, with_server }
+
+with scenarios
+with Keys, keys.KeyChecks = scene.fake_keys()
+
+const school_z = 5
+
+// A has 50 copies of the only edition. X, Y and Z each have a class of 30, which is assigned it.
+fn set_up(in_print: Bool, copies_at_b: Int) {
+  algebra = scene.new_title("Algebra")
+  edition = scene.new_edition(algebra, 1, in_print: in_print)
+  receive(scene.new_school("A"), edition, 50)
+  receive(scene.new_school("B"), edition, copies_at_b)
+  for name in ["X", "Y", "Z"] { _ = scene.new_class("7A", scene.new_school(name), algebra) }
+  expect admin().post("/plans/2027/assignments", "").int_at("classes") == 3
+}
+
+data Line { from: Int, to: Int, copies: Int }
+
+fn transfers() -> List<Line> {
+  plan = admin().get("/plans/2027")
+  List.filled_by(plan.int_at("titles.0.transfers.size"), i => Line {
+    from: plan.int_at("titles.0.transfers.{i}.from_school_id"),
+    to: plan.int_at("titles.0.transfers.{i}.to_school_id"),
+    copies: plan.int_at("titles.0.transfers.{i}.copies"),
+  })
+}
+
+fn purchases() -> Text { admin().get("/plans/2027").json_at("titles.0.purchases") }
+
+// Records some of a line's copies, and takes them off `lines`, which the next plan has to match.
+fn send(edit lines: List<Line>, at: Int, copies: Int) {
+  body = books(1, copies, more: "\"to_school_id\":{lines[at].to}")
+  expect admin().post("/schools/{lines[at].from}/transfers", body).status() == 201
+  lines[at].copies -= copies
+  lines.retain(line => line.copies > 0)
+  expect transfers() == lines
+}
+
+test "recording a transfer, or one copy of it, leaves the others as they were" {
+  (first, is_one_copy_first) = (each(0..4), each(false, true))
+  with_server(() => {
+    set_up(in_print: false, copies_at_b: 40)
+    var lines = transfers()
+    expect lines.sum(line => line.copies) == 90
+    while not lines.is_empty() {
+      at = first % lines.size
+      if is_one_copy_first { send(edit lines, at, 1) }
+      send(edit lines, at, lines[at].copies)
+    }
+  })
+}
+
+test "a transfer leaves a purchase as it was, and a delivery leaves the transfers" {
+  first = each(0..4)
+  with_server(() => {
+    set_up(in_print: true, copies_at_b: 25)
+    var lines = transfers()
+    to_buy = `[{"school_id":5,"edition_id":1,"price":50.00,"copies":15}]`
+    expect lines.sum(line => line.copies) == 75 and purchases() == to_buy
+    expect admin().get("/plans/2027").json_at("totals.cost") == "750.00"
+
+    send(edit lines, first, lines[first].copies)
+    expect purchases() == to_buy
+    receive(school_z, 1, 15, "new")
+    expect purchases() == "[]" and transfers() == lines
+  })
+}
