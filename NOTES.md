@@ -31,6 +31,7 @@
 14. No class buys or goes short while its edition's pool has a copy left.
 15. A class that's moved is still the same class, and is in a year's plan just once, at its new school.
 16. A change to a class that's refused leaves all of it as it was.
+17. Carrying out one line of an assigned plan never changes another transfer or purchase.
 
 ## Other rules
 - Any edition of a title will do for a class, at any wear short of worn out. Classes in one school may
@@ -87,6 +88,11 @@
   strength of the pool may then be short. A body of `{}` gets 200 and changes nothing.
 - A plan counts every shelf copy, and holds none back for this year's classes.
 - Transfers cost nothing, so a plan will move many books to save buying one.
+- Of the schools with copies to spare, the one that was entered first sends first, however few it has.
+  Transfers are listed by edition, then by sender and then by receiver, each in order of id.
+- A plan counts as assigned while each class of the title has an edition. Anything but its own transfers
+  and deliveries can still change its lines, such as a return, a new class or a transfer that it doesn't
+  list.
 - Fewer students without a book is better, even if it costs more. A school may give its out-of-print
   copies to a class that's tied to them, and buy new ones.
 - If there are too few copies, a school's own classes come first, and then the schools and classes

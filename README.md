@@ -103,7 +103,8 @@ A plan is made afresh from the current counts. It aims for the fewest students w
 the least money, then the fewest copies awaited, then the fewest transferred, and then newer editions.
 For each class, `students` is `in_hand + from_school + transferred + awaited + purchased + short`, where
 `from_school` includes the returns that its own school expects. Once the assignments are posted, classes
-keep their editions, and the lists shrink as transfers and deliveries are recorded.
+keep their editions. Recording all or part of a listed transfer or purchase then takes just those copies
+off that line, and leaves the other lines as they were.
 
 If a title has `pool_returns`, a class *awaits* the returns that other schools won't need, before it buys
 or goes short. A margin is held back for a poor return (NOTES.md has the rule). Nobody is asked to send
@@ -202,6 +203,8 @@ break each.
   what the schools would do alone.
 - Who gets the copies when classes of one edition have too few. If the plan chooses their editions, a
   later class can be served first (see REVIEWS.md).
+- That carrying out one line of an assigned plan changes no other (17). Drawn districts' plans are carried
+  out in any order, a part of a line at a time, with and without a pool.
 - That `awaited` and `pools` are in order, with no line twice.
 - That only the office changes a title's settings, and that a refused change leaves both as they were.
 - That a moved class is the same class, and is in a plan once, at its new school (15), and that a refused

@@ -127,10 +127,19 @@ def check_pools(title):
 
 
 def carry_out(plan):
+    def send(transfers):
+        post_all((f"/schools/{it['from_school_id']}/transfers",
+                  books(it["edition_id"], it["copies"], to_school_id=it["to_school_id"]))
+                 for it in transfers)
+
     timed("POST", "/plans/2027/assignments")
-    post_all((f"/schools/{it['from_school_id']}/transfers",
-              books(it["edition_id"], it["copies"], to_school_id=it["to_school_id"]))
-             for it in lines(plan, "transfers"))
+    transfers = lines(plan, "transfers")
+    send(transfers[::2])
+    halfway = timed("GET", "/plans/2027")
+    assert lines(halfway, "transfers") == transfers[1::2]
+    assert lines(halfway, "purchases") == lines(plan, "purchases")
+
+    send(transfers[1::2])
     post_all((f"/schools/{it['school_id']}/receipts", books(it["edition_id"], it["copies"]))
              for it in lines(plan, "purchases"))
 

@@ -10,7 +10,8 @@ import ./supply { Allotment, Choice, Edition, Need, Supply, cents_spent, copies_
 // A class, and the edition that it has to keep, if it has been given one.
 pub data Request { need: Need, edition_id: EditionId? }
 
-// `editions` has the newest first. `pooling` is none if the title doesn't pool its returns.
+// `editions` has the newest first. `requests` are in line for scarce copies, with each school's
+// together. `pooling` is none if the title doesn't pool its returns.
 pub data Problem {
   editions: List<Edition>,
   books: Stock,

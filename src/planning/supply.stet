@@ -434,10 +434,10 @@ spec fn has_no_taker(place: Place, left: Stock, classes: [Allotment]) -> Bool {
     or every class in classes { class.short == 0 or class.edition_id != place.edition_id }
 }
 
-fn largest_shelves_first(books: Stock) -> List<Place> {
+fn places_in_order(books: Stock) -> List<Place> {
   claim every place, _ in books { result.has(place) }
 
-  books.entry_list().sorted_by(pile => -pile.value.on_shelf).map(pile => pile.key)
+  books.keys().sorted_by(place => (place.edition_id.value, place.school_id.value))
 }
 
 spec fn has_only_spares(left: Stock, classes: [Allotment]) -> Bool {
@@ -455,7 +455,9 @@ spec fn leave_shelves(transfers: [Transfer], shelves: Stock) -> Bool {
   }
 }
 
-// The largest spare piles go first, which makes for fewer and larger transfers.
+// The first sender fills the first classes in line, and the next takes over where it runs out. No
+// count affects either order. So when copies come off both ends of one transfer, the others still
+// pair up as they did. Taking the largest piles first would need fewer lines, but reroute them.
 fn trade(edit classes: List<Allotment>, edit left: Stock) -> List<Transfer> {
   proved require has_only_spares(left, classes)
   claim is_traded(classes, left, result, old classes, old left)
@@ -463,7 +465,7 @@ fn trade(edit classes: List<Allotment>, edit left: Stock) -> List<Transfer> {
   claim every place: Place { has_no_taker(place, left, classes) }
 
   var transfers = List<Transfer>()
-  sources = largest_shelves_first(left)
+  sources = places_in_order(left)
   for done, source in sources {
     invariant is_traded(classes, left, transfers, old classes, old left)
     invariant leave_shelves(transfers, old left)

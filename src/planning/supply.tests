@@ -28,10 +28,10 @@ test "a school keeps what its own classes need, and its returns free the rest" {
   expect found.sources() == [(0, 25, 0, 5), (30, 0, 0, 0)]
 }
 
-test "a school's classes share a line in each list, and the largest pile goes first" {
+test "a school's classes share a line in each list, and the earliest school sends first" {
   needs = [need(1, 1, 30), need(2, 1, 30), need(3, 1, 30)]
   found = supply_of(in_print(1), needs, [pile(2, 1, 5), pile(3, 1, 45), pile(3, 2, 99)])
-  expect found.routes() == ["3 to 1: 45", "2 to 1: 5"]
+  expect found.routes() == ["2 to 1: 5", "3 to 1: 45"]
   expect found.purchases.map(line => line.copies) == [40]
 }
 
