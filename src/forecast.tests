@@ -107,3 +107,42 @@ test "what a class returned of an earlier edition doesn't lower its estimate" {
       == `{"school_id":1,"edition_id":2,"on_shelf":0,"on_loan":30,"expected_back":27}`
   })
 }
+
+// ## Overdue books
+
+fn good_rate(year: Int) -> Int {
+  admin().get("/titles/1/forecasts/{year}").int_at("return_rates.1.usable_per_thousand")
+}
+
+// For 2027: the rate for good copies, the copies expected back and bought, and their cost.
+fn outlook() -> (Int, Int, Int, Text) {
+  (
+    good_rate(2027),
+    expected_back(2027),
+    bought(),
+    admin().get("/plans/2027").json_at("totals.cost"),
+  )
+}
+
+test "an overdue book counts as not having come back, until it does" {
+  with_server(() => {
+    set_up_classes([])
+    for class in 1..=10 {
+      lend(1, new_class("7-{class}", 1, 1, 2025), 1, 30)
+      take_back(class, 1, if class <= 5 { 30 } else { 20 })
+    }
+
+    borrower = new_class("8A", 1, 1, 2026, students: 250)
+    expect admin().post("/classes/{borrower}/handouts", books(1, 250)).status() == 201
+    _ = new_class("9A", 1, 1, students: 250)
+    expect outlook() == (855, 213, 37, "1850.00") and good_rate(2026) == 968
+    expect scene.piles("/loans")[..5] == List.filled(5, "10 good")
+
+    take_back(6, 1, 10)
+    expect outlook() == (880, 220, 20, "1000.00")
+    for class in 7..=10 {
+      scene.lose(class, 1, 10)
+      expect outlook() == (880, 220, 20, "1000.00")
+    }
+  })
+}
