@@ -162,10 +162,18 @@ fn Model.outcomes(self) -> List<Outcome> {
 
 fn Model.held_by(self, class: Class) -> Int { @books.count(book => book.class == class) }
 
-fn Model.rate(self, title: Int, wear: Wear) -> Int {
-  past = @outcomes().filter(it => {
-    title_of(it.class.edition) == title and it.wear == wear and @held_by(it.class) == 0
-  })
+fn Class.is_overdue_for(self, year: Int) -> Bool { @year + 2 <= year }
+
+// A copy that's overdue has the same outcome as one that was lost.
+fn Model.rate(self, title: Int, wear: Wear, year: Int = 2027) -> Int {
+  var past = @outcomes().filter(it => @held_by(it.class) == 0 or it.class.is_overdue_for(year))
+  for book in @books {
+    if book.class is some(class) and class.is_overdue_for(year) {
+      past.push(Outcome { class, wear: book.wear, is_returned: false })
+    }
+  }
+
+  past.retain(it => title_of(it.class.edition) == title and it.wear == wear)
 
   guess = [970, 920, 800, 500][Int(wear)]
   (100 * guess + 1000 * past.count(it => it.is_returned)) / (100 + past.size)
@@ -208,12 +216,18 @@ fn numbers(reply: Reply, list: Str, fields: [Str]) -> List<List<Int>> {
   )
 }
 
+fn rates(title: Int, year: Int) -> List<Int> {
+  forecast = admin().get("/titles/{title}/forecasts/{year}")
+  numbers(forecast, "return_rates", ["usable_per_thousand"]).map(line => line[0])
+}
+
 fn Model.check_title(self, title: Int) {
   forecast = admin().get("/titles/{title}/forecasts/2027")
   counts: List<Str> = ["school_id", "edition_id", "on_shelf", "on_loan", "expected_back"]
   expect numbers(forecast, "stock", counts).sorted() == @stock(title)
-  expect numbers(forecast, "return_rates", ["usable_per_thousand"])
-    == Wear.all.map(wear => List.filled(1, @rate(title, wear)))
+  for year in 2026..=2028 {
+    expect rates(title, year) == Wear.all.map(wear => @rate(title, wear, year))
+  }
 
   plan = admin().get("/plans/2027?title_id={title}")
   classes = @classes.filter(class => class.year == 2027 and title_of(class.edition) == title)
@@ -277,6 +291,19 @@ fn Model.check_pools(self, title: Int, percent: Int) {
   expect numbers(plan, "titles.0.pools", counts) == pools
 }
 
+// Writes off every copy that's on loan. No rate for which one is overdue should change (rule 18).
+fn Model.check_write_offs(self) {
+  for book in @books {
+    class = book.class else continue
+    (title, first_year) = (title_of(class.edition), class.year + 2)
+    years = [first_year, first_year + 1]
+    before = years.map(year => rates(title, year))
+    body = books(class.edition, 1, book.wear.name, `"reason":"lost"`)
+    expect admin().post("/classes/{class.id}/write-offs", body).status() == 201
+    expect years.map(year => rates(title, year)) == before
+  }
+}
+
 type Seed = u8 where it < 32
 
 test "forecasts and plans agree with a list of every copy, and a retry records nothing" (
@@ -296,5 +323,7 @@ test "forecasts and plans agree with a list of every copy, and a retry records n
         }
       }
     }
+
+    model.check_write_offs()
   })
 }
