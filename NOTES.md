@@ -32,6 +32,7 @@
 15. A class that's moved is still the same class, and is in a year's plan just once, at its new school.
 16. A change to a class that's refused leaves all of it as it was.
 17. Carrying out one line of an assigned plan never changes another transfer or purchase.
+18. Writing off a book changes no return rate in a forecast or plan for which it's overdue.
 
 ## Other rules
 - Any edition of a title will do for a class, at any wear short of worn out. Classes in one school may
@@ -66,7 +67,11 @@
   poor. A plan keeps no margin on the returns that a school's own classes need, and may send its shelf
   away while they count on those.
 - A title's return rates blend the starting guess, which counts as 100 loans, with the history of its
-  classes that have no books left on loan.
+  classes that have no books left on loan, and of those whose books are overdue.
+- For a year's forecast or plan, a book is overdue if it's on loan to a class from before the previous
+  year. It counts in the rates as not having come back, so they can differ from one year's forecast to
+  another's. It stays on loan, and can still be returned. A forecast for two years ahead takes today's
+  loans for overdue.
 - Of each class and wear, a forecast or a plan expects back the lesser of these, and never less than
   nothing: the copies still on loan times the rate, or all that were handed out times the rate, less
   those returned. It counts only the edition that the class now holds, and goes by the wear that the

@@ -205,6 +205,7 @@ break each.
   later class can be served first (see REVIEWS.md).
 - That carrying out one line of an assigned plan changes no other (17). Drawn districts' plans are carried
   out in any order, a part of a line at a time, with and without a pool.
+- That an overdue book counts as not having come back, and that writing it off changes no rate (18).
 - That `awaited` and `pools` are in order, with no line twice.
 - That only the office changes a title's settings, and that a refused change leaves both as they were.
 - That a moved class is the same class, and is in a plan once, at its new school (15), and that a refused

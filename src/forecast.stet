@@ -21,7 +21,7 @@ data StockLine is Json { place: format.Flat<Place>, holding: format.Flat<Holding
 data Forecast is Json { return_rates: List<ReturnRate>, stock: List<StockLine> }
 
 fn show_forecast(office: Office, edit tx: Tx, id: TitleId, year: Year) -> Forecast {
-  rates = read_rates(edit tx, office, catalog.find_title(edit tx, id).id)
+  rates = read_rates(edit tx, office, catalog.find_title(edit tx, id).id, year)
   Forecast {
     return_rates: rates,
     stock: stock_at_rates(edit tx, office, id, year, rates).map((place, holding) => {
@@ -31,31 +31,41 @@ fn show_forecast(office: Office, edit tx: Tx, id: TitleId, year: Year) -> Foreca
 }
 
 pub fn read_stock(edit tx: Tx, office: Office, id: TitleId, year: Year) -> Stock {
-  rates = read_rates(edit tx, office, id)
+  rates = read_rates(edit tx, office, id, year)
   stock_at_rates(edit tx, office, id, year, rates)
 }
 
-data Outcome is Row { wear: Wear, returned: Size, written_off: Size }
+data Outcome is Row { wear: Wear, returned: Size, not_returned: Size }
 
-// A class that still has books is left out. It reports its losses all year and its returns at the
-// end, so it would look far too careless.
-fn read_rates(edit tx: Tx, office: Office, id: TitleId) -> List<ReturnRate> {
+// A class that still has books is left out until they're overdue. It reports its losses all year
+// and its returns at the end, so it would look far too careless.
+fn read_rates(edit tx: Tx, office: Office, id: TitleId, year: Year) -> List<ReturnRate> {
   claim if succeeds { is_in_order_of_wear(result) }
 
-  outcomes = tx.all<Outcome>("""
+  last_year = year - 1
+  recorded = tx.all<Outcome>("""
     select movement.from_wear as wear,
       coalesce(sum(movement.copies) filter (where kind = 'returned'), 0)::bigint as returned,
-      coalesce(sum(movement.copies) filter (where kind <> 'returned'), 0)::bigint as written_off
+      coalesce(sum(movement.copies) filter (where kind <> 'returned'), 0)::bigint as not_returned
     from {access.classes(office.user)}
     join {ledger.standing(office.user)} on movement.from_class_id = class.id
-    where class.title_id = {id} and movement.from_wear is not null
-      and not exists (select 1 from {access.loans(office.user)} where loan.class_id = class.id)
+    where class.title_id = {id} and movement.from_wear is not null and not exists (
+      select 1 from {access.loans(office.user)}
+      where loan.class_id = class.id and class.year >= {last_year})
     group by movement.from_wear
     """)
+  overdue = tx.all<Outcome>("""
+    select loan.wear, 0::bigint as returned, sum(loan.copies)::bigint as not_returned
+    from {access.loans(office.user)} join {access.classes(office.user)} on class.id = loan.class_id
+    where class.title_id = {id} and class.year < {last_year}
+    group by loan.wear
+    """)
+  outcomes = recorded + overdue
   Wear.all.map(wear => {
-    history = match outcomes.first_where(outcome => outcome.wear == wear) {
-      some(found) => History { returned: found.returned, written_off: found.written_off }
-      none => History {}
+    of_wear = outcomes.filter(outcome => outcome.wear == wear)
+    history = History {
+      returned: of_wear.sum(outcome => outcome.returned),
+      not_returned: of_wear.sum(outcome => outcome.not_returned),
     }
 
     ReturnRate { wear, usable_per_thousand: returns.rate(wear, history) }

@@ -172,7 +172,8 @@ test "a small pool goes to the school that was entered first, and has no overdue
   with_server(() => {
     set_up()
     start_pooling()
-    _ = (lend(east, 2, 50), lend(east, 2, 50, year: 2025))
+    _ = lend(east, 2, 50)
+    scene.lend(east, new_class("7A", east, algebra, 2025), 2, 50, "fair")  // Good keeps its rate.
     receive(east, 2, 10)
     _ = new_class("7A", south, algebra)
     for name in ["7A", "7B"] { _ = new_class(name, north, algebra, students: 20) }

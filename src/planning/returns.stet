@@ -15,20 +15,21 @@ table assumed_rate(wear: Wear) -> Rate {
 // The guess counts for as much as this many real loans, so that one careless class can't swing it.
 const assumed_loans = 100
 
-// What became of the copies that were handed out at one wear, in classes that have none left.
-pub data History { returned: Size = 0, written_off: Size = 0 }
+// What became of the copies that were handed out at one wear. One that wasn't returned has been
+// written off, or is overdue.
+pub data History { returned: Size = 0, not_returned: Size = 0 }
 
 pub fn rate(wear: Wear, history: History) -> Rate {
-  claim if history.written_off == 0 { result >= assumed_rate(wear) }
+  claim if history.not_returned == 0 { result >= assumed_rate(wear) }
   claim if history.returned == 0 { result <= assumed_rate(wear) }
 
   // It's never rosier than both the guess and the history, or gloomier than both.
-  spec loans = history.returned + history.written_off
+  spec loans = history.returned + history.not_returned
   claim result <= assumed_rate(wear) or result * loans <= history.returned * 1000
   claim result >= assumed_rate(wear) or (result + 1) * loans > history.returned * 1000
 
   thousandths = assumed_rate(wear) * assumed_loans + history.returned * 1000
-  thousandths / (assumed_loans + history.returned + history.written_off)
+  thousandths / (assumed_loans + history.returned + history.not_returned)
 }
 
 // One class's copies of one wear. `copies` are those that it still has.
@@ -71,8 +72,8 @@ pub fn expected_back(loans: [Due]) -> Size {
 }
 
 expect rate(:good, History {}) == 920
-expect rate(:good, History { returned: 50, written_off: 50 }) == 710
-expect rate(:poor, History { returned: 90_000, written_off: 10_000 }) == 899
+expect rate(:good, History { returned: 50, not_returned: 50 }) == 710
+expect rate(:poor, History { returned: 90_000, not_returned: 10_000 }) == 899
 expect expected_back([]) == 0
 expect expected_back([Due { copies: 1, handed_out: 1, returned: 0, rate: 970 }]) == 0
 expect expected_back([Due { copies: 10, handed_out: 100, returned: 90, rate: 920 }]) == 2
