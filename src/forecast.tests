@@ -146,3 +146,77 @@ test "an overdue book counts as not having come back, until it does" {
     }
   })
 }
+
+// ## Books that are handed in and out again
+
+fn hand_out(class: Int, copies: Int, wear: Str = "good") -> Int {
+  admin().post("/classes/{class}/handouts", books(1, copies, wear)).int_at("id")
+}
+
+fn cancel(record: Int) {
+  expect admin().post("/movements/{record}/cancellation", "").status() == 201
+}
+
+test "books that were handed in to move a class, and out again, are still expected back" {
+  with_server(() => {
+    set_up_classes(["7A"])
+    south = new_school("South")
+    _ = new_class("8A", south, 1, students: 100)
+    lend(1, 1, 1, 100, "poor")
+    _ = admin().post("/classes/1/returns", books(1, 100, "poor", `"wear_now":"poor"`))
+    _ = admin().post("/schools/1/transfers", books(1, 100, "poor", `"to_school_id":2`))
+    _ = admin().patch("/classes/1", `{"school_id":2}`)
+    _ = hand_out(1, 100, "poor")
+
+    forecast = admin().get("/titles/1/forecasts/2027")
+    expect forecast.int_at("return_rates.3.usable_per_thousand") == 500
+    expect forecast.json_at("stock")
+      == `[{"school_id":2,"edition_id":1,"on_shelf":0,"on_loan":100,"expected_back":50}]`
+    expect bought() == 50 and admin().get("/plans/2027").json_at("totals.cost") == "2500.00"
+  })
+}
+
+// North has 200 copies, and hands 100 to its class, which returns some. Returns those two records.
+fn lend_and_take_back(copies: Int) -> (Int, Int) {
+  set_up_classes(["7A"])
+  scene.receive(1, 1, 200)
+  handout = hand_out(1, 100)
+  take_back(1, 1, copies)
+  (handout, handout + 1)
+}
+
+test "an estimate starts afresh once a class holds none, unless that return is cancelled" {
+  with_server(() => {
+    (_, returned) = lend_and_take_back(100)
+    _ = hand_out(1, 100)
+    expect expected_back(2027) == 92
+    cancel(returned)
+    expect scene.piles("/loans") == ["200 good"] and expected_back(2027) == 184
+  })
+}
+
+test "a class that's handed more while it still holds some doesn't start afresh" {
+  with_server(() => {
+    _ = lend_and_take_back(90)
+    _ = hand_out(1, 10)
+    expect expected_back(2027) == 11
+  })
+}
+
+test "nor does one whose hand-out is replaced after it has returned some" {
+  with_server(() => {
+    (mistyped, _) = lend_and_take_back(90)
+    _ = hand_out(1, 105)
+    cancel(mistyped)
+    expect scene.piles("/loans") == ["15 good"] and expected_back(2027) == 6
+  })
+}
+
+test "a return that the estimate no longer counts still counts in the rates" {
+  with_server(() => {
+    _ = lend_and_take_back(100)
+    _ = hand_out(1, 100)
+    scene.lose(1, 1, 100)
+    expect good_rate(2027) == 640
+  })
+}
