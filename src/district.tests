@@ -183,8 +183,19 @@ fn Model.rate(self, title: Int, wear: Wear, year: Int = 2027) -> Int {
 fn Model.still_expected(self, class: Class, wear: Wear) -> Int {
   rate = @rate(title_of(class.edition), wear)
   on_loan = @books.count(book => book.class == class and book.wear == wear)
-  handed_out = @handed_out().count(book => book.class == class and book.wear == wear)
-  returned = @outcomes().count(it => it.class == class and it.wear == wear and it.is_returned)
+  var held = 0, handed_out = 0, returned = 0
+  for record in @records {
+    if record.to?.class == class and record.to?.wear == wear {
+      held += record.copies
+      handed_out += record.copies
+    } else if record.from?.class == class and record.from?.wear == wear {
+      held -= record.copies
+      if record.to is not none { returned += record.copies }
+    }
+
+    if held == 0 { (handed_out, returned) = (0, 0) }
+  }
+
   max(0, min(on_loan * rate, handed_out * rate - returned * 1000))
 }
 

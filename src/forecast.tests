@@ -1,4 +1,5 @@
 import keys
+import random
 import server/scenarios
 import ./scene {
   admin, books, lend, new_class, new_edition, new_school, new_title, take_back, with_server,
@@ -218,5 +219,49 @@ test "a return that the estimate no longer counts still counts in the rates" {
     _ = hand_out(1, 100)
     scene.lose(1, 1, 100)
     expect good_rate(2027) == 640
+  })
+}
+
+// Hands out, takes back or writes off some good copies, or cancels a record, if that's allowed. The
+// counts are round, so that a class often ends up with none.
+fn record_anything(class: Int, edit rng: random.Rng, edit records: List<Int>) {
+  (copies, path) = (20 * rng.between(1, 2), "/classes/{class}")
+  reply = match rng.below(5) {
+    0 | 1 => admin().post("{path}/handouts", books(1, copies))
+    2 => admin().post("{path}/returns", books(1, copies, more: `"wear_now":"good"`))
+    3 => admin().post("{path}/write-offs", books(1, copies, more: `"reason":"lost"`))
+    else => admin().post("/movements/{rng.choice(records) else return}/cancellation", "")
+  }
+
+  expect reply.status() is 201 | 409
+  if reply.status() == 201 { records.push(reply.int_at("id")) }
+}
+
+type Seed = u8 where it < 16
+
+// The class always holds a poor copy, which adds half a book, and keeps the class out of the rates.
+test "whatever a class did before it last held none of a wear, its estimate is a new class's" (
+  seed: Seed,
+) {
+  set_time_limit(2m)
+  with_server(() => {
+    set_up_classes(["7A"])
+    lend(1, 1, 1, 1, "poor")
+    scene.receive(1, 1, 10_000)
+    var rng = random.new(seed), records = List<Int>()
+    for _ in 0..4 {
+      for _ in 0..rng.below(8) { record_anything(1, edit rng, edit records) }
+      held = admin().get("/titles/1/forecasts/2027").int_at("stock.0.on_loan") - 1
+      if held > 0 and rng.below(2) == 0 {
+        scene.lose(1, 1, held)
+      } else if held > 0 {
+        take_back(1, 1, held)
+      }
+
+      _ = hand_out(1, 100)
+      expect expected_back(2027) == 92
+      take_back(1, 1, 80)
+      expect expected_back(2027) == 12
+    }
   })
 }
