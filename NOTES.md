@@ -1,10 +1,10 @@
 # Notes
 
 ## Open questions
-- Should a class be able to move while it holds books? The ticket doesn't say. Its loans would change
-  schools with no record, against rules 3 and 6, or stay one school's books in another's care, against
-  rule 7. So it gets 409 with `books_on_loan`. The office can record their return, transfer them, move
-  the class and hand them out again, though that counts as a return in the rates and estimates.
+- Has a class "held none" when its records, without the cancelled ones, go below none? Say it's handed
+  100, returns 90 and is handed 105, and then the first hand-out is cancelled. We take that for one loan,
+  put right, so the 90 still count and 6 of its 15 are expected back. Starting afresh would expect 13, and
+  could count on books against rule 12.
 
 ## Rules that must always hold
 1. My class gets one edition, never a mix.
@@ -25,7 +25,7 @@
 11. A cancelled record has no effect on any count, rate or estimate, and no record is edited or
     removed.
 12. Once a class has returned as many books of a wear as were expected of it, no more of those are
-    counted on.
+    counted on. A loan that begins once it holds none of that wear is a new one.
 13. No more copies of an edition are awaited than its pool holds, so no returning book is promised
     twice, and the margin is never spent.
 14. No class buys or goes short while its edition's pool has a copy left.
@@ -75,8 +75,9 @@
 - Of each class and wear, a forecast or a plan expects back the lesser of these, and never less than
   nothing: the copies still on loan times the rate, or all that were handed out times the rate, less
   those returned. It counts only the edition that the class now holds, and goes by the wear that the
-  books went out with. What a moved class was handed and returned at its earlier schools counts too.
-  These are added up for each school and edition, and only then rounded down.
+  books went out with. It counts only the records since the class last held none of that wear, as if
+  cancelled ones had never been made, though the earlier ones still count in the rates. These are added
+  up for each school and edition, and only then rounded down.
 - Only loans to the previous year's classes are expected back. Older ones aren't counted on.
 - Unless a title pools its returns, they count only at the school that lent them. So its plan in spring
   can ask for more purchases than one made once the books are back.

@@ -163,12 +163,12 @@ Of the counts that a plan starts from (`tally` in src/forecast.stet, and src/pla
   adds to it (3).
 - A school expects back only its own loans of the previous year, each by the rule in NOTES.md, with the
   sum rounded down. That's never more than those loans.
-- Once a class has returned as many books of a wear as were expected, the rest add nothing (12).
+- Once a class has returned as many of a loan's books as were expected, the rest add nothing (12).
 - A return rate lies between the starting guess and the title's history, to within a thousandth.
 
 The proofs leave out three jobs, which are only tested:
 - Reading a plan's inputs from the database. That includes adding up a title's history, and what each
-  class was handed, has returned and still holds.
+  class still holds, and was handed and has returned since it last held none of that wear.
 - Choosing good editions, for the district or for a school alone. A plan that left a free class short
   while another edition is in print would meet every proof.
 - Writing the reply as JSON, and saving a plan's editions when the assignments are posted.
@@ -205,6 +205,7 @@ break each.
   later class can be served first (see REVIEWS.md).
 - That carrying out one line of an assigned plan changes no other (17). Drawn districts' plans are carried
   out in any order, a part of a line at a time, with and without a pool.
+- That an estimate starts afresh once a class holds none of a wear, whatever it did before.
 - That an overdue book counts as not having come back, and that writing it off changes no rate (18).
 - That `awaited` and `pools` are in order, with no line twice.
 - That only the office changes a title's settings, and that a refused change leaves both as they were.

@@ -74,7 +74,8 @@ fn read_rates(edit tx: Tx, office: Office, id: TitleId, year: Year) -> List<Retu
 
 data Count is Row { school_id: SchoolId, edition_id: EditionId, wear: Wear, copies: Size }
 
-// A class's copies of one wear. `handed_out` and `returned` count only the edition that it holds.
+// A class's copies of one wear. `handed_out` and `returned` count only the edition that it holds,
+// and only since it last held none of that wear.
 data Lent is Row { count: Count, year: Year, handed_out: Size, returned: Size }
 
 fn Count.place(self) -> Place { Place { school_id: @school_id, edition_id: @edition_id } }
@@ -94,17 +95,25 @@ fn stock_at_rates(
     where edition.title_id = {id} order by shelf.school_id, shelf.edition_id
     """)
 
-  // Each copy that was handed out is still on loan, or has a record of how it left the class.
+  // `held` is what the class had after each record. It's below 0 where a hand-out was cancelled
+  // after some of it had come back, and that doesn't end the loan.
   lent = tx.all<Lent>("""
     select loan.school_id, loan.edition_id, loan.wear, loan.copies, class.year,
-      loan.copies + gone.copies as handed_out, gone.returned
+      since.handed_out, since.returned
     from {access.loans(office.user)} join {access.classes(office.user)} on class.id = loan.class_id
     cross join lateral (
-      select coalesce(sum(movement.copies), 0)::bigint as copies,
-        coalesce(sum(movement.copies) filter (where kind = 'returned'), 0)::bigint as returned
-      from {ledger.standing(office.user)}
-      where movement.from_class_id = loan.class_id and movement.edition_id = loan.edition_id
-        and movement.from_wear = loan.wear) gone
+      with record as (
+        select movement.id, kind, movement.copies,
+          sum(case kind when 'handed_out' then movement.copies else -movement.copies end)
+            over (order by movement.id) as held
+        from {ledger.standing(office.user)}
+        where movement.edition_id = loan.edition_id
+          and ((movement.to_class_id = loan.class_id and movement.to_wear = loan.wear)
+            or (movement.from_class_id = loan.class_id and movement.from_wear = loan.wear)))
+      select coalesce(sum(record.copies) filter (where kind = 'handed_out'), 0)::bigint as handed_out,
+        coalesce(sum(record.copies) filter (where kind = 'returned'), 0)::bigint as returned
+      from record
+      where record.id > (select coalesce(max(id), 0) from record where held = 0)) since
     where class.title_id = {id} order by loan.school_id, loan.edition_id
     """)
   tally(shelved, lent, year, rates)

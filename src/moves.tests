@@ -256,8 +256,7 @@ test "the old school's retry gets its first reply, and records nothing" {
   })
 }
 
-// The class was handed 130 in all, of which 119.6 should come back, and it has returned 100.
-test "an estimate counts what a moved class returned at its old school" {
+test "an estimate leaves out what a moved class returned at its old school" {
   with_server(() => {
     set_up()
     lend(north, 1, 1, 100)
@@ -265,7 +264,7 @@ test "an estimate counts what a moved class returned at its old school" {
     expect move_7a(south).status() == 200
     lend(south, 1, 1, 30)
     expect admin().get("/titles/1/forecasts/2028").json_at("stock.1")
-      == `{"school_id":2,"edition_id":1,"on_shelf":0,"on_loan":30,"expected_back":19}`
+      == `{"school_id":2,"edition_id":1,"on_shelf":0,"on_loan":30,"expected_back":27}`
   })
 }
 
