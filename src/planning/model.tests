@@ -4,8 +4,12 @@ import random
 import ./pool { Pooling }
 import ./samples { Sample, SampleClass, SampleOffer, SamplePile }
 
-// The copies short, the cents spent, the copies awaited and transferred, and the editions' age.
-pub type Score = (Int, Int, Int, Int, Int)
+// The copies short, the cents spent, and the copies awaited and transferred.
+type Totals = (Int, Int, Int, Int)
+
+// The fields are in order of importance. `shortages` has each class's, in line.
+pub data Score { totals: Totals, shortages: List<Int>, age: Int }
+Score is Ordered
 
 // Three schools by three editions.
 type Grid = [[Int; 3]; 3]
@@ -44,18 +48,23 @@ fn District.pool(self, wanted: Grid, edition: Int) -> Int {
   max(spare - (percent * expected + 99) / 100, 0)
 }
 
-fn District.score(self, wanted: Grid) -> Score {
-  var short = 0, cents = 0, awaited = 0, transferred = 0, age = 0
-  for edition in 0..3 {
-    var lacking = 0, spare = 0
-    for school in 0..3 {
-      shelved = @shelved[school][edition]
-      over = shelved + @returning[school][edition] - wanted[school][edition]
-      if over < 0 { lacking -= over } else { spare += min(over, shelved) }
-      age += edition * wanted[school][edition]
-    }
+// The shelf copies that schools don't need themselves.
+fn District.spare(self, wanted: Grid, edition: Int) -> Int {
+  [0, 1, 2].sum(school => {
+    shelved = @shelved[school][edition]
+    (shelved + @returning[school][edition] - wanted[school][edition]).clamp(0, shelved)
+  })
+}
 
-    moved = min(lacking, spare)
+fn District.at_home(self, school: Int, edition: Int) -> Int {
+  @shelved[school][edition] + @returning[school][edition]
+}
+
+fn District.totals(self, wanted: Grid) -> Totals {
+  var short = 0, cents = 0, awaited = 0, transferred = 0
+  for edition in 0..3 {
+    lacking = [0, 1, 2].sum(school => max(wanted[school][edition] - @at_home(school, edition), 0))
+    moved = min(lacking, @spare(wanted, edition))
     pooled = min(lacking - moved, @pool(wanted, edition))
     transferred += moved
     awaited += pooled
@@ -65,31 +74,48 @@ fn District.score(self, wanted: Grid) -> Score {
     }
   }
 
-  (short, cents, awaited, transferred, age)
+  (short, cents, awaited, transferred)
+}
+
+// Each class in turn takes what's left at its school, and then what's left elsewhere.
+fn District.shortages(self, wanted: Grid, classes: [SampleClass]) -> List<Int> {
+  var taken: Grid = [[0; 3]; 3]
+  var elsewhere = [0, 1, 2].map(edition => @spare(wanted, edition) + @pool(wanted, edition))
+  classes.map(class => {
+    (school, edition) = (class.school, class.edition)
+    own = min(copies_for(class), @at_home(school, edition) - taken[school][edition])
+    others = min(copies_for(class) - own, elsewhere[edition])
+    taken[school][edition] += own
+    elsewhere[edition] -= others
+    if @cents[edition] is none { copies_for(class) - own - others } else { 0 }
+  })
+}
+
+fn copies_for(class: SampleClass) -> Int {
+  if class.is_fixed { max(class.students - class.in_hand, 0) } else { class.students }
 }
 
 // Returns the best score for any editions of the classes that aren't fixed.
 pub fn best_score(sample: Sample) -> Score {
-  var fixed: Grid = [[0; 3]; 3], free = List<SampleClass>()
-  for class in sample.classes {
-    if class.is_fixed {
-      fixed[class.school][class.edition] += max(class.students - class.in_hand, 0)
-    } else {
-      free.push(class)
-    }
-  }
-
   district = district_of(sample)
-  var best: Score? = none
-  for number in 0..3.pow(free.size) {
-    var wanted = copy fixed, digits = number
-    for class in free {
-      wanted[class.school][digits % 3] += class.students
-      digits /= 3
+  var classes = copy sample.classes, best: Score? = none
+  for number in 0..3.pow(classes.count(class => not class.is_fixed)) {
+    var wanted: Grid = [[0; 3]; 3], digits = number
+    for edit class in classes {
+      if not class.is_fixed {
+        class.edition = digits % 3
+        digits /= 3
+      }
+
+      wanted[class.school][class.edition] += copies_for(class)
     }
 
-    score = district.score(wanted)
-    best = min(score, best else score)
+    totals = district.totals(wanted)
+    if best is some(so_far) and totals > so_far.totals { continue }
+    age = classes.sum(class => class.edition * copies_for(class))
+    score = Score { totals, shortages: district.shortages(wanted, classes), age }
+    if best is some(so_far) and score >= so_far { continue }
+    best = score
   }
 
   best else panic("there's always one choice")
@@ -115,6 +141,32 @@ pub fn tight_sample(seed: u64, free: Size) -> Sample {
   })
 
   Sample { offers: [any_offer(edit rng), any_offer(edit rng), any_offer(edit rng)], piles, classes }
+}
+
+// Nothing is in print, and there are seldom enough copies. The counts are round, so that many
+// choices tie. The free classes are scattered among the fixed ones.
+pub fn scarce_sample(seed: u64, free: Size) -> Sample {
+  var rng = random.new(seed), piles = List<SamplePile>()
+  for _ in 0..rng.between(1, 9) {
+    piles.push(SamplePile {
+      school: rng.below(3),
+      edition: rng.below(3),
+      on_shelf: 10 * rng.below(5),
+      returning: 10 * rng.below(2),
+    })
+  }
+
+  var classes = List.filled_by(free + rng.below(2) * rng.below(30), i => SampleClass {
+    school: rng.below(3),
+    students: 5 * rng.below(7),
+    in_hand: 5 * rng.below(3),
+    edition: rng.below(3),
+    is_fixed: i >= free,
+  })
+
+  rng.shuffle(edit classes)
+  classes.sort_by(class => class.school)
+  Sample { offers: [SampleOffer { price: 1, is_in_print: false }; 3], piles, classes }
 }
 
 // The same district in spring, when most of its books are on loan, and its title pools them.

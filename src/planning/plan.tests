@@ -97,8 +97,8 @@ test "each school alone makes the best of its own books, whatever the office ass
   }))
 
   sums = totals([make(Problem { editions: sample.editions(), books: sample.books(), requests })])
-  expect sums.short_alone == bests.sum(best => best.0)
-  expect sums.cost_alone.units == bests.sum(best => best.1)
+  expect sums.short_alone == bests.sum(best => best.totals.0)
+  expect sums.cost_alone.units == bests.sum(best => best.totals.1)
 }
 
 test "nobody goes short while an edition can be bought" (sample: Sample) {

@@ -1,4 +1,5 @@
-import ./model
+import ./model { Score }
+import ./plan { Problem, Request }
 import ./samples { Sample, in_print, measure, need, out_of_print, pile }
 import ./supply { Choice }
 
@@ -61,15 +62,37 @@ test "so do ten free classes whose title pools its returns" (seed: u64) {
   expect_best_choice(model.in_spring(model.tight_sample(seed, free: 10), seed))
 }
 
+test "among choices that tie, the first in line are short by the fewest" (seed: u64, pools: Bool) {
+  sample = model.scarce_sample(seed, free: 1 + Int(seed % 6))
+  expect_best_choice(if pools { model.in_spring(sample, seed) } else { sample })
+}
+
+test "so it is with ten free classes" (seed: Seed) {
+  set_time_limit(2m)
+  sample = model.scarce_sample(seed, free: 10)
+  expect_best_choice(if seed % 2 == 0 { model.in_spring(sample, seed) } else { sample })
+}
+
 fn expect_best_choice(sample: Sample) {
   (editions, books) = (sample.editions(), sample.books())
   var picks = picks_of(sample), search = Search(picks, editions, books, sample.pooling)
   expect search.try_everything()  // Annealing would often find it too.
 
+  best = model.best_score(sample)
   improve(edit picks, editions, books, sample.pooling)
-  (short, cents, awaited, transferred) = cost_of(picks, editions, books, sample.pooling)
-  age = picks.sum(pick => pick.edition * (pick.need.students - pick.need.in_hand))
-  expect (short, cents, awaited, transferred, age) == model.best_score(sample)
+  expect cost_of(picks, editions, books, sample.pooling) == best.totals
+
+  requests = picks.map(pick => Request {
+    need: pick.need,
+    edition_id: if pick.is_fixed { editions[pick.edition].id } else { none },
+  })
+
+  found = plan.make(Problem { editions, books, requests, pooling: sample.pooling }).together
+  expect best == Score {
+    totals: measure(found),
+    shortages: found.classes.map(class => class.short),
+    age: found.classes.sum(class => class.edition_id.value * (class.students - class.in_hand)),
+  }
 }
 
 // There are steps for every branch of ten classes, even if none could be dropped.
