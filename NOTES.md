@@ -101,9 +101,11 @@
   list.
 - Fewer students without a book is better, even if it costs more. A school may give its out-of-print
   copies to a class that's tied to them, and buy new ones.
-- If there are too few copies, a school's own classes come first, and then the schools and classes
-  that were entered earliest. That goes for transfers and for the pool. A class that's moved counts as
-  entered when it first was.
+- If there are too few copies, a school's own classes come first, and then those that are first in line.
+  That goes for transfers and for the pool. The line goes by school and then by class, each in the order
+  entered. A moved class takes its place at its new school, as entered when it first was.
+- Place in line only decides between plans that tie on shortage, money, copies awaited and copies
+  transferred. So a later class is served first if that moves fewer books.
 - A free class with no students gets the cheapest edition in print, or the newest if none is.
 - A class keeps an assigned edition that goes out of print, and is reported short, until the office
   frees it.

@@ -83,8 +83,8 @@ with a `code` that says why, and change nothing:
 - `other_edition`, if it would put books on loan to a class that now has another edition.
 - `other_school`, if it would put books on loan to a class that has since moved to another school.
 
-A class that's moved keeps its id, its edition and its place in line for scarce copies. No books or
-records go with it. A school that doesn't exist gets 404. These get 409, and change nothing:
+A class that's moved keeps its id and its edition, and takes its place in line at its new school. No books
+or records go with it. A school that doesn't exist gets 404. These get 409, and change nothing:
 - `books_on_loan`, for a move or a change of edition while the class holds books.
 - `name_taken`, for a move or a rename that would give a school two classes of one name, title and year.
 
@@ -100,7 +100,10 @@ The other routes ignore a name in the address that they don't take, and a body i
 ## A plan
 
 A plan is made afresh from the current counts. It aims for the fewest students without a book, then
-the least money, then the fewest copies awaited, then the fewest transferred, and then newer editions.
+the least money, then the fewest copies awaited, and then the fewest transferred. Among plans that tie on
+those, the first class in line is short by as few as possible, then the second, and so on. The line goes by
+school and then by class, each in the order entered. Last, it prefers newer editions.
+
 For each class, `students` is `in_hand + from_school + transferred + awaited + purchased + short`, where
 `from_school` includes the returns that its own school expects. Once the assignments are posted, classes
 keep their editions. Recording all or part of a listed transfer or purchase then takes just those copies
@@ -114,10 +117,13 @@ and each title has two lists, which are empty if it doesn't pool:
 - `pools` has `edition_id`, `expected_back`, `spare`, `margin` and `awaited`, for each edition that has
   any expected back, in order of id. The margin is in copies, and may be more than are spare.
 
-The search is exact for up to ten classes of a title with three editions, whether or not it pools. Beyond
-that it may miss the best choice, for the district or for a school alone. A plan for 50,000 classes, of
-10 titles with three editions in 500 schools, took 3 seconds. One for 32,000 classes in 100 very large
-schools took 20. A title that pools is searched twice, so it takes longer.
+The search is exact for up to ten classes of a title with three editions, whether or not it pools, and so
+is place in line. Only the classes whose edition it chooses count toward the ten. Beyond that it may miss
+the best choice, for the district or for a school alone, and may serve a later class before an earlier one
+of another edition. Beyond 24, it chooses editions without regard to the line.
+
+A plan for 50,000 classes, of 10 titles with three editions in 500 schools, took 3 seconds. One for 32,000
+classes in 100 very large schools took 20. A title that pools is searched twice, so it takes longer.
 
 ## What's proved, and what's tested
 
@@ -201,8 +207,8 @@ break each.
   students go short than must.
 - That pooling never makes a plan buy more for the same shortage, and changes neither the forecasts nor
   what the schools would do alone.
-- Who gets the copies when classes of one edition have too few. If the plan chooses their editions, a
-  later class can be served first (see REVIEWS.md).
+- Who gets the copies when there are too few. Each class's shortage is compared with trying every choice,
+  for up to ten free classes among up to 29 that have their editions.
 - That carrying out one line of an assigned plan changes no other (17). Drawn districts' plans are carried
   out in any order, a part of a line at a time, with and without a pool.
 - That an estimate starts afresh once a class holds none of a wear, whatever it did before.

@@ -6,7 +6,8 @@ import ./pool { Pooling }
 import ./stock { Holding, Place, Stock }
 import ./supply { Edition }
 
-// The fields are in order of importance. `age` only breaks ties, in favor of newer editions.
+// The fields are in order of importance. `age` only breaks ties, in favor of newer editions, and
+// the classes' places in line come before it (line.stet).
 pub data Cost {
   short: Int = 0,
   cents: Int = 0,
@@ -16,6 +17,8 @@ pub data Cost {
 }
 
 pub Cost is Ordered
+
+pub fn Cost.ties_with(self, other: Cost) -> Bool { Cost { ..self, age: other.age } == other }
 
 // One edition at one school.
 data Cell { holding: Holding, wanted: Int = 0 }
@@ -85,4 +88,19 @@ pub fn Demand.add(edit self, school: Size, edition: Size, copies: Int) {
   }
 
   @cost.age += copies * edition
+}
+
+// How many schools and editions it has.
+pub fn Demand.size(self) -> (Size, Size) { (@cells.size / @totals.size, @totals.size) }
+
+// The copies that a school's classes can't get at that school.
+pub fn Demand.beyond_school(self, school: Size, edition: Size) -> Int {
+  @cells[school * @totals.size + edition].beyond_school()
+}
+
+// One edition's part of `cost.short`.
+pub fn Demand.short_of(self, edition: Size) -> Int {
+  total = @totals[edition]
+  if total.edition.in_print { return 0 }
+  max(total.beyond_shelves() - max(total.over_margin else 0, 0), 0)
 }

@@ -182,15 +182,18 @@ fn choose_together(problem: Problem, take picks: List<Pick>) -> List<Pick> {
     }
   }
 
-  search.improve(edit picks, problem.editions, problem.books)
+  search_district(edit picks, problem, none)
 
   // Annealing with a pool can settle on a choice that leaves a whole margin unused, and buys more
   // than if there were no pool. So it starts from the best choice without one.
-  if problem.pooling is not none {
-    search.improve(edit picks, problem.editions, problem.books, problem.pooling)
-  }
-
+  if problem.pooling is not none { search_district(edit picks, problem, problem.pooling) }
   picks
+}
+
+// A school alone skips the second step, since a plan doesn't show who would go short there.
+fn search_district(edit picks: [Pick], problem: Problem, pooling: Pooling?) {
+  search.improve(edit picks, problem.editions, problem.books, pooling)
+  search.favor_first_in_line(edit picks, problem.editions, problem.books, pooling)
 }
 
 pub data Totals is Json {

@@ -231,3 +231,23 @@ test "pooling never makes a large district buy more" {
   pooled = make(Problem { ..problem, pooling: Pooling { margin_percent: 10 } })
   expect burden(pooled.together) <= burden(make(problem).together)
 }
+
+// ## Place in line
+
+// The 5,000 classes before them are served at home or not at all, whatever the free ones get.
+test "ten free classes at the back of a long line still go in order" {
+  var books = Stock(), requests = List<Request>()
+  for school in 0..500 {
+    books[pile(school, 0, 0).0] = pile(school, 0, 100).1
+    for _ in 0..10 {
+      requests.push(Request { need: need(requests.size, school, 30), edition_id: EditionId(0) })
+    }
+  }
+
+  books[pile(501, 1, 0).0] = pile(501, 1, 60).1
+  books[pile(501, 2, 0).0] = pile(501, 2, 70).1
+  for _ in 0..10 { requests.push(free(need(requests.size, 500, 30))) }
+  plan = make(Problem { editions: [0, 1, 2].map(out_of_print), books, requests })
+  expect plan.together.classes[5000..].map(class => class.short)
+    == [0, 0, 0, 0, 20, 30, 30, 30, 30, 30]
+}

@@ -4,6 +4,7 @@
 import random
 import ../access { SchoolId }
 import ./demand { Cost, Demand }
+import ./line { Class, Line }
 import ./pool { Pooling }
 import ./stock { Stock }
 import ./supply { Edition, Need }
@@ -26,7 +27,25 @@ const temperatures = 50
 pub fn improve(edit picks: [Pick], editions: [Edition], books: Stock, pooling: Pooling? = none) {
   var search = Search(picks, editions, books, pooling)
   if not search.try_everything() { search.anneal(editions) }
-  for i, class in search.classes { picks[class.position].edition = search.best[i] }
+  search.write_best(edit picks)
+}
+
+// Of the choices that tie with this one but for age, finds the one in which the first of `picks` is
+// short by the fewest, then the second, and so on. It goes as far as the exact search does.
+pub fn favor_first_in_line(
+  edit picks: [Pick],
+  editions: [Edition],
+  books: Stock,
+  pooling: Pooling?,
+) {
+  var search = Search(picks, editions, books, pooling)
+  if search.best_cost.short == 0 { return }
+
+  var line = Line(search.demand, search.fixed, search.classes)
+  search.best_shortages = line.shortages(search.demand, search.classes)
+  search.line = line
+  _ = search.try_everything()
+  search.write_best(edit picks)
 }
 
 // The cheapest edition that's in print, or the newest if none is.
@@ -35,31 +54,34 @@ pub fn default_edition(editions: [Edition]) -> Size {
     else panic("a class can't be entered until its title has an edition")
 }
 
-// A class that's free to change. `position` is that of its Pick.
-data Class { position: Size, school: Size, copies: Int, edition: Size }
-
+// `classes` are those that are free to change, and a class's `position` is that of its Pick. Place
+// in line only counts if there's a `line`.
 type Search {
   demand: Demand,
   classes: List<Class>,
+  fixed: List<Class>,
   candidates: List<Size>,
   best: List<Size>,
   best_cost: Cost,
   most_steps: Int,
+  line: Line? = none,
+  best_shortages: List<Int> = [],
 }
 
 fn Search.new(picks: [Pick], editions: [Edition], books: Stock, pooling: Pooling?) -> Search {
   var schools = Map<SchoolId, Size>()
   school_of = picks.map(pick => schools.get_or_insert(pick.need.school_id, schools.size))
 
-  var total = Demand(editions, schools.keys(), books, pooling), classes = List<Class>()
+  var total = Demand(editions, schools.keys(), books, pooling)
+  var classes = List<Class>(), fixed = List<Class>()
   for position, pick in picks {
     (school, copies) = (school_of[position], pick.need.students - pick.need.in_hand)
     total.add(school, pick.edition, copies)
 
     // Every edition costs an empty class nothing, so annealing would leave it with any at all.
-    if not pick.is_fixed and copies > 0 {
-      classes.push(Class { position, school, copies, edition: pick.edition })
-    }
+    if copies == 0 { continue }
+    class = Class { position, school, copies, edition: pick.edition }
+    if pick.is_fixed { fixed.push(class) } else { classes.push(class) }
   }
 
   classes.sort_by(class => -class.copies)  // The exact search then meets its dead ends sooner.
@@ -70,6 +92,7 @@ fn Search.new(picks: [Pick], editions: [Edition], books: Stock, pooling: Pooling
     candidates: worth_trying(editions, books),
     demand: total,
     classes,
+    fixed,
   }
 }
 
@@ -83,10 +106,14 @@ fn worth_trying(editions: [Edition], books: Stock) -> List<Size> {
   positions
 }
 
-fn Search.keep_if_best(edit self) {
-  if @demand.cost >= @best_cost { return }
+fn Search.keep_as_best(edit self) {
   @best_cost = @demand.cost
   for i, class in @classes { @best[i] = class.edition }
+  if edit @line is some(line) { @best_shortages = line.shortages(@demand, @classes) }
+}
+
+fn Search.write_best(self, edit picks: [Pick]) {
+  for i, class in @classes { picks[class.position].edition = @best[i] }
 }
 
 // Returns the edition that the class had.
@@ -110,14 +137,24 @@ fn Search.try_everything(edit self) -> Bool {
   steps_left > 0
 }
 
+// Whether the classes before `at`, which have been added, do better than the best choice.
+fn Search.beats_best(edit self, at: Size) -> Bool {
+  if edit @line is some(line) and @demand.cost.ties_with(@best_cost) {
+    shortages = line.shortages(@demand, @classes[..at])
+    if shortages != @best_shortages { return shortages < @best_shortages }
+  }
+
+  @demand.cost < @best_cost
+}
+
 // The classes before `at` have been added. No edition is free of charge, so adding another class
-// never lowers the cost, and a branch that's already no better than the best can be dropped. (One
-// that takes its school's returns out of a pool may leave fewer awaited, but then more are
-// missing.)
+// never lowers the cost or anyone's shortage, and a branch that's already no better than the best
+// can be dropped. (One that takes its school's returns out of a pool may leave fewer awaited, but
+// then more are missing.)
 fn Search.branch(edit self, at: Size, edit steps_left: Int) {
-  if steps_left == 0 or @demand.cost >= @best_cost { return }
+  if steps_left == 0 or not @beats_best(at) { return }
   steps_left -= 1
-  if at == @classes.size { return @keep_if_best() }
+  if at == @classes.size { return @keep_as_best() }
 
   (school, copies) = (@classes[at].school, @classes[at].copies)
   for i in 0..@candidates.size {
@@ -182,7 +219,7 @@ fn Search.try_move(edit self, edit rng: random.Rng, accepts: fn(Cost) -> Bool) {
 
   previous = @switch(first, edition)
   if is_swap { _ = @switch(second, previous) }
-  @keep_if_best()
+  if @demand.cost < @best_cost { @keep_as_best() }
   if accepts(@demand.cost) { return }
 
   if is_swap { _ = @switch(second, edition) }
