@@ -162,3 +162,26 @@ test "a slip that's cancelled leaves a partly returned loan's estimate as it was
     expect (forecast().body, admin().get("/plans/2027").body) == before
   })
 }
+
+// ## Requests that say more than "cancel"
+
+test "a cancellation of some copies is refused, and leaves its key free" {
+  with_server(() => {
+    ann = set_up().with_header("idempotency-key", "k")
+    lend(1, 1, 1, 30)
+    (path, before) = ("/movements/{last_record()}/cancellation", everything())
+    requests: List<(Str, Str)> = [
+      ("", `{"copies":2}`),
+      ("", `{"copies":30}`),
+      ("", "[]"),
+      ("?copies=2", ""),
+    ]
+    for (query, body) in requests {
+      reply = ann.post(path + query, body)
+      expect reply.status() == 400 and everything() == before
+      expect reply.text_at("error").contains("Only a whole record can be cancelled")
+    }
+
+    expect ann.post(path, `{}`).status() == 201 and piles("/loans") == []
+  })
+}
