@@ -1,4 +1,5 @@
 import keys
+import random
 import tasks
 import server/scenarios { Reply, TestClient }
 import ./scene { admin, books, lend, new_class, piles, take_back, with_server }
@@ -183,5 +184,59 @@ test "a cancellation of some copies is refused, and leaves its key free" {
     }
 
     expect ann.post(path, `{}`).status() == 201 and piles("/loans") == []
+  })
+}
+
+fn draw_text(edit rng: random.Rng, pieces: [Str], most: Int) -> Text {
+  List.filled_by(rng.below(most + 1), _ => pieces[rng.below(pieces.size)]).join("")
+}
+
+fn draw_body(edit rng: random.Rng) -> Text {
+  pieces: List<Str> = [`{}`, "\{", "}", " ", "\n", ",", "[]", "null", `""`, "2", "copies=2"]
+  members: List<Str> = [" ", `"copies":1`, `"copies":null`, `"wear":"good"`, `"":{}`]
+  if rng.below(2) == 0 { return draw_text(edit rng, pieces, 3) }
+  "\{" + draw_text(edit rng, members, 1) + "}"
+}
+
+fn draw_query(edit rng: random.Rng) -> Text {
+  if rng.below(2) == 0 { return "" }
+  "?" + draw_text(edit rng, ["copies", "id", "=", "1", "&", "%20", "?", ";"], 3)
+}
+
+type Seed = u8 where it < 6
+
+test "only a request that says nothing more cancels a record, and any other changes nothing" (
+  seed: Seed,
+) {
+  set_time_limit(2m)
+  kinds: List<(Str, Str)> = [
+    ("handouts", ""),
+    ("returns", `"wear_now":"good"`),
+    ("write-offs", `"reason":"lost"`),
+  ]
+  (kind, more) = kinds[seed % 3]
+  with_server(() => {
+    ann = set_up()
+    lend(1, 1, 1, 50)
+    scene.receive(1, 1, 50)
+    var rng = random.new(seed), id = 0, before = List<Text>()
+    for _ in 0..60 {
+      if id == 0 {
+        id = ann.post("/classes/1/{kind}", books(1, 10, more: more)).int_at("id")
+        before = everything()
+      }
+
+      (query, body) = (draw_query(edit rng), draw_body(edit rng))
+      has_no_name = query.trim_prefix("?").replace("&", "").is_empty()
+      has_no_member = body.is_empty() or body.replace(" ", "").replace("\n", "") == `{}`
+      reply = ann.post("/movements/{id}/cancellation{query}", body)
+      if has_no_name and has_no_member {
+        expect reply.status() == 201 and piles("/loans") == ["50 good"]
+        id = 0
+      } else {
+        expect reply.status() == 400 and everything() == before
+        expect reply.text_at("error").contains("Only a whole record can be cancelled")
+      }
+    }
   })
 }
