@@ -33,6 +33,7 @@
 16. A change to a class that's refused leaves all of it as it was.
 17. Carrying out one line of an assigned plan never changes another transfer or purchase.
 18. Writing off a book changes no return rate in a forecast or plan for which it's overdue.
+19. A cancellation that isn't wholly understood is refused, and changes nothing.
 
 ## Other rules
 - Any edition of a title will do for a class, at any wear short of worn out. Classes in one school may
@@ -43,7 +44,7 @@
 - Any clerk may issue any token but the admin's.
 - Names are compared exactly, so "7A", "7a" and "7A " are three classes. So it is with schools and
   titles.
-- Only the assignments refuse an unknown name in the address.
+- Only the assignments and cancellations refuse an unknown name in the address.
 - `/healthz` says only that the server is running, so it gives 200 while the database is down.
 - A class's first hand-out fixes its edition. Only the office can change it, and only while the class
   holds no books.
@@ -60,7 +61,10 @@
 - A class's hand-out, return or write-off is undone by cancelling the whole of it. Any other mistake is
   put right by another record, such as a receipt.
 - Whoever could have made a record may cancel it, so a teacher may cancel one that a colleague or the
-  office made for a class at their school. A body is ignored, even one that gives fewer copies.
+  office made for a class at their school.
+- A cancellation's `{}` may have spaces in it, and a `?` with no names after it counts as nothing. A bad
+  body or address gets its 400 whether or not the record exists or could be cancelled. An idempotency key
+  that has been used is looked at first, so a retry still gets its first reply.
 - Cancelling never frees a class's edition. If it puts books on loan to a class that has no edition,
   the class gets theirs.
 - The starting return rates are 97% of the books handed out new, 92% of good, 80% of fair and 50% of

@@ -45,7 +45,7 @@ Lists also take `limit` there, and `after` for the last page's `next`. Below, *b
 | `POST /classes/:id/handouts` | books | | |
 | `POST /classes/:id/returns` | books, `wear_now` | | `wear` is what they went out with |
 | `POST /classes/:id/write-offs`, `/schools/:id/write-offs` | books, `reason` | | The reason is `worn_out` or `lost` |
-| `POST /movements/:id/cancellation` | | | Undoes a class's hand-out, return or write-off |
+| `POST /movements/:id/cancellation` | Nothing, or `{}` | Nothing | Undoes a class's hand-out, return or write-off |
 | `GET /classes` | | `school_id`, `title_id`, `year` | |
 | `GET /shelves` | | `school_id`, `edition_id` | |
 | `GET /loans` | | `school_id`, `class_id` | |
@@ -76,8 +76,9 @@ Lists also take `limit` there, and `after` for the last page's `next`. Below, *b
 
 A cancellation is a new record, of kind `cancelled`, whose `cancels_id` is the old one's id. Both stay in
 the list. The copies go back where they came from, at the wear that they had there, and rates and
-estimates are as if neither had been made. A record that the caller can't see gets 404. These get 409,
-with a `code` that says why, and change nothing:
+estimates are as if neither had been made. Only a whole record can be cancelled, so any body but `{}`, or
+any name in the address, gets 400 with the code `whole_record_only`, and changes nothing. A record that the
+caller can't see gets 404. These get 409, with a `code` that says why, and change nothing:
 - `already_cancelled`, or `not_cancellable` for a record of any other kind.
 - `not_on_shelf` or `not_on_loan`, if the pile that it put its copies in now has too few.
 - `other_edition`, if it would put books on loan to a class that now has another edition.
@@ -95,7 +96,7 @@ body or `{}`, every title is meant. These two requests change nothing if they're
   that differ, or a body that isn't a JSON object.
 - 404 for a title that doesn't exist.
 
-The other routes ignore a name in the address that they don't take, and a body if they take none.
+Apart from those and cancellations, routes ignore a name in the address that they don't take, and a body if they take none.
 
 ## A plan
 
@@ -225,6 +226,7 @@ break each.
   edition is compared with the two in turn.
 - That a cancelled record has no effect on a rate or an estimate (11). The server is compared with a
   model that forgets the record, and a record is also cancelled by several people at once.
+- That a cancellation which isn't wholly understood changes nothing (19), for drawn addresses and bodies.
 - That a teacher reaches only their own school, and that no reply to them depends on what another
   school's records or classes hold (7).
 - That a write saves nothing if its token ends while its body arrives (10). Each route is tried. The

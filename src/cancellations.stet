@@ -1,5 +1,7 @@
 // Undoes a class's hand-out, return or write-off, by a new record that takes the copies back.
 import error
+import json { Json }
+import url
 import server/db { Tx }
 import server/http
 import ./access { User }
@@ -11,7 +13,15 @@ pub fn add_routes(edit router: http.Router<access.Bearer>) {
   recording.add_route(edit router, "POST /movements/:id/cancellation", cancel)
 }
 
-fn cancel(user: User, edit tx: Tx, id: Int) -> Recorded {
+fn cancel(user: User, edit tx: Tx, request: http.Request, id: Int, body: http.Body) -> Recorded {
+  // It can't be undone, so a request that might mean less than the whole record isn't guessed at.
+  if has_names_in_address(request) or not is_empty_body(body) {
+    fail error.bad_request(
+      "Only a whole record can be cancelled. Send no body, or an empty object, and no names in the address.",
+      code: "whole_record_only",
+    )
+  }
+
   entry = find_cancellable(edit tx, user, id)
   if entry.from_class_id is some(class_id) {
     // A class with a record is never deleted, so if it isn't at the record's school, it has moved.
@@ -31,6 +41,19 @@ fn cancel(user: User, edit tx: Tx, id: Int) -> Recorded {
     from: entry.destination(),
     to: entry.source(),
   })
+}
+
+fn has_names_in_address(request: http.Request) -> Bool {
+  (_, query) = request.target().cut('?')
+  not url.parse_query(query else return false).is_empty()
+}
+
+data NoMembers is Json {}
+
+fn is_empty_body(body: http.Body) -> Bool {
+  if body.bytes.is_empty() { return true }
+  _ = json.decode_strict<NoMembers>(body.bytes) catch _ { return false }
+  true
 }
 
 // Whoever can see a class's record could have made it, so they may cancel it.
