@@ -67,7 +67,7 @@ Lists also take `limit` there, and `after` for the last page's `next`. Below, *b
 | `DELETE /classes/:id` | | | |
 | `POST /schools/:id/receipts` | books | | Those that were counted, delivered or found |
 | `POST /schools/:id/transfers` | books, `to_school_id` | | |
-| `GET /titles/:id/forecasts/:year` | | | The return rates, and what each school can expect back |
+| `GET /titles/:id/forecasts/:year` | | | The return rates, and what each school can expect back. Overdue books count as not having come back |
 | `GET /plans/:year` | | `title_id` | |
 | `POST /plans/:year/assignments` | `title_id`, or nothing | `title_id` | Gives the classes the plan's editions |
 | `DELETE /plans/:year/assignments` | `title_id`, or nothing | `title_id` | Frees the classes that hold no books, even those set by hand |
@@ -96,7 +96,8 @@ body or `{}`, every title is meant. These two requests change nothing if they're
   that differ, or a body that isn't a JSON object.
 - 404 for a title that doesn't exist.
 
-Apart from those and cancellations, routes ignore a name in the address that they don't take, and a body if they take none.
+Apart from those and cancellations, routes ignore a name in the address that they don't take, and a body
+if they take none.
 
 ## A plan
 

@@ -1,5 +1,8 @@
 # Reviews
 
+The two reviews of 2027-01-08 are closed. Their bugs are fixed, and the owner has settled their questions.
+README.md and NOTES.md say what holds today.
+
 ## 2027-01-08, at be2201c
 
 ### What was tried

@@ -6,7 +6,8 @@ import ./demand { Demand }
 pub data Class { position: Size, school: Size, copies: Int, edition: Size }
 
 // `classes` has the free ones, at `free_slots`, and the fixed ones whose shortage depends on those.
-// The others' shortages are in `borne` for good, so that a long line takes no longer to work out.
+// Any other is short by the same number whatever is chosen. So it's counted in `borne` once, and
+// left out, or each tie in the search would have to go through the whole district.
 pub type Line { classes: List<Class>, free_slots: List<Size> = [], borne: List<Borne> }
 
 // How many of one edition's missing copies have been put down to a class.
