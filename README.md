@@ -148,7 +148,7 @@ Of each title's plan (`make`, in src/planning/plan.stet):
   shelf. So the margin holds back none of those.
 - No more copies of an edition are awaited than its pool holds, and never more than the district expects
   back less the margin (13). None is awaited if the title doesn't pool.
-- No class buys or goes short while its edition's pool has a copy left (14).
+- No class buys or goes short while its edition's pool has a copy left (13).
 - If the title pools, each edition that has any expected back is in `pools`, with the right figures.
 
 Of the savings (`make` and `totals`, and `report` in src/plans.stet):
@@ -211,14 +211,14 @@ break each.
   what the schools would do alone.
 - Who gets the copies when there are too few. Each class's shortage is compared with trying every choice,
   for up to ten free classes among up to 29 that have their editions.
-- That carrying out one line of an assigned plan changes no other (17). Drawn districts' plans are carried
+- That carrying out one line of an assigned plan changes no other (15). Drawn districts' plans are carried
   out in any order, a part of a line at a time, with and without a pool.
 - That an estimate starts afresh once a class holds none of a wear, whatever it did before.
-- That an overdue book counts as not having come back, and that writing it off changes no rate (18).
+- That an overdue book counts as not having come back, and that writing it off changes no rate (16).
 - That `awaited` and `pools` are in order, with no line twice.
 - That only the office changes a title's settings, and that a refused change leaves both as they were.
-- That a moved class is the same class, and is in a plan once, at its new school (15), and that a refused
-  change to a class leaves all of it as it was (16). Classes also move in the list of every copy, and
+- That a moved class is the same class, and is in a plan once, at its new school (14), and that a refused
+  change to a class leaves all of it as it was (9). Classes also move in the list of every copy, and
   while hand-outs, cancellations, renames and plans are under way.
 - That a plan is always made, how a rate weighs the guess against the history, and the reply's JSON.
 - That assigning or freeing editions changes only the title that's named (8), and nothing if the
@@ -227,7 +227,7 @@ break each.
   edition is compared with the two in turn.
 - That a cancelled record has no effect on a rate or an estimate (11). The server is compared with a
   model that forgets the record, and a record is also cancelled by several people at once.
-- That a cancellation which isn't wholly understood changes nothing (19), for drawn addresses and bodies.
+- That a cancellation which isn't wholly understood changes nothing (9), for drawn addresses and bodies.
 - That a teacher reaches only their own school, and that no reply to them depends on what another
   school's records or classes hold (7).
 - That a write saves nothing if its token ends while its body arrives (10). Each route is tried. The

@@ -302,7 +302,7 @@ fn Model.check_pools(self, title: Int, percent: Int) {
   expect numbers(plan, "titles.0.pools", counts) == pools
 }
 
-// Writes off every copy that's on loan. No rate for which one is overdue should change (rule 18).
+// Writes off every copy that's on loan. No rate for which one is overdue should change (rule 16).
 fn Model.check_write_offs(self) {
   for book in @books {
     class = book.class else continue

@@ -1,4 +1,4 @@
-// Rule 17: carrying out one line of an assigned plan never changes another.
+// Rule 15: carrying out one line of an assigned plan never changes another.
 import random
 import ../access { EditionId }
 import ./plan { Problem, Request }
