@@ -3,7 +3,9 @@ import keys
 import random
 import tasks
 import server/scenarios { Reply }
-import ./scene { admin, new_class, new_edition, new_school, new_title, with_server }
+import ./scene {
+  admin, get_plan, new_class, new_edition, new_school, new_title, overlap, with_server,
+}
 
 with scenarios
 with Keys, keys.KeyChecks = scene.fake_keys()
@@ -238,7 +240,7 @@ fn set_up_district(edit rng: random.Rng) -> List<Class> {
 
 // The edition that the whole year's plan gives each class.
 fn planned_editions() -> Map<Int, Int> {
-  plan = admin().get("/plans/2027")
+  plan = get_plan()
   var planned = Map<Int, Int>()
   for title in 0..plan.int_at("titles.size") {
     for i in 0..plan.int_at("titles.{title}.classes.size") {
@@ -298,28 +300,14 @@ test "a request changes just the classes that it means, and none unless it's who
 
 // ## Requests that overlap
 
-// Sends a request this long after one to assign editions, and returns the status of the assignment.
-// The database is slow, so that there's time between the plan's reads and its writes.
-fn assign_around(delay: Duration, request: concurrent fn()) -> Int {
-  scenarios.set_peer("sql", :slow(10ms))
-  (assigned, _) = tasks.all(
-    () => send(:assign, "", "").status(),
-    () => {
-      scenarios.wait(delay)
-      request()
-    },
-  )
-
-  scenarios.set_peer("sql", :ok)
-  assigned
-}
+fn assign_all() -> Reply { send(:assign, "", "") }
 
 test "a class that's freed while editions are assigned doesn't get its old edition back" {
   with_server(() => {
     set_up_two_titles(:free)
     for step in 0..10 {
       set_edition(2, 3)
-      _ = assign_around(30ms * step, () => set_edition(2, none))
+      _ = overlap(30ms * step, assign_all, () => set_edition(2, none))
       expect editions()[1] != 3
     }
   })
@@ -352,13 +340,17 @@ test "an assignment that overlaps another change ends as if one came first, or e
     alone = editions_after(start, () => other.send())
     in_turn = [true, false].map(is_first => editions_after(start, () => {
       if is_first { other.send() }
-      expect send(:assign, "", "").status() == 200
+      expect assign_all().status() == 200
       if not is_first { other.send() }
     }))
 
     for step in 0..10 {
       var status = 0
-      ended = editions_after(start, () => status = assign_around(30ms * step, () => other.send()))
+      ended = editions_after(start, () => {
+        (assigned, _) = overlap(30ms * step, assign_all, () => other.send())
+        status = assigned.status()
+      })
+
       expect if status == 200 { in_turn.has(ended) } else { status == 409 and ended == alone }
 
       // It's only refused if the other request changed something.

@@ -2,7 +2,10 @@ import keys
 import random
 import tasks
 import server/scenarios { Reply, TestClient }
-import ./scene { admin, books, lend, new_class, piles, take_back, with_server }
+import ./scene {
+  admin, books, cancel_record, expect_conflict, get_forecast, get_plan, good_rate, lend, new_class,
+  piles, take_back, with_server,
+}
 
 with scenarios
 with Keys, keys.KeyChecks = scene.fake_keys()
@@ -18,31 +21,16 @@ fn set_up() -> TestClient {
   scene.new_teacher("ann", 1)
 }
 
-fn undo(client: TestClient, id: Int) -> Reply { client.post("/movements/{id}/cancellation", "") }
-
-fn last_record() -> Int { admin().get("/movements").int_at("items.0.id") }
 fn edition_of_7a() -> Int { admin().get("/classes").int_at("items.0.edition_id") }
-fn forecast() -> Reply { admin().get("/titles/1/forecasts/2027") }
-fn good_rate() -> Int { forecast().int_at("return_rates.1.usable_per_thousand") }
-
-fn everything() -> List<Text> {
-  ["/classes", "/shelves", "/loans", "/movements"].map(path => copy admin().get(path).body)
-}
-
-fn expect_refusal(client: TestClient, id: Int, code: Str) {
-  before = everything()
-  reply = undo(client, id)
-  expect reply.status() == 409 and reply.text_at("code") == code
-  expect everything() == before
-}
 
 test "a teacher cancels a mistyped hand-out, and no school's estimate changes" {
   with_server(() => {
     ann = set_up()
     lend(2, 2, 1, 100, "poor")
-    lend(1, 1, 1, 300, "poor")
-    (handout, listed) = (last_record(), ann.get("/movements").json_at("items.0"))
-    reply = undo(ann, handout)
+    receipt = scene.receive(1, 1, 300, "poor")
+    handout = scene.hand_out(1, 1, 300, "poor")
+    listed = ann.get("/movements").json_at("items.0")
+    reply = cancel_record(ann, handout)
     expect reply.status() == 201 and reply.text_at("kind") == "cancelled"
     expect reply.int_at("copies") == 300 and reply.int_at("cancels_id") == handout
     expect ann.get("/movements").json_at("items.0") == reply.body
@@ -50,29 +38,28 @@ test "a teacher cancels a mistyped hand-out, and no school's estimate changes" {
 
     expect piles("/shelves?school_id=1") == ["300 poor"] and piles("/loans?school_id=1") == []
     expect edition_of_7a() == 1
-    expect forecast().int_at("return_rates.3.usable_per_thousand") == 500
-    expect forecast().json_at("stock.1")
+    expect get_forecast().int_at("return_rates.3.usable_per_thousand") == 500
+    expect get_forecast().json_at("stock.1")
       == `{"school_id":2,"edition_id":1,"on_shelf":0,"on_loan":100,"expected_back":50}`
 
-    expect_refusal(ann, handout, "already_cancelled")
-    expect_refusal(ann, reply.int_at("id"), "not_cancellable")
-    expect_refusal(ann, handout - 1, "not_cancellable")  // That's the receipt.
-    expect undo(scene.new_teacher("bo", 2), handout).status() == 404
-    expect undo(admin(), 99).status() == 404
+    expect_conflict("already_cancelled", () => cancel_record(ann, handout))
+    expect_conflict("not_cancellable", () => cancel_record(ann, reply.int_at("id")))
+    expect_conflict("not_cancellable", () => cancel_record(ann, receipt))
+    expect cancel_record(scene.new_teacher("bo", 2), handout).status() == 404
+    expect cancel_record(admin(), 99).status() == 404
   })
 }
 
 test "cancelling a write-off puts the books back on loan" {
   with_server(() => {
     ann = set_up()
-    lend(1, 1, 1, 30)
-    handout = last_record()
-    scene.lose(1, 1, 30)
+    handout = lend(1, 1, 1, 30)
+    lost = scene.lose(1, 1, 30)
     expect good_rate() == 707
-    expect_refusal(ann, handout, "not_on_loan")
-    expect undo(ann, last_record()).status() == 201
+    expect_conflict("not_on_loan", () => cancel_record(ann, handout))
+    expect cancel_record(ann, lost).status() == 201
     expect piles("/loans") == ["30 good"] and good_rate() == 920
-    expect forecast().int_at("stock.0.expected_back") == 27
+    expect get_forecast().int_at("stock.0.expected_back") == 27
   })
 }
 
@@ -80,18 +67,17 @@ test "a return is only cancelled if the shelf has its copies, and the class no o
   with_server(() => {
     ann = set_up()
     lend(1, 1, 1, 30)
-    take_back(1, 1, 30, now: "fair")
-    returned = last_record()
+    returned = take_back(1, 1, 30, now: "fair")
     expect good_rate() == 938
     _ = admin().patch("/classes/1", `{"edition_id":2}`)
-    expect_refusal(ann, returned, "other_edition")
+    expect_conflict("other_edition", () => cancel_record(ann, returned))
 
     _ = admin().patch("/classes/1", `{"edition_id":null}`)
     _ = admin().post("/schools/1/transfers", books(1, 1, "fair", `"to_school_id":2`))
-    expect_refusal(ann, returned, "not_on_shelf")
+    expect_conflict("not_on_shelf", () => cancel_record(ann, returned))
 
     _ = admin().post("/schools/2/transfers", books(1, 1, "fair", `"to_school_id":1`))
-    expect undo(ann, returned).status() == 201
+    expect cancel_record(ann, returned).status() == 201
     expect edition_of_7a() == 1 and good_rate() == 920
     expect piles("/loans") == ["30 good"] and piles("/shelves") == []
   })
@@ -103,7 +89,9 @@ test "a transfer or a shelf's write-off can't be cancelled, even by the office" 
     scene.receive(1, 1, 30)
     for (path, more) in [("transfers", `"to_school_id":2`), ("write-offs", `"reason":"lost"`)] {
       id = admin().post("/schools/1/{path}", books(1, 5, more: more)).int_at("id")
-      for client in [admin(), ann] { expect_refusal(client, id, "not_cancellable") }
+      for client in [admin(), ann] {
+        expect_conflict("not_cancellable", () => cancel_record(client, id))
+      }
     }
   })
 }
@@ -121,7 +109,7 @@ test "when several people cancel a record at once, it's cancelled once" {
     }
 
     id = ann.post("/classes/1/{kind}", books(1, 10, more: more)).int_at("id")
-    replies = tasks.map_index(3, i => undo(if i == 0 { admin() } else { ann }, id))
+    replies = tasks.map_index(3, i => cancel_record(if i == 0 { admin() } else { ann }, id))
     expect replies.map(reply => reply.status()).sorted() == [201, 409, 409]
     expect replies.count(reply => reply.contains("already_cancelled")) == 2
     expect piles("/shelves") == ["50 good"] and piles("/loans") == ["50 good"]
@@ -133,11 +121,10 @@ test "when a cancellation races another edition's hand-out, the class gets one e
     ann = set_up()
     scene.receive(1, 2, 9)
     lend(1, 1, 1, 30)
-    take_back(1, 1, 30)
-    returned = last_record()
+    returned = take_back(1, 1, 30)
     _ = admin().patch("/classes/1", `{"edition_id":null}`)
     (cancelled, handed) = tasks.all(
-      () => undo(ann, returned).status(),
+      () => cancel_record(ann, returned).status(),
       () => ann.post("/classes/1/handouts", books(2, 9)).status(),
     )
 
@@ -156,32 +143,34 @@ test "a slip that's cancelled leaves a partly returned loan's estimate as it was
     lend(1, 1, 1, 100)
     take_back(1, 1, 90)
     _ = new_class("8A", 1, 1, students: 100)
-    before = (forecast().body, admin().get("/plans/2027").body)
+    before = (get_forecast().body, get_plan().body)
     slip = ann.post("/classes/1/{kind}", books(1, copies, more: more)).int_at("id")
-    expect forecast().body != before.0
-    expect undo(ann, slip).status() == 201
-    expect (forecast().body, admin().get("/plans/2027").body) == before
+    expect get_forecast().body != before.0
+    expect cancel_record(ann, slip).status() == 201
+    expect (get_forecast().body, get_plan().body) == before
   })
 }
 
 // ## Requests that say more than "cancel"
 
+fn expect_whole_record_only(request: fn() -> Reply) {
+  reply = scene.without_change(request)
+  expect reply.status() == 400
+  expect reply.text_at("error").contains("Only a whole record can be cancelled")
+}
+
 test "a cancellation of some copies is refused, and leaves its key free" {
   with_server(() => {
     ann = set_up().with_header("idempotency-key", "k")
-    lend(1, 1, 1, 30)
-    (path, before) = ("/movements/{last_record()}/cancellation", everything())
+    handout = lend(1, 1, 1, 30)
+    path = "/movements/{handout}/cancellation"
     requests: List<(Str, Str)> = [
       ("", `{"copies":2}`),
       ("", `{"copies":30}`),
       ("", "[]"),
       ("?copies=2", ""),
     ]
-    for (query, body) in requests {
-      reply = ann.post(path + query, body)
-      expect reply.status() == 400 and everything() == before
-      expect reply.text_at("error").contains("Only a whole record can be cancelled")
-    }
+    for (query, body) in requests { expect_whole_record_only(() => ann.post(path + query, body)) }
 
     expect ann.post(path, `{}`).status() == 201 and piles("/loans") == []
   })
@@ -219,23 +208,21 @@ test "only a request that says nothing more cancels a record, and any other chan
     ann = set_up()
     lend(1, 1, 1, 50)
     scene.receive(1, 1, 50)
-    var rng = random.new(seed), id = 0, before = List<Text>()
+    var rng = random.new(seed), id = 0
     for _ in 0..60 {
       if id == 0 {
         id = ann.post("/classes/1/{kind}", books(1, 10, more: more)).int_at("id")
-        before = everything()
       }
 
       (query, body) = (draw_query(edit rng), draw_body(edit rng))
       has_no_name = query.trim_prefix("?").replace("&", "").is_empty()
       has_no_member = body.is_empty() or body.replace(" ", "").replace("\n", "") == `{}`
-      reply = ann.post("/movements/{id}/cancellation{query}", body)
+      address = "/movements/{id}/cancellation{query}"
       if has_no_name and has_no_member {
-        expect reply.status() == 201 and piles("/loans") == ["50 good"]
+        expect ann.post(address, body).status() == 201 and piles("/loans") == ["50 good"]
         id = 0
       } else {
-        expect reply.status() == 400 and everything() == before
-        expect reply.text_at("error").contains("Only a whole record can be cancelled")
+        expect_whole_record_only(() => ann.post(address, body))
       }
     }
   })

@@ -1,7 +1,7 @@
 // Recording an assigned plan's transfers and purchases, a line at a time.
 import keys
 import server/scenarios
-import ./scene { admin, books, receive, with_server }
+import ./scene { admin, books, get_plan, receive, with_server }
 
 with scenarios
 with Keys, keys.KeyChecks = scene.fake_keys()
@@ -21,7 +21,7 @@ fn set_up(in_print: Bool, copies_at_b: Int) {
 data Line { from: Int, to: Int, copies: Int }
 
 fn transfers() -> List<Line> {
-  plan = admin().get("/plans/2027")
+  plan = get_plan()
   List.filled_by(plan.int_at("titles.0.transfers.size"), i => Line {
     from: plan.int_at("titles.0.transfers.{i}.from_school_id"),
     to: plan.int_at("titles.0.transfers.{i}.to_school_id"),
@@ -29,7 +29,7 @@ fn transfers() -> List<Line> {
   })
 }
 
-fn purchases() -> Text { admin().get("/plans/2027").json_at("titles.0.purchases") }
+fn purchases() -> Text { get_plan().json_at("titles.0.purchases") }
 
 // Records some of a line's copies, and takes them off `lines`, which the next plan has to match.
 fn send(edit lines: List<Line>, at: Int, copies: Int) {
@@ -61,7 +61,7 @@ test "a transfer leaves a purchase as it was, and a delivery leaves the transfer
     var lines = transfers()
     to_buy = `[{"school_id":5,"edition_id":1,"price":50.00,"copies":15}]`
     expect lines.sum(line => line.copies) == 75 and purchases() == to_buy
-    expect admin().get("/plans/2027").json_at("totals.cost") == "750.00"
+    expect get_plan().json_at("totals.cost") == "750.00"
 
     send(edit lines, first, lines[first].copies)
     expect purchases() == to_buy

@@ -2,7 +2,8 @@ import keys
 import random
 import server/scenarios
 import ./scene {
-  admin, books, lend, new_class, new_edition, new_school, new_title, take_back, with_server,
+  admin, books, cancel_record, get_forecast, get_plan, good_rate, hand_out, lend, new_class,
+  new_edition, new_school, new_title, take_back, with_server,
 }
 
 with scenarios
@@ -24,16 +25,14 @@ fn set_up_classes(names: [Str]) {
   for name in names { _ = new_class(name, north, algebra, 2026) }
 }
 
-fn expected_back(year: Int) -> Int {
-  admin().get("/titles/1/forecasts/{year}").int_at("stock.0.expected_back")
-}
+fn expected_back(year: Int) -> Int { get_forecast(year).int_at("stock.0.expected_back") }
 
 test "a more worn book is less likely to come back usable" {
   with_server(() => {
     set_up()
     lend(1, 1, 1, 11, "poor")
     scene.receive(1, 1, 7)
-    expect admin().get("/titles/1/forecasts/2027").json_at("stock")
+    expect get_forecast().json_at("stock")
       == `[{"school_id":1,"edition_id":1,"on_shelf":7,"on_loan":211,"expected_back":189}]`
     expect admin().get("/titles/9/forecasts/2027").status() == 404
   })
@@ -59,9 +58,7 @@ test "the estimate learns from a class once it has accounted for every book" {
   })
 }
 
-fn bought() -> Int {
-  admin().get("/plans/2027").int_at("titles.0.purchases.0.copies")
-}
+fn bought() -> Int { get_plan().int_at("titles.0.purchases.0.copies") }
 
 test "the books that a class failed to bring back aren't counted on" {
   with_server(() => {
@@ -72,7 +69,7 @@ test "the books that a class failed to bring back aren't counted on" {
 
     take_back(1, 1, 90, now: "fair")
     expect expected_back(2027) == 2 and bought() == 8
-    totals = admin().get("/plans/2027")
+    totals = get_plan()
     expect totals.json_at("totals.cost") == "400.00"
     expect totals.json_at("totals.cost_alone") == "400.00"
 
@@ -102,7 +99,7 @@ test "what a class returned of an earlier edition doesn't lower its estimate" {
     take_back(1, 1, 30)
     expect admin().patch("/classes/1", `{"edition_id":2}`).status() == 200
     lend(1, 1, 2, 30)
-    forecast = admin().get("/titles/1/forecasts/2027")
+    forecast = get_forecast()
     expect forecast.int_at("return_rates.1.usable_per_thousand") == 920
     expect forecast.json_at("stock.1")
       == `{"school_id":1,"edition_id":2,"on_shelf":0,"on_loan":30,"expected_back":27}`
@@ -111,18 +108,9 @@ test "what a class returned of an earlier edition doesn't lower its estimate" {
 
 // ## Overdue books
 
-fn good_rate(year: Int) -> Int {
-  admin().get("/titles/1/forecasts/{year}").int_at("return_rates.1.usable_per_thousand")
-}
-
 // For 2027: the rate for good copies, the copies expected back and bought, and their cost.
 fn outlook() -> (Int, Int, Int, Text) {
-  (
-    good_rate(2027),
-    expected_back(2027),
-    bought(),
-    admin().get("/plans/2027").json_at("totals.cost"),
-  )
+  (good_rate(2027), expected_back(2027), bought(), get_plan().json_at("totals.cost"))
 }
 
 test "an overdue book counts as not having come back, until it does" {
@@ -134,7 +122,7 @@ test "an overdue book counts as not having come back, until it does" {
     }
 
     borrower = new_class("8A", 1, 1, 2026, students: 250)
-    expect admin().post("/classes/{borrower}/handouts", books(1, 250)).status() == 201
+    hand_out(borrower, 1, 250)
     _ = new_class("9A", 1, 1, students: 250)
     expect outlook() == (855, 213, 37, "1850.00") and good_rate(2026) == 968
     expect scene.piles("/loans")[..5] == List.filled(5, "10 good")
@@ -150,14 +138,6 @@ test "an overdue book counts as not having come back, until it does" {
 
 // ## Books that are handed in and out again
 
-fn hand_out(class: Int, copies: Int, wear: Str = "good") -> Int {
-  admin().post("/classes/{class}/handouts", books(1, copies, wear)).int_at("id")
-}
-
-fn cancel(record: Int) {
-  expect admin().post("/movements/{record}/cancellation", "").status() == 201
-}
-
 test "books that were handed in to move a class, and out again, are still expected back" {
   with_server(() => {
     set_up_classes(["7A"])
@@ -167,13 +147,13 @@ test "books that were handed in to move a class, and out again, are still expect
     _ = admin().post("/classes/1/returns", books(1, 100, "poor", `"wear_now":"poor"`))
     _ = admin().post("/schools/1/transfers", books(1, 100, "poor", `"to_school_id":2`))
     _ = admin().patch("/classes/1", `{"school_id":2}`)
-    _ = hand_out(1, 100, "poor")
+    hand_out(1, 1, 100, "poor")
 
-    forecast = admin().get("/titles/1/forecasts/2027")
+    forecast = get_forecast()
     expect forecast.int_at("return_rates.3.usable_per_thousand") == 500
     expect forecast.json_at("stock")
       == `[{"school_id":2,"edition_id":1,"on_shelf":0,"on_loan":100,"expected_back":50}]`
-    expect bought() == 50 and admin().get("/plans/2027").json_at("totals.cost") == "2500.00"
+    expect bought() == 50 and get_plan().json_at("totals.cost") == "2500.00"
   })
 }
 
@@ -181,17 +161,15 @@ test "books that were handed in to move a class, and out again, are still expect
 fn lend_and_take_back(copies: Int) -> (Int, Int) {
   set_up_classes(["7A"])
   scene.receive(1, 1, 200)
-  handout = hand_out(1, 100)
-  take_back(1, 1, copies)
-  (handout, handout + 1)
+  (hand_out(1, 1, 100), take_back(1, 1, copies))
 }
 
 test "an estimate starts afresh once a class holds none, unless that return is cancelled" {
   with_server(() => {
     (_, returned) = lend_and_take_back(100)
-    _ = hand_out(1, 100)
+    hand_out(1, 1, 100)
     expect expected_back(2027) == 92
-    cancel(returned)
+    expect cancel_record(admin(), returned).status() == 201
     expect scene.piles("/loans") == ["200 good"] and expected_back(2027) == 184
   })
 }
@@ -199,7 +177,7 @@ test "an estimate starts afresh once a class holds none, unless that return is c
 test "a class that's handed more while it still holds some doesn't start afresh" {
   with_server(() => {
     _ = lend_and_take_back(90)
-    _ = hand_out(1, 10)
+    hand_out(1, 1, 10)
     expect expected_back(2027) == 11
   })
 }
@@ -207,8 +185,8 @@ test "a class that's handed more while it still holds some doesn't start afresh"
 test "nor does one whose hand-out is replaced after it has returned some" {
   with_server(() => {
     (mistyped, _) = lend_and_take_back(90)
-    _ = hand_out(1, 105)
-    cancel(mistyped)
+    hand_out(1, 1, 105)
+    expect cancel_record(admin(), mistyped).status() == 201
     expect scene.piles("/loans") == ["15 good"] and expected_back(2027) == 6
   })
 }
@@ -216,7 +194,7 @@ test "nor does one whose hand-out is replaced after it has returned some" {
 test "a return that the estimate no longer counts still counts in the rates" {
   with_server(() => {
     _ = lend_and_take_back(100)
-    _ = hand_out(1, 100)
+    hand_out(1, 1, 100)
     scene.lose(1, 1, 100)
     expect good_rate(2027) == 640
   })
@@ -230,7 +208,7 @@ fn record_anything(class: Int, edit rng: random.Rng, edit records: List<Int>) {
     0 | 1 => admin().post("{path}/handouts", books(1, copies))
     2 => admin().post("{path}/returns", books(1, copies, more: `"wear_now":"good"`))
     3 => admin().post("{path}/write-offs", books(1, copies, more: `"reason":"lost"`))
-    else => admin().post("/movements/{rng.choice(records) else return}/cancellation", "")
+    else => cancel_record(admin(), rng.choice(records) else return)
   }
 
   expect reply.status() is 201 | 409
@@ -251,14 +229,14 @@ test "whatever a class did before it last held none of a wear, its estimate is a
     var rng = random.new(seed), records = List<Int>()
     for _ in 0..4 {
       for _ in 0..rng.below(8) { record_anything(1, edit rng, edit records) }
-      held = admin().get("/titles/1/forecasts/2027").int_at("stock.0.on_loan") - 1
+      held = get_forecast().int_at("stock.0.on_loan") - 1
       if held > 0 and rng.below(2) == 0 {
         scene.lose(1, 1, held)
       } else if held > 0 {
         take_back(1, 1, held)
       }
 
-      _ = hand_out(1, 100)
+      hand_out(1, 1, 100)
       expect expected_back(2027) == 92
       take_back(1, 1, 80)
       expect expected_back(2027) == 12

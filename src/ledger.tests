@@ -248,8 +248,7 @@ fn try_cancelling(id: Int?, from: End, to: End, copies: Int = 5) -> Text {
 test "a cancellation has to be the exact reverse of a class's record, and the only one" {
   with_server(() => {
     set_up()
-    scene.lend(1, 1, 1, 5)
-    (receipt, handout) = (4, 5)
+    (receipt, handout) = (scene.receive(1, 1, 5), scene.hand_out(1, 1, 5))
     scene.lend(1, 2, 1, 10)
     for (school, wear) in [(1, "fair"), (2, "good")] { scene.receive(school, 1, 5, wear) }
     (shelf, loan, outside): (End, End, End) = ((1, none, :good), (1, 1, :good), (none, none, none))

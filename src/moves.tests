@@ -3,8 +3,8 @@ import keys
 import tasks
 import server/scenarios { Reply, TestClient }
 import ./scene {
-  admin, books, classes, costs, lend, new_class, new_edition, new_teacher, piles, receive,
-  take_back, with_server,
+  admin, bodies, books, cancel_record, classes, costs, expect_conflict, get_plan, lend, new_class,
+  new_edition, new_teacher, overlap, piles, receive, take_back, with_server, without_change,
 }
 
 with scenarios
@@ -24,23 +24,6 @@ fn set_up(students: Int = 30) {
 
 fn change_7a(body: Str) -> Reply { admin().patch("/classes/1", body) }
 fn move_7a(school: Int) -> Reply { change_7a("\{\"school_id\":{school}}") }
-fn get_plan() -> Reply { admin().get("/plans/2027") }
-
-fn bodies(paths: [Str]) -> List<Text> { paths.map(path => copy admin().get(path).body) }
-
-// Returns the reply, once it has seen that the request changed nothing.
-fn refused(request: fn() -> Reply) -> Reply {
-  lists: List<Str> = ["/classes", "/shelves", "/loans", "/movements"]
-  before = bodies(lists)
-  reply = request()
-  expect bodies(lists) == before
-  reply
-}
-
-fn expect_conflict(code: Str, request: fn() -> Reply) {
-  reply = refused(request)
-  expect reply.status() == 409 and reply.text_at("code") == code
-}
 
 test "a moved class is the same class, in the lists and the plan of its new school" {
   with_server(() => {
@@ -165,11 +148,12 @@ test "a move that's refused changes nothing else that it names" {
       (`"school_id":2,"edition_id":3`, 409),
     ]
     for (members, status) in refusals {
-      expect refused(() => change_7a("\{\"students\":25,{members}}")).status() == status
+      expect without_change(() => change_7a("\{\"students\":25,{members}}")).status() == status
     }
 
     for teacher in [new_teacher("ann", north), new_teacher("bo", south)] {
-      expect refused(() => teacher.patch("/classes/1", `{"students":25,"school_id":2}`)).status()
+      expect without_change(() => teacher.patch("/classes/1", `{"students":25,"school_id":2}`))
+          .status()
         == 403
     }
   })
@@ -195,26 +179,19 @@ test "a class only moves once it holds no books, so that no loan changes schools
 
 // ## The records that a class leaves behind
 
-const handout = 2
-const returned = 3
-const lost = 4
-
-// North makes those records. Then 7A moves to South, with no books.
-fn move_after_a_loan() {
+// 7A moves to South with no books. Returns the ids of its hand-out, return and write-off at North.
+fn move_after_a_loan() -> (Int, Int, Int) {
   set_up()
-  lend(north, 1, 1, 30)
-  take_back(1, 1, 20)
-  scene.lose(1, 1, 10)
+  records = (lend(north, 1, 1, 30), take_back(1, 1, 20), scene.lose(1, 1, 10))
   expect move_7a(south).status() == 200
+  records
 }
-
-fn undo(client: TestClient, id: Int) -> Reply { client.post("/movements/{id}/cancellation", "") }
 
 // North's teacher gets the same replies whatever the class now holds, so they learn nothing of it.
 test "a moved class's records stay with its old school, and can't be cancelled" {
   edition_at_south = each(none, some(1), some(2))
   with_server(() => {
-    move_after_a_loan()
+    (handout, returned, lost) = move_after_a_loan()
     (ann, bo) = (new_teacher("ann", north), new_teacher("bo", south))
     expect bo.get("/movements").json_at("items") == "[]"
     _ = change_7a(`{"edition_id":null}`)
@@ -222,20 +199,24 @@ test "a moved class's records stay with its old school, and can't be cancelled" 
 
     expect ann.get("/movements").int_at("items.size") == 4
     for client in [admin(), ann] {
-      expect_conflict("not_on_loan", () => undo(client, handout))
-      for id in [returned, lost] { expect_conflict("other_school", () => undo(client, id)) }
+      expect_conflict("not_on_loan", () => cancel_record(client, handout))
+      for id in [returned, lost] {
+        expect_conflict("other_school", () => cancel_record(client, id))
+      }
     }
 
-    for id in [handout, returned, lost] { expect refused(() => undo(bo, id)).status() == 404 }
+    for id in [handout, returned, lost] {
+      expect without_change(() => cancel_record(bo, id)).status() == 404
+    }
   })
 }
 
 test "once a class moves back, its records can be cancelled again" {
   with_server(() => {
-    move_after_a_loan()
+    (handout, returned, lost) = move_after_a_loan()
     expect move_7a(north).status() == 200
     ann = new_teacher("ann", north)
-    for id in [lost, returned, handout] { expect undo(ann, id).status() == 201 }
+    for id in [lost, returned, handout] { expect cancel_record(ann, id).status() == 201 }
     expect piles("/shelves?school_id={north}") == ["30 good"] and piles("/loans") == []
   })
 }
@@ -250,7 +231,7 @@ test "the old school's retry gets its first reply, and records nothing" {
     expect move_7a(south).status() == 200
     for pause in [1h, 72h] {
       scenarios.move_clock(pause)
-      again = refused(() => ann.post("/classes/1/handouts", books(1, 30)))
+      again = without_change(() => ann.post("/classes/1/handouts", books(1, 30)))
       expect again.status() == 201 and again.body == first.body
     }
   })
@@ -263,41 +244,24 @@ test "an estimate leaves out what a moved class returned at its old school" {
     take_back(1, 1, 100)
     expect move_7a(south).status() == 200
     lend(south, 1, 1, 30)
-    expect admin().get("/titles/1/forecasts/2028").json_at("stock.1")
+    expect scene.get_forecast(2028).json_at("stock.1")
       == `{"school_id":2,"edition_id":1,"on_shelf":0,"on_loan":30,"expected_back":27}`
   })
 }
 
 // ## Requests that overlap
 
-// Sends the second request this long after the first. The database is slow, so that there's time
-// between a request's reads and its writes.
-fn overlap(
-  delay: Duration,
-  first: concurrent fn() -> Reply,
-  second: concurrent fn() -> Reply,
-) -> (Reply, Reply) {
-  scenarios.set_peer("sql", :slow(10ms))
-  replies = tasks.all(first, () => {
-    scenarios.wait(delay)
-    second()
-  })
-
-  scenarios.set_peer("sql", :ok)
-  replies
-}
-
 test "when a move overlaps a loan from the old school, just one of them happens" {
   (is_cancellation, delay) = (each(false, true), 30ms * each(0..6))
   with_server(() => {
     set_up()
     lend(north, 1, 1, 30)
-    take_back(1, 1, 30)
+    returned = take_back(1, 1, 30)
     ann = new_teacher("ann", north)
     (lent, moved) = overlap(
       delay,
       () => if is_cancellation {
-        undo(ann, returned)
+        cancel_record(ann, returned)
       } else {
         ann.post("/classes/1/handouts", books(1, 30))
       },

@@ -2,7 +2,7 @@ import keys
 import tasks
 import server/scenarios { Reply }
 import ./scene {
-  admin, books, lend, new_class, new_edition, new_school, new_title, receive, with_server,
+  admin, books, get_plan, lend, new_class, new_edition, new_school, new_title, receive, with_server,
 }
 
 with scenarios
@@ -18,8 +18,6 @@ fn set_up() {
     receive(school, edition, copies)
   }
 }
-
-fn get_plan() -> Reply { admin().get("/plans/2027") }
 
 test "a plan assigns editions, and lists transfers, purchases and savings" {
   with_server(() => {

@@ -2,7 +2,8 @@
 import keys
 import server/scenarios { Reply }
 import ./scene {
-  admin, books, classes, costs, new_class, new_edition, new_title, receive, with_server,
+  admin, books, classes, costs, get_forecast, get_plan, new_class, new_edition, new_title, receive,
+  with_server,
 }
 
 with scenarios
@@ -41,8 +42,6 @@ fn set_up_spring() -> Int {
   lend(south, 2, 100)
 }
 
-fn get_plan() -> Reply { admin().get("/plans/2027") }
-
 // The copies expected back, spare, held back and awaited, of the only pool.
 fn pool(plan: Reply) -> List<Int> {
   expect plan.int_at("titles.0.pools.size") == 1
@@ -59,7 +58,7 @@ fn has_no_pool(plan: Reply, title: Int = 0) -> Bool {
 test "once a title pools, a class awaits another school's returns, less the margin" {
   with_server(() => {
     _ = set_up_spring()
-    (before, forecast) = (get_plan(), admin().get("/titles/1/forecasts/2027").body)
+    (before, forecast) = (get_plan(), get_forecast().body)
     expect classes(before) == ["edition 2: 95 purchased"] and has_no_pool(before)
     expect costs(before) == ("5700.00", "5700.00")
 
@@ -77,7 +76,7 @@ test "once a title pools, a class awaits another school's returns, less the marg
     expect plan.json_at("titles.0.pools")
       == `[{"edition_id":2,"expected_back":92,"spare":92,"margin":2,"awaited":90}]`
     expect plan.json_at("titles.0.purchases_alone") == before.json_at("titles.0.purchases_alone")
-    expect admin().get("/titles/1/forecasts/2027").body == forecast
+    expect get_forecast().body == forecast
 
     set_margin(0)
     expect classes(get_plan()) == ["edition 2: 92 awaited, 3 purchased"]

@@ -1,7 +1,7 @@
 // Which class goes short, when the plan chooses among editions that are all out of print.
 import keys
 import server/scenarios
-import ./scene { admin, classes, new_class, receive, with_server }
+import ./scene { admin, classes, get_plan, new_class, receive, with_server }
 
 with scenarios
 with Keys, keys.KeyChecks = scene.fake_keys()
@@ -16,8 +16,6 @@ fn set_up() {
   _ = scene.new_title("Algebra")
   for number in [1, 2] { _ = scene.new_edition(algebra, number, in_print: false) }
 }
-
-fn get_plan() -> scenarios.Reply { admin().get("/plans/2027") }
 
 test "the first class in line gets scarce copies, unless that leaves more students short" {
   (students, of_edition_2, first, second) = each(

@@ -2,6 +2,7 @@
 import json
 import keys { FakeKeys }
 import sql
+import tasks
 import server/db { Schema }
 import server/scenarios { Reply, TestClient, as_user }
 import server/test_db
@@ -59,32 +60,67 @@ pub fn new_class(name: Str, school: Int, title: Int, year: Int = 2027, students:
   admin().post("/classes", class_body(name, school, title, year, students)).int_at("id")
 }
 
+// ## Recording books
+
 // The body of a request about some copies. `more` has any other members, as JSON.
 pub fn books(edition: Int, copies: Int, wear: Str = "good", more: Str = "") -> Text {
   body = json.object().put("edition_id", edition).put("wear", wear).put("copies", copies).finish()
   if more.is_empty() { body } else { body.replace("}", ",{more}}") }
 }
 
-pub fn receive(school: Int, edition: Int, copies: Int, wear: Str = "good") {
-  expect admin().post("/schools/{school}/receipts", books(edition, copies, wear)).status() == 201
+// Returns the new record's id, as do the helpers that call it.
+pub fn record(path: Str, body: Str) -> ignorable Int {
+  reply = admin().post(path, body)
+  expect reply.status() == 201
+  reply.int_at("id")
 }
 
-// The school receives these copies, and hands them straight to its class.
-pub fn lend(school: Int, class: Int, edition: Int, copies: Int, wear: Str = "good") {
+pub fn receive(school: Int, edition: Int, copies: Int, wear: Str = "good") -> ignorable Int {
+  record("/schools/{school}/receipts", books(edition, copies, wear))
+}
+
+pub fn hand_out(class: Int, edition: Int, copies: Int, wear: Str = "good") -> ignorable Int {
+  record("/classes/{class}/handouts", books(edition, copies, wear))
+}
+
+// The school receives these copies, and hands them straight to its class. Returns the hand-out's
+// id.
+pub fn lend(
+  school: Int,
+  class: Int,
+  edition: Int,
+  copies: Int,
+  wear: Str = "good",
+) -> ignorable Int {
   receive(school, edition, copies, wear)
-  expect admin().post("/classes/{class}/handouts", books(edition, copies, wear)).status() == 201
+  hand_out(class, edition, copies, wear)
 }
 
 // The class returns copies that were good when they went out.
-pub fn take_back(class: Int, edition: Int, copies: Int, now: Str = "good") {
-  body = books(edition, copies, more: "\"wear_now\":\"{now}\"")
-  expect admin().post("/classes/{class}/returns", body).status() == 201
+pub fn take_back(class: Int, edition: Int, copies: Int, now: Str = "good") -> ignorable Int {
+  record("/classes/{class}/returns", books(edition, copies, more: "\"wear_now\":\"{now}\""))
 }
 
-pub fn lose(class: Int, edition: Int, copies: Int) {
-  body = books(edition, copies, more: `"reason":"lost"`)
-  expect admin().post("/classes/{class}/write-offs", body).status() == 201
+pub fn lose(class: Int, edition: Int, copies: Int) -> ignorable Int {
+  record("/classes/{class}/write-offs", books(edition, copies, more: `"reason":"lost"`))
 }
+
+pub fn cancel_record(client: TestClient, id: Int) -> Reply {
+  client.post("/movements/{id}/cancellation", "")
+}
+
+// ## Reading
+
+pub fn get_plan() -> Reply { admin().get("/plans/2027") }
+
+// The first title's.
+pub fn get_forecast(year: Int = 2027) -> Reply { admin().get("/titles/1/forecasts/{year}") }
+
+pub fn good_rate(year: Int = 2027) -> Int {
+  get_forecast(year).int_at("return_rates.1.usable_per_thousand")
+}
+
+pub fn bodies(paths: [Str]) -> List<Text> { paths.map(path => copy admin().get(path).body) }
 
 // Each pile in a list of shelves or loans, as in "30 good".
 pub fn piles(path: Str) -> List<Text> {
@@ -109,6 +145,41 @@ pub fn classes(plan: Reply, title: Int = 0) -> List<Text> {
 pub fn costs(plan: Reply) -> (Text, Text) {
   (plan.json_at("totals.cost"), plan.json_at("totals.cost_alone"))
 }
+
+// ## Requests that are refused, or that overlap
+
+// Returns the reply, once it has seen that the request changed no class, count or record.
+pub fn without_change(request: fn() -> Reply) -> Reply {
+  lists: List<Str> = ["/classes", "/shelves", "/loans", "/movements"]
+  before = bodies(lists)
+  reply = request()
+  expect bodies(lists) == before
+  reply
+}
+
+pub fn expect_conflict(code: Str, request: fn() -> Reply) {
+  reply = without_change(request)
+  expect reply.status() == 409 and reply.text_at("code") == code
+}
+
+// Sends the second request this long after the first. The database is slow, so that there's time
+// between a request's reads and its writes.
+pub fn overlap<T: Owned>(
+  delay: Duration,
+  first: concurrent fn() -> Reply,
+  second: concurrent fn() -> T,
+) -> (Reply, T) {
+  scenarios.set_peer("sql", :slow(10ms))
+  replies = tasks.all(first, () => {
+    scenarios.wait(delay)
+    second()
+  })
+
+  scenarios.set_peer("sql", :ok)
+  replies
+}
+
+// ## Going around the server
 
 // Sends these in one transaction, as another program might. Returns "saved", or else the code with
 // which the database refused them.
