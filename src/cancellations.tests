@@ -3,8 +3,8 @@ import random
 import tasks
 import server/scenarios { Reply, TestClient }
 import ./scene {
-  admin, books, cancel_record, expect_conflict, get_forecast, get_plan, good_rate, lend, new_class,
-  piles, take_back, with_server,
+  admin, algebra, books, cancel_record, expect_conflict, get_forecast, get_plan, good_rate, lend,
+  new_class, north, piles, set_up_district, south, take_back, with_server,
 }
 
 with scenarios
@@ -12,13 +12,12 @@ with Keys, keys.KeyChecks = scene.fake_keys()
 
 // North has class 1, and South has class 2, both of 2026. Returns North's teacher.
 fn set_up() -> TestClient {
-  algebra = scene.new_title("Algebra")
-  _ = (scene.new_edition(algebra, 1), scene.new_edition(algebra, 2, price: 60))
-  for (school, class) in [("North", "7A"), ("South", "7B")] {
-    _ = new_class(class, scene.new_school(school), algebra, 2026)
+  set_up_district()
+  for (name, school) in [("7A", north), ("7B", south)] {
+    _ = new_class(name, school, algebra, 2026)
   }
 
-  scene.new_teacher("ann", 1)
+  scene.new_teacher("ann", north)
 }
 
 fn edition_of_7a() -> Int { admin().get("/classes").int_at("items.0.edition_id") }

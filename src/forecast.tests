@@ -2,27 +2,23 @@ import keys
 import random
 import server/scenarios
 import ./scene {
-  admin, books, cancel_record, get_forecast, get_plan, good_rate, hand_out, lend, new_class,
-  new_edition, new_school, new_title, take_back, with_server,
+  admin, algebra, books, cancel_record, get_forecast, get_plan, good_rate, hand_out, lend,
+  new_class, new_title, north, set_up_district, south, take_back, with_server,
 }
 
 with scenarios
 with Keys, keys.KeyChecks = scene.fake_keys()
 
-// Classes 1 and 2, of 2026, each have 100 good copies.
-fn set_up() {
-  (north, algebra) = (new_school("North"), new_title("Algebra"))
-  edition = new_edition(algebra, 1)
-  for name in ["7A", "7B"] {
-    lend(north, new_class(name, north, algebra, 2026), edition, 100)
-  }
+// North has these classes of 2026.
+fn set_up_classes(names: [Str]) {
+  set_up_district()
+  for name in names { _ = new_class(name, north, algebra, 2026) }
 }
 
-// North has Algebra, with editions 1 and 2, and these classes of 2026.
-fn set_up_classes(names: [Str]) {
-  (north, algebra) = (new_school("North"), new_title("Algebra"))
-  _ = (new_edition(algebra, 1), new_edition(algebra, 2, price: 60))
-  for name in names { _ = new_class(name, north, algebra, 2026) }
+// Classes 1 and 2 each have 100 good copies.
+fn set_up() {
+  set_up_classes(["7A", "7B"])
+  for class in [1, 2] { lend(north, class, 1, 100) }
 }
 
 fn expected_back(year: Int) -> Int { get_forecast(year).int_at("stock.0.expected_back") }
@@ -115,7 +111,7 @@ fn outlook() -> (Int, Int, Int, Text) {
 
 test "an overdue book counts as not having come back, until it does" {
   with_server(() => {
-    set_up_classes([])
+    set_up_district()
     for class in 1..=10 {
       lend(1, new_class("7-{class}", 1, 1, 2025), 1, 30)
       take_back(class, 1, if class <= 5 { 30 } else { 20 })
@@ -141,7 +137,6 @@ test "an overdue book counts as not having come back, until it does" {
 test "books that were handed in to move a class, and out again, are still expected back" {
   with_server(() => {
     set_up_classes(["7A"])
-    south = new_school("South")
     _ = new_class("8A", south, 1, students: 100)
     lend(1, 1, 1, 100, "poor")
     _ = admin().post("/classes/1/returns", books(1, 100, "poor", `"wear_now":"poor"`))

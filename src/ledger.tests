@@ -5,7 +5,7 @@ import server/scenarios
 import server/test_db
 import ./database { Migrations }
 import ./main
-import ./scene { admin, books, piles, try_sql, with_server }
+import ./scene { admin, algebra, books, north, piles, set_up_district, try_sql, with_server }
 
 with scenarios
 with Keys, keys.KeyChecks = scene.fake_keys()
@@ -69,10 +69,8 @@ test "the counts match the ledger, after many requests that overlap" {
 // Of edition 1, school 1 has 20 good copies on its shelf and 10 with class 1. There's also a second
 // school, edition and class.
 fn set_up() {
-  title = scene.new_title("Algebra")
-  for name in ["North", "South"] { _ = scene.new_school(name) }
-  for number in [1, 2] { _ = scene.new_edition(title, number) }
-  for name in ["7A", "7B"] { _ = scene.new_class(name, 1, title) }
+  set_up_district()
+  for name in ["7A", "7B"] { _ = scene.new_class(name, north, algebra) }
   _ = admin().patch("/classes/2", `{"edition_id":1}`)
   scene.receive(1, 1, 20)
   scene.lend(1, 1, 1, 10)

@@ -2,7 +2,7 @@ import keys
 import tasks
 import server/scenarios { TestClient }
 import ./scene {
-  admin, books, try_sql, new_class, new_edition, new_school, new_teacher, new_title, piles,
+  admin, algebra, books, new_class, new_teacher, north, piles, set_up_district, try_sql,
   with_server,
 }
 
@@ -11,8 +11,7 @@ with Keys, keys.KeyChecks = scene.fake_keys()
 
 // North has 30 good copies of edition 1, and classes 1 and 2. Returns a teacher there.
 fn set_up() -> TestClient {
-  (north, _, algebra) = (new_school("North"), new_school("South"), new_title("Algebra"))
-  for number in [1, 2] { _ = new_edition(algebra, number) }
+  set_up_district()
   for name in ["7A", "7B"] { _ = new_class(name, north, algebra) }
   scene.receive(north, 1, 30)
   new_teacher("ann", north)

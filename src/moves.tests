@@ -3,22 +3,17 @@ import keys
 import tasks
 import server/scenarios { Reply, TestClient }
 import ./scene {
-  admin, bodies, books, cancel_record, classes, costs, expect_conflict, get_plan, lend, new_class,
-  new_edition, new_teacher, overlap, piles, receive, take_back, with_server, without_change,
+  admin, algebra, bodies, books, cancel_record, classes, costs, expect_conflict, get_plan, lend,
+  new_class, new_edition, new_teacher, north, overlap, piles, receive, set_up_district, south,
+  take_back, with_server, without_change,
 }
 
 with scenarios
 with Keys, keys.KeyChecks = scene.fake_keys()
 
-const north = 1
-const south = 2
-const algebra = 1
-
-// Edition 1 costs 50 and is out of print, and edition 2 costs 60. Class 1 is North's 7A.
+// Class 1 is North's 7A.
 fn set_up(students: Int = 30) {
-  for name in ["North", "South"] { _ = scene.new_school(name) }
-  _ = scene.new_title("Algebra")
-  _ = (new_edition(algebra, 1, in_print: false), new_edition(algebra, 2, price: 60))
+  set_up_district(editions_in_print: [2])
   _ = new_class("7A", north, algebra, students: students)
 }
 

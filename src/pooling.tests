@@ -2,24 +2,12 @@
 import keys
 import server/scenarios { Reply }
 import ./scene {
-  admin, books, classes, costs, get_forecast, get_plan, new_class, new_edition, new_title, receive,
-  with_server,
+  admin, algebra, books, classes, costs, get_forecast, get_plan, new_class, new_edition, new_title,
+  north, receive, set_up_district, south, with_server,
 }
 
 with scenarios
 with Keys, keys.KeyChecks = scene.fake_keys()
-
-const north = 1
-const south = 2
-const east = 3
-const algebra = 1
-
-// Edition 1 costs 50 and is out of print, and edition 2 costs 60. Algebra doesn't pool yet.
-fn set_up() {
-  for name in ["North", "South", "East"] { _ = scene.new_school(name) }
-  _ = new_title("Algebra")
-  _ = (new_edition(algebra, 1, in_print: false), new_edition(algebra, 2, price: 60))
-}
 
 fn change_settings(body: Str) {
   expect admin().patch("/titles/{algebra}", body).status() == 200
@@ -29,17 +17,29 @@ fn start_pooling() { change_settings(`{"pool_returns":true}`) }
 fn set_margin(percent: Int) { change_settings("\{\"margin_percent\":{percent}}") }
 
 // Returns the class that holds the copies.
-fn lend(school: Int, edition: Int, copies: Int, year: Int = 2026, title: Int = algebra) -> Int {
+fn lend_to_new_class(
+  school: Int,
+  edition: Int,
+  copies: Int,
+  year: Int = 2026,
+  title: Int = algebra,
+) -> Int {
   class = new_class("Borrowers", school, title, year, copies)
   scene.lend(school, class, edition, copies)
   class
 }
 
-// South lends 100 of edition 2, and North has a class of 95. Returns South's class.
+fn set_up_pooling() {
+  set_up_district(editions_in_print: [2])
+  start_pooling()
+}
+
+// South lends 100 of edition 2, and North has a class of 95. Algebra doesn't pool yet. Returns
+// South's class.
 fn set_up_spring() -> Int {
-  set_up()
+  set_up_district(editions_in_print: [2])
   _ = new_class("7A", north, algebra, students: 95)
-  lend(south, 2, 100)
+  lend_to_new_class(south, 2, 100)
 }
 
 // The copies expected back, spare, held back and awaited, of the only pool.
@@ -106,9 +106,8 @@ test "an awaited copy is only transferred once it's back on a shelf" {
 
 test "a school's own class comes before the pool and its margin" {
   with_server(() => {
-    set_up()
-    start_pooling()
-    _ = lend(south, 2, 100)
+    set_up_pooling()
+    _ = lend_to_new_class(south, 2, 100)
     receive(south, 2, 10)
     own = new_class("7A", south, algebra, students: 50)
     _ = new_class("7A", north, algebra, students: 60)
@@ -128,9 +127,9 @@ test "a school's own class comes before the pool and its margin" {
 
 test "an edition that's out of print is awaited, and a class that's assigned it keeps it" {
   with_server(() => {
-    set_up()
-    start_pooling()
-    (_, easts) = (lend(south, 1, 20), lend(east, 1, 20))
+    set_up_pooling()
+    east = scene.new_school("East")
+    (_, easts) = (lend_to_new_class(south, 1, 20), lend_to_new_class(east, 1, 20))
     class = new_class("7A", north, algebra, students: 36)
     plan = get_plan()
     expect classes(plan) == ["edition 2: 36 purchased"] and costs(plan).0 == "2160.00"
@@ -153,9 +152,9 @@ test "an edition that's out of print is awaited, and a class that's assigned it 
 
 test "a plan would rather transfer an older edition than await a newer one" {
   with_server(() => {
-    set_up()
-    start_pooling()
-    _ = lend(south, 2, 100)
+    set_up_pooling()
+    east = scene.new_school("East")
+    _ = lend_to_new_class(south, 2, 100)
     receive(east, 1, 30, "poor")
     _ = new_class("7A", north, algebra)
     expect classes(get_plan()) == ["edition 1: 30 transferred"]
@@ -169,9 +168,9 @@ test "a plan would rather transfer an older edition than await a newer one" {
 
 test "a small pool goes to the school that was entered first, and has no overdue loan in it" {
   with_server(() => {
-    set_up()
-    start_pooling()
-    _ = lend(east, 2, 50)
+    set_up_pooling()
+    east = scene.new_school("East")
+    _ = lend_to_new_class(east, 2, 50)
     scene.lend(east, new_class("7A", east, algebra, 2025), 2, 50, "fair")  // Good keeps its rate.
     receive(east, 2, 10)
     _ = new_class("7A", south, algebra)
@@ -194,7 +193,7 @@ test "only the title that pools awaits anything, before a restart and after" {
     _ = set_up_spring()
     start_pooling()
     biology = new_title("Biology")
-    _ = lend(south, new_edition(biology, 1, price: 60), 100, title: biology)
+    _ = lend_to_new_class(south, new_edition(biology, 1, price: 60), 100, title: biology)
     _ = new_class("7A", north, biology, students: 95)
     plan = get_plan()
     expect plan.int_at("totals.awaited") == 90 and plan.int_at("titles.0.totals.awaited") == 90

@@ -1,21 +1,12 @@
 // Which class goes short, when the plan chooses among editions that are all out of print.
 import keys
 import server/scenarios
-import ./scene { admin, classes, get_plan, new_class, receive, with_server }
+import ./scene {
+  admin, algebra, classes, get_plan, new_class, north, receive, set_up_district, south, with_server,
+}
 
 with scenarios
 with Keys, keys.KeyChecks = scene.fake_keys()
-
-const north = 1
-const south = 2
-const east = 3
-const algebra = 1
-
-fn set_up() {
-  for name in ["North", "South", "East"] { _ = scene.new_school(name) }
-  _ = scene.new_title("Algebra")
-  for number in [1, 2] { _ = scene.new_edition(algebra, number, in_print: false) }
-}
 
 test "the first class in line gets scarce copies, unless that leaves more students short" {
   (students, of_edition_2, first, second) = each(
@@ -24,7 +15,7 @@ test "the first class in line gets scarce copies, unless that leaves more studen
     (20, 10, "edition 2: 10 from_school, 10 short", "edition 1: 30 from_school"),
   )
   with_server(() => {
-    set_up()
+    set_up_district(editions_in_print: [])
     receive(north, 1, 30)
     if of_edition_2 > 0 { receive(north, 2, of_edition_2) }
     _ = (new_class("7A", north, algebra, students: students), new_class("7B", north, algebra))
@@ -36,8 +27,8 @@ test "the first class in line gets scarce copies, unless that leaves more studen
 
 test "the line goes by school first, so a moved class takes its place at its new school" {
   with_server(() => {
-    set_up()
-    receive(east, 1, 30)
+    set_up_district(editions_in_print: [])
+    receive(scene.new_school("East"), 1, 30)
     _ = (new_class("7A", north, algebra), new_class("7B", south, algebra))
     expect get_plan().json_at("titles.0.transfers")
       == `[{"edition_id":1,"from_school_id":3,"to_school_id":1,"copies":30}]`

@@ -60,6 +60,21 @@ pub fn new_class(name: Str, school: Int, title: Int, year: Int = 2027, students:
   admin().post("/classes", class_body(name, school, title, year, students)).int_at("id")
 }
 
+// ## The usual district
+
+pub const north = 1
+pub const south = 2
+pub const algebra = 1
+
+// Adds those schools and that title, whose edition 1 costs 50 and edition 2 costs 60. An edition's
+// id is its number.
+pub fn set_up_district(editions_in_print: [Int] = [1, 2]) {
+  expect (new_school("North"), new_school("South"), new_title("Algebra")) == (north, south, algebra)
+  for (number, price) in [(1, 50), (2, 60)] {
+    expect new_edition(algebra, number, price, editions_in_print.has(number)) == number
+  }
+}
+
 // ## Recording books
 
 // The body of a request about some copies. `more` has any other members, as JSON.
@@ -113,8 +128,7 @@ pub fn cancel_record(client: TestClient, id: Int) -> Reply {
 
 pub fn get_plan() -> Reply { admin().get("/plans/2027") }
 
-// The first title's.
-pub fn get_forecast(year: Int = 2027) -> Reply { admin().get("/titles/1/forecasts/{year}") }
+pub fn get_forecast(year: Int = 2027) -> Reply { admin().get("/titles/{algebra}/forecasts/{year}") }
 
 pub fn good_rate(year: Int = 2027) -> Int {
   get_forecast(year).int_at("return_rates.1.usable_per_thousand")
