@@ -2,7 +2,8 @@ import keys
 import tasks
 import server/scenarios
 import server/test_db
-import ./scene { admin, books, named, new_school, new_teacher, with_server }
+import ./record_kinds
+import ./scene { admin, algebra, books, named, new_school, new_teacher, north, with_server }
 
 with scenarios
 with Keys, keys.KeyChecks = scene.fake_keys()
@@ -62,43 +63,30 @@ test "a clerk whose token is revoked can't finish a request for a new one" {
   })
 }
 
-// Every route that writes, with a request that works once `set_up_writes` has run. A teacher
-// may send the first five.
-fn writes() -> List<(Text, Text, Text)> {
-  lost = books(1, 1, more: `"reason":"lost"`)
-  [
-    ("POST", "/classes/1/handouts", books(1, 1)),
-    ("POST", "/classes/1/returns", books(1, 1, more: `"wear_now":"fair"`)),
-    ("POST", "/classes/1/write-offs", lost),
-    ("POST", "/schools/1/write-offs", lost),
-    ("POST", "/movements/4/cancellation", `{  }`),
-    ("POST", "/schools", named("East")),
-    ("POST", "/titles", named("Biology")),
-    ("PATCH", "/titles/1", `{"pool_returns":true}`),
-    ("POST", "/editions", `{"title_id":1,"number":2,"price":50,"in_print":true}`),
-    ("PATCH", "/editions/1", `{"in_print":false}`),
-    ("POST", "/accounts", `{"name":"friend","role":"office"}`),
-    ("POST", "/accounts/2/token", `{  }`),
-    ("DELETE", "/accounts/2/token", `{  }`),
-    ("POST", "/classes", scene.class_body("7C", 1, 1, 2027, 30)),
-    ("PATCH", "/classes/1", `{"students":20}`),
-    ("POST", "/schools/1/receipts", books(1, 1)),
-    ("POST", "/schools/1/transfers", books(1, 1, more: `"to_school_id":2`)),
-    ("POST", "/plans/2027/assignments", `{"title_id":1}`),
-    ("DELETE", "/plans/2027/assignments", `{"title_id":1}`),
-    ("DELETE", "/classes/2", `{  }`),
-  ]
-}
+data Write { method: Text = "POST", path: Text, body: Text = "", is_for_office: Bool = true }
 
-// Account 2 is a teacher's, and 3 is a clerk's.
-fn set_up_writes() {
-  (north, _, title) = (new_school("North"), new_school("South"), scene.new_title("Algebra"))
-  _ = (new_teacher("ann", north), scene.new_edition(title, 1))
+// Account 2 is a teacher's, and 3 is a clerk's. Returns a request that works, for every route that
+// writes.
+fn set_up_writes() -> ignorable List<Write> {
+  records = record_kinds.set_up_requests()
+  _ = new_teacher("ann", north)
   _ = admin().post("/accounts", `{"name":"clerk","role":"office"}`)
-  for name in ["7A", "7B"] { _ = scene.new_class(name, north, title) }
-  scene.lend(north, 1, 1, 11)
-  scene.receive(north, 1, 10)
-  scene.lose(1, 1, 1)
+  unused_class = scene.new_class("7B", north, algebra)
+  records.map(it => Write { path: it.path, body: it.body, is_for_office: it.is_for_office }) + [
+    Write { path: "/schools", body: named("East") },
+    Write { path: "/titles", body: named("Biology") },
+    Write { method: "PATCH", path: "/titles/1", body: `{"pool_returns":true}` },
+    Write { path: "/editions", body: `{"title_id":1,"number":3,"price":50,"in_print":true}` },
+    Write { method: "PATCH", path: "/editions/1", body: `{"in_print":false}` },
+    Write { path: "/accounts", body: `{"name":"friend","role":"office"}` },
+    Write { path: "/accounts/2/token" },
+    Write { method: "DELETE", path: "/accounts/2/token" },
+    Write { path: "/classes", body: scene.class_body("7C", north, algebra, 2027, 30) },
+    Write { method: "PATCH", path: "/classes/1", body: `{"students":20}` },
+    Write { path: "/plans/2027/assignments", body: `{"title_id":1}` },
+    Write { method: "DELETE", path: "/plans/2027/assignments", body: `{"title_id":1}` },
+    Write { method: "DELETE", path: "/classes/{unused_class}" },
+  ]
 }
 
 fn saved_rows() -> List<List<Text?>> {
@@ -117,9 +105,13 @@ fn new_token(account: Int) -> scenarios.TestClient {
 test "a write that's under way saves nothing once its token is revoked or replaced" {
   (ending, is_teacher) = (each("DELETE", "POST"), each(true, false))
   with_server(() => {
-    set_up_writes()
-    (account, allowed) = if is_teacher { (2, 5) } else { (3, writes().size) }
-    for (method, path, body) in writes()[..allowed] {
+    account = if is_teacher { 2 } else { 3 }
+    for write in set_up_writes() {
+      Write { method, path, is_for_office, .. } = write
+      if is_teacher and is_for_office { continue }
+
+      // An empty body can't arrive slowly.
+      body: Str = if write.body.is_empty() { `{  }` } else { write.body }
       user = new_token(account).with_slow_body(1s)
       (slow, before) = tasks.all(
         () => user.call(method, path, body),
@@ -146,7 +138,7 @@ test "a retry with a new token is still a retry" {
       expect ann.post("/classes/1/handouts", books(1, 5)).status() == 201
     }
 
-    expect scene.piles("/loans") == ["15 good"]
+    expect scene.piles("/loans") == ["14 good"]
   })
 }
 

@@ -2,6 +2,7 @@ import keys
 import random
 import tasks
 import server/scenarios { Reply, TestClient }
+import ./record_kinds
 import ./scene {
   admin, algebra, books, cancel_record, expect_conflict, get_forecast, get_plan, good_rate, lend,
   new_class, north, piles, set_up_district, south, take_back, with_server,
@@ -86,8 +87,8 @@ test "a transfer or a shelf's write-off can't be cancelled, even by the office" 
   with_server(() => {
     ann = set_up()
     scene.receive(1, 1, 30)
-    for (path, more) in [("transfers", `"to_school_id":2`), ("write-offs", `"reason":"lost"`)] {
-      id = admin().post("/schools/1/{path}", books(1, 5, more: more)).int_at("id")
+    for kind in [record_kinds.Kind.transfer, :lost_from_shelf] {
+      id = scene.record(kind.path, kind.body(5))
       for client in [admin(), ann] {
         expect_conflict("not_cancellable", () => cancel_record(client, id))
       }
@@ -96,18 +97,12 @@ test "a transfer or a shelf's write-off can't be cancelled, even by the office" 
 }
 
 test "when several people cancel a record at once, it's cancelled once" {
-  kind = each("handouts", "returns", "write-offs")
+  kind = each(record_kinds.cancellable())
   with_server(() => {
     ann = set_up()
     lend(1, 1, 1, 50)
     scene.receive(1, 1, 50)
-    more = match kind {
-      "returns" => `"wear_now":"good"`
-      "write-offs" => `"reason":"worn_out"`
-      else => ""
-    }
-
-    id = ann.post("/classes/1/{kind}", books(1, 10, more: more)).int_at("id")
+    id = ann.post(kind.path, kind.body(10)).int_at("id")
     replies = tasks.map_index(3, i => cancel_record(if i == 0 { admin() } else { ann }, id))
     expect replies.map(reply => reply.status()).sorted() == [201, 409, 409]
     expect replies.count(reply => reply.contains("already_cancelled")) == 2
@@ -134,16 +129,14 @@ test "when a cancellation races another edition's hand-out, the class gets one e
 
 // The class holds 10 of 100 good copies, so what it was handed and has returned both matter.
 test "a slip that's cancelled leaves a partly returned loan's estimate as it was" {
-  (kind, more) =
-    each(("handouts", ""), ("returns", `"wear_now":"poor"`), ("write-offs", `"reason":"lost"`))
-  copies = each(5, 10)
+  (kind, copies) = (each(record_kinds.cancellable()), each(5, 10))
   with_server(() => {
     ann = set_up()
     lend(1, 1, 1, 100)
     take_back(1, 1, 90)
     _ = new_class("8A", 1, 1, students: 100)
     before = (get_forecast().body, get_plan().body)
-    slip = ann.post("/classes/1/{kind}", books(1, copies, more: more)).int_at("id")
+    slip = ann.post(kind.path, kind.body(copies)).int_at("id")
     expect get_forecast().body != before.0
     expect cancel_record(ann, slip).status() == 201
     expect (get_forecast().body, get_plan().body) == before
@@ -191,27 +184,22 @@ fn draw_query(edit rng: random.Rng) -> Text {
   "?" + draw_text(edit rng, ["copies", "id", "=", "1", "&", "%20", "?", ";"], 3)
 }
 
-type Seed = u8 where it < 6
+// There are two seeds for each kind of record.
+type Seed = u8 where it < 10
 
 test "only a request that says nothing more cancels a record, and any other changes nothing" (
   seed: Seed,
 ) {
   set_time_limit(2m)
-  kinds: List<(Str, Str)> = [
-    ("handouts", ""),
-    ("returns", `"wear_now":"good"`),
-    ("write-offs", `"reason":"lost"`),
-  ]
-  (kind, more) = kinds[seed % 3]
+  kinds = record_kinds.cancellable()
+  kind = kinds[Int(seed) % kinds.size]
   with_server(() => {
     ann = set_up()
     lend(1, 1, 1, 50)
     scene.receive(1, 1, 50)
     var rng = random.new(seed), id = 0
     for _ in 0..60 {
-      if id == 0 {
-        id = ann.post("/classes/1/{kind}", books(1, 10, more: more)).int_at("id")
-      }
+      if id == 0 { id = ann.post(kind.path, kind.body(10)).int_at("id") }
 
       (query, body) = (draw_query(edit rng), draw_body(edit rng))
       has_no_name = query.trim_prefix("?").replace("&", "").is_empty()

@@ -6,41 +6,19 @@ import server/scenarios { TestClient, move_clock }
 import server/test_db
 import ./database { Migrations }
 import ./main
+import ./record_kinds { Request, set_up_requests }
 import ./scene { admin, books, piles, with_server }
 
 with scenarios
 with Keys, keys.KeyChecks = scene.fake_keys()
 
-// Each of these works, and would work a second time, once `set_up` has run. The exception is the
-// cancellation, which would get 409.
-fn records() -> List<(Text, Text)> {
-  lost = books(1, 1, more: `"reason":"lost"`)
-  [
-    ("/schools/1/receipts", books(1, 1)),
-    ("/schools/1/transfers", books(1, 1, more: `"to_school_id":2`)),
-    ("/schools/1/write-offs", lost),
-    ("/classes/1/handouts", books(1, 1)),
-    ("/classes/1/returns", books(1, 1, more: `"wear_now":"fair"`)),
-    ("/classes/1/write-offs", lost),
-    ("/movements/4/cancellation", ""),
-  ]
-}
-
-fn set_up() {
-  for name in ["North", "South"] { _ = scene.new_school(name) }
-  _ = (scene.new_edition(scene.new_title("Algebra"), 1), scene.new_class("7A", 1, 1))
-  scene.receive(1, 1, 10)
-  scene.lend(1, 1, 1, 10)
-  scene.lose(1, 1, 1)
-}
-
 fn with_key(key: Str) -> TestClient { admin().with_header("idempotency-key", key) }
 fn record_count() -> Int { test_db.rows("select id from movement").size }
 
 test "a record's key always gets the first reply, and is never taken for another record" {
-  (path, body) = each(records())
   with_server(() => {
-    set_up()
+    requests = set_up_requests()
+    Request { path, body, .. } = each(requests)
     first = with_key("k").post(path, body)
     expect first.status() == 201
     for pause in [1h, 25h, 24h * 3650] {
@@ -51,7 +29,7 @@ test "a record's key always gets the first reply, and is never taken for another
 
       // Nor does another kind of write make the server forget it.
       _ = with_key("k").post("/schools", scene.named("School {pause}"))
-      others = records().filter(it => it.0 != path)
+      others = requests.filter(it => it.path != path).map(it => (copy it.path, copy it.body))
       for (other_path, other_body) in others + [(path + "?again", body), (path, body + " ")] {
         refusal = with_key("k").post(other_path, other_body)
         expect refusal.status() == 409 and refusal.text_at("code") == "key_reused"
@@ -64,9 +42,8 @@ test "a record's key always gets the first reply, and is never taken for another
 }
 
 test "a record that's sent several times at once is made once, and its key still lasts" {
-  (path, body) = each(records())
   with_server(() => {
-    set_up()
+    Request { path, body, .. } = each(set_up_requests())
     for pause in [0h, 72h] {
       move_clock(pause)
       replies = tasks.map_index(3, _ => with_key("k").post(path, body))
@@ -78,7 +55,7 @@ test "a record that's sent several times at once is made once, and its key still
 
 test "a record whose reply was lost is made once, though it's resent days later" {
   with_server(() => {
-    set_up()
+    set_up_requests()
     _ = simulate(only: [:lost_reply], () => with_key("k").post("/classes/1/handouts", books(1, 2)))
     move_clock(72h)
     expect with_key("k").post("/classes/1/handouts", books(1, 2)).status() == 201
@@ -88,7 +65,7 @@ test "a record whose reply was lost is made once, though it's resent days later"
 
 test "a refused record doesn't use up its key, and a key that another write has is refused" {
   with_server(() => {
-    set_up()
+    set_up_requests()
     expect with_key("k").post("/classes/1/handouts", books(1, 11)).status() == 409
     expect with_key("k").post("/classes/1/handouts", books(1, 10)).status() == 201
 
@@ -101,7 +78,7 @@ test "a refused record doesn't use up its key, and a key that another write has 
 test "a key may be long, but not blank" {
   (key, status, made) = each(("k".repeat(1000), 201, 1), (" ", 400, 0))
   with_server(() => {
-    set_up()
+    set_up_requests()
     for pause in [0h, 72h] {
       move_clock(pause)
       expect with_key(key).post("/schools/1/receipts", books(1, 1)).status() == status
