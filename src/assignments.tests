@@ -72,7 +72,7 @@ test "a request that names no title changes every title" {
   })
 }
 
-test "a slip, or a title that doesn't exist, is refused and changes no class" {
+test "a request to assign or free that's mistyped, or names an unknown title, changes no class" {
   verb = each(Verb.all)
   with_server(() => {
     set_up_two_titles(verb)
@@ -95,7 +95,7 @@ test "a slip, or a title that doesn't exist, is refused and changes no class" {
   })
 }
 
-test "a refusal says what's wrong" {
+test "a refusal to assign or free editions says what's wrong" {
   verb = each(Verb.all)
   with_server(() => {
     refusals: List<(Str, Str, Str)> = [
@@ -114,7 +114,7 @@ test "a refusal says what's wrong" {
   })
 }
 
-test "a teacher is refused, whatever the request says" {
+test "a teacher can't assign or free editions, whatever the request says" {
   verb = each(Verb.all)
   with_server(() => {
     set_up_two_titles(verb)

@@ -62,7 +62,7 @@ test "the office changes either of a title's settings or both, and no other titl
   })
 }
 
-test "any other name or value is refused, as is a teacher, and the settings stay as they were" {
+test "a title's settings stay as they were after an unknown name, a bad value or a teacher's try" {
   with_server(() => {
     _ = new_title("Algebra")
     bodies: List<Str> = [

@@ -177,7 +177,7 @@ test "a class that's handed more while it still holds some doesn't start afresh"
   })
 }
 
-test "nor does one whose hand-out is replaced after it has returned some" {
+test "an estimate doesn't start afresh when a cancelled hand-out takes the count below none" {
   with_server(() => {
     (mistyped, _) = lend_and_take_back(90)
     hand_out(1, 1, 105)

@@ -57,7 +57,7 @@ test "ten free classes of three editions get the best choice, from the exact sea
   expect_best_choice(model.tight_sample(seed, free: 10))
 }
 
-test "so do ten free classes whose title pools its returns" (seed: u64) {
+test "ten free classes whose title pools its returns get the best choice" (seed: u64) {
   set_time_limit(2m)
   expect_best_choice(model.in_spring(model.tight_sample(seed, free: 10), seed))
 }
@@ -67,7 +67,7 @@ test "among choices that tie, the first in line are short by the fewest" (seed: 
   expect_best_choice(if pools { model.in_spring(sample, seed) } else { sample })
 }
 
-test "so it is with ten free classes" (seed: Seed) {
+test "among ties for ten free classes, the first in line are short by the fewest" (seed: Seed) {
   set_time_limit(2m)
   sample = model.scarce_sample(seed, free: 10)
   expect_best_choice(if seed % 2 == 0 { model.in_spring(sample, seed) } else { sample })
@@ -153,7 +153,7 @@ test "a large district with just enough books buys none" {
   expect short == 0 and cents == 0 and awaited == 0 and transferred <= misplaced
 }
 
-test "nor does it buy any while they're all on loan, if it pools them with no margin" {
+test "a large district with just enough books on loan buys none, if it pools them with no margin" {
   (editions, pooling) =
     ([in_print(0), out_of_print(1), out_of_print(2)], Pooling { margin_percent: 0 })
   (dealt, shelved, misplaced) = dealt_district(u64(each(1..4)), each(100, 500))
