@@ -36,6 +36,13 @@ test "the office isn't told that the admin's token is revoked, since only its se
   })
 }
 
+test "an account that doesn't exist has no token to issue or revoke" {
+  with_server(() => {
+    expect admin().post("/accounts/99/token", "").status() == 404
+    expect admin().delete("/accounts/99/token").status() == 404
+  })
+}
+
 test "a teacher has a school, and the office has none" {
   with_server(() => {
     _ = new_school("North")

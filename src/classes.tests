@@ -1,7 +1,8 @@
 import keys
 import server/scenarios
 import ./scene {
-  admin, class_body, new_class, new_edition, new_school, new_teacher, new_title, with_server,
+  admin, algebra, class_body, new_class, new_edition, new_school, new_teacher, new_title, north,
+  set_up_district, with_server,
 }
 
 with scenarios
@@ -22,6 +23,27 @@ test "the office enters, corrects and deletes a class" {
     expect admin().get("/classes?year=2027&title_id=1").json_at("items")
       == `[{"id":1,"school_id":1,"title_id":1,"year":2027,"name":"7A","students":28}]`
     expect admin().get("/classes?year=2026").int_at("items.size") == 0
+  })
+}
+
+test "a class has at most 10,000 students, and a name of at most 200 characters" {
+  (name_size, students, status) =
+    each((1, 10_000, 201), (1, 10_001, 400), (200, 30, 201), (201, 30, 400))
+  with_server(() => {
+    set_up_district()
+    body = class_body("é".repeat(name_size), north, algebra, 2027, students)
+    expect admin().post("/classes", body).status() == status
+  })
+}
+
+test "a class can't be deleted once it has been handed books, even if that's cancelled" {
+  with_server(() => {
+    set_up_district()
+    class = new_class("7A", north, algebra)
+    expect scene.cancel_record(admin(), scene.lend(north, class, 1, 30)).status() == 201
+    expect admin().delete("/classes/{class}").status() == 409
+    expect admin().get("/classes").int_at("items.0.edition_id") == 1
+    expect admin().delete("/classes/99").status() == 404
   })
 }
 

@@ -54,6 +54,18 @@ test "the estimate learns from a class once it has accounted for every book" {
   })
 }
 
+test "a book may come back less worn, and counts in the rate for the wear that it went out with" {
+  with_server(() => {
+    set_up_classes(["7A"])
+    lend(north, 1, 1, 100)
+    take_back(1, 1, 100, now: "new")
+    expect scene.piles("/shelves") == ["100 new"]
+    forecast = get_forecast()
+    expect [0, 1, 2, 3].map(i => forecast.int_at("return_rates.{i}.usable_per_thousand"))
+      == [970, 960, 800, 500]
+  })
+}
+
 fn bought() -> Int { get_plan().int_at("titles.0.purchases.0.copies") }
 
 test "the books that a class failed to bring back aren't counted on" {
@@ -129,6 +141,18 @@ test "an overdue book counts as not having come back, until it does" {
       scene.lose(class, 1, 10)
       expect outlook() == (880, 220, 20, "1000.00")
     }
+  })
+}
+
+test "the books of a cancelled return are overdue again" {
+  with_server(() => {
+    set_up_district()
+    class = new_class("7A", north, algebra, 2025)
+    lend(north, class, 1, 100)
+    returned = take_back(class, 1, 40)
+    expect good_rate(2027) == 660 and expected_back(2027) == 0
+    expect cancel_record(admin(), returned).status() == 201
+    expect good_rate(2027) == 460 and expected_back(2027) == 0
   })
 }
 

@@ -133,6 +133,25 @@ test "carrying out a plan puts a copy in every student's hands" {
   })
 }
 
+test "a class keeps an assigned edition whose price rises, at a loss, until it's freed" {
+  with_server(() => {
+    scene.set_up_district()
+    _ = new_class("7A", scene.north, scene.algebra)
+    expect admin().post("/plans/2027/assignments", "").status() == 200
+    expect admin().patch("/editions/1", `{"price":70}`).status() == 200
+    assigned = get_plan()
+    expect scene.classes(assigned) == ["edition 1: 30 purchased"]
+    expect scene.costs(assigned) == ("2100.00", "1800.00")
+    expect assigned.json_at("totals.savings") == "-300.00"
+
+    expect admin().delete("/plans/2027/assignments").status() == 200
+    freed = get_plan()
+    expect scene.classes(freed) == ["edition 2: 30 purchased"]
+    expect scene.costs(freed) == ("1800.00", "1800.00")
+    expect freed.json_at("totals.savings") == "0.00"
+  })
+}
+
 test "releasing the assignments spares a class that holds books, and other years" {
   with_server(() => {
     set_up()
