@@ -166,7 +166,7 @@ A plan stops being free to choose once a class that has students and holds no bo
 after the assignments are posted or a hand-out is cancelled. It can then show savings while it leaves
 more students short, so compare `short` with `short_alone`.
 
-Of the counts that a plan starts from (`tally` in src/forecast.stet, and src/planning/returns.stet):
+Of the counts that a plan starts from (tally.stet and returns.stet, in src/forecasting):
 - A school's shelf count is the sum of its copies of that edition on the shelf, at every wear. No loan
   adds to it (3).
 - A school expects back only its own loans of the previous year, each by the rule in NOTES.md, with the

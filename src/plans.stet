@@ -218,7 +218,7 @@ fn read_problem(edit tx: Tx, office: Office, title: Title, year: Year) -> Proble
     editions: catalog.editions_newest_first(edit tx, title.id).map(edition => {
       Edition { id: edition.id, price: edition.price, in_print: edition.in_print }
     }),
-    books: forecast.read_stock(edit tx, office, title.id, year),
+    books: forecast.read_forecast(edit tx, office, title.id, year).stock,
     requests: classes.map(class => class.request()),
     pooling: if title.pool_returns {
       Pooling { margin_percent: title.margin_percent }

@@ -1,5 +1,9 @@
 // Estimates how many of the copies on loan will come back usable.
-import ../values { Wear }
+import ../values { Wear, Year }
+
+// The classes of this year have the loans that are due back when `year` begins. An earlier class's
+// loans are overdue, and can't be counted on.
+pub fn year_of_due_loans(year: Year) -> Int { year - 1 }
 
 // A share of some copies, in thousandths.
 pub type Rate = Int where 0 <= it <= 1000
