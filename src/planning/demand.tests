@@ -1,5 +1,5 @@
 import ./samples { Sample }
-import ./supply { Choice }
+import ./supply { Choice, Sharing }
 
 test "the running cost is that of the lists, and removing a class undoes adding it" (
   sample: Sample,
@@ -14,7 +14,7 @@ test "the running cost is that of the lists, and removing a class undoes adding 
     choices.push(Choice { need: needs[i], edition: editions[class.edition] })
   }
 
-  found = supply.find(sample.books(), choices, may_trade: true, pooling: sample.pooling)
+  found = supply.find(sample.books(), choices, Sharing.across_district(sample.pooling))
   Cost { short, cents, awaited, transferred, .. } = demand.cost
   expect samples.measure(found) == (short, cents, awaited, transferred)
   expect found.transfers.all(line => line.copies > 0 and line.from_school_id != line.to_school_id)

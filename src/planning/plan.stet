@@ -5,7 +5,7 @@ import ../values { Money }
 import ./pool { Pooling }
 import ./search { Pick }
 import ./stock { Place, Stock }
-import ./supply { Allotment, Choice, Edition, Need, Supply, cents_spent, copies_short }
+import ./supply { Allotment, Choice, Edition, Need, Sharing, Supply, cents_spent, copies_short }
 
 // A class, and the edition that it has to keep, if it has been given one.
 pub data Request { need: Need, edition_id: EditionId? }
@@ -79,10 +79,11 @@ fn supply_picks(problem: Problem, picks: [Pick], picks_alone: [Pick]) -> Plan {
     Choice { need: request.need, edition: editions[position] }
   })
 
-  alone = supply.find(books, choices_alone, may_trade: false)
-  var together = supply.find(books, choices, may_trade: true, pooling: problem.pooling)
+  alone = supply.find(books, choices_alone, :alone)
+  sharing = Sharing.across_district(problem.pooling)
+  var together = supply.find(books, choices, sharing)
   if problem.is_free_to_choose() and burden(together) > burden(alone) {
-    together = supply.find(books, choices_alone, may_trade: true, pooling: problem.pooling)
+    together = supply.find(books, choices_alone, sharing)
   }
 
   Plan { together, alone }

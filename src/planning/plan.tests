@@ -160,8 +160,8 @@ test "no more students go short than if every free class bought its books" (seed
   })
 
   plan = make(problem)
-  expect measure(plan.together).0 == measure(supply.find(problem.books, buying, may_trade: true)).0
-  expect measure(plan.alone).0 == measure(supply.find(problem.books, buying, may_trade: false)).0
+  expect measure(plan.together).0 == measure(supply.find(problem.books, buying, :trading)).0
+  expect measure(plan.alone).0 == measure(supply.find(problem.books, buying, :alone)).0
 }
 
 // ## Pooled returns
@@ -203,7 +203,7 @@ test "with a pool, no more students go short than if every free class bought" (s
     Choice { need: request.need, edition: problem.editions[request.edition_id?.value else 0] }
   })
 
-  least = supply.find(problem.books, buying, may_trade: true, pooling: problem.pooling)
+  least = supply.find(problem.books, buying, Sharing.across_district(problem.pooling))
   expect measure(make(problem).together).0 == measure(least).0
 }
 

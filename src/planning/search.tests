@@ -1,7 +1,7 @@
 import ./model { Score }
 import ./plan { Problem, Request }
 import ./samples { Sample, in_print, measure, need, out_of_print, pile }
-import ./supply { Choice }
+import ./supply { Choice, Sharing }
 
 fn cost_of(
   picks: [Pick],
@@ -10,7 +10,7 @@ fn cost_of(
   pooling: Pooling? = none,
 ) -> (Int, Int, Int, Int) {
   choices = picks.map(pick => Choice { need: pick.need, edition: editions[pick.edition] })
-  measure(supply.find(books, choices, may_trade: true, pooling: pooling))
+  measure(supply.find(books, choices, Sharing.across_district(pooling)))
 }
 
 fn picks_of(sample: Sample) -> List<Pick> {

@@ -282,9 +282,20 @@ pub spec fn short_without_trade(books: Stock, choices: [Choice]) -> Int {
 
 // ## Finding the copies
 
+// How far a class may look for copies before it buys them: just in its own school, on other
+// schools' shelves too, or also among their returns.
+pub type Sharing = alone | trading | pooling(Pooling)
+
+pub fn Sharing.across_district(pooling: Pooling?) -> Sharing {
+  if pooling is some(terms) { :pooling(terms) } else { :trading }
+}
+
+spec fn Sharing.pool_terms(self) -> Pooling? {
+  if self is :pooling(terms) { terms } else { none }
+}
+
 // If there are too few copies to go around, the earlier classes get them.
-pub fn find(books: Stock, choices: [Choice], may_trade: Bool, pooling: Pooling? = none) -> Supply {
-  proved require may_trade or pooling is none
+pub fn find(books: Stock, choices: [Choice], sharing: Sharing) -> Supply {
   claim result.classes.size == choices.size
   claim every i, choice in choices {
     accounts_for(result.classes[i], choice.need)
@@ -294,12 +305,12 @@ pub fn find(books: Stock, choices: [Choice], may_trade: Bool, pooling: Pooling? 
 
   claim is_backed(result, books)
   claim uses_own_books_first(result.classes, books)
-  claim if may_trade { wastes_nothing(result, books) } else { has_no_trade(result) }
+  claim if sharing is :alone { has_no_trade(result) } else { wastes_nothing(result, books) }
   claim every place: Place { sent(result.transfers, place) <= on_shelf(books, place) }
   claim sends_only_spares(result.classes, result.transfers)
-  claim keeps_to_pools(result.classes, books, pooling)
-  claim empties_pools_first(result.classes, books, pooling)
-  claim lists_pools(result, books, pooling)
+  claim keeps_to_pools(result.classes, books, sharing.pool_terms())
+  claim empties_pools_first(result.classes, books, sharing.pool_terms())
+  claim lists_pools(result, books, sharing.pool_terms())
   claim every purchase in result.purchases {
     any choice in choices { is_on_sale(purchase, choice.edition) }
   }
@@ -307,8 +318,13 @@ pub fn find(books: Stock, choices: [Choice], may_trade: Bool, pooling: Pooling? 
   // For the same editions, trading never adds to the bill or to the shortage.
   claim cents_spent(result.purchases) <= cents_without_trade(books, choices)
   claim copies_short(result.classes) <= short_without_trade(books, choices)
-  claim may_trade or cents_spent(result.purchases) == cents_without_trade(books, choices)
-  claim may_trade or copies_short(result.classes) == short_without_trade(books, choices)
+  claim if sharing is :alone {
+    cents_spent(result.purchases) == cents_without_trade(books, choices)
+  }
+
+  claim if sharing is :alone {
+    copies_short(result.classes) == short_without_trade(books, choices)
+  }
 
   var left = copy books
   var classes = draw_on_own_schools(edit left, choices)
@@ -318,8 +334,8 @@ pub fn find(books: Stock, choices: [Choice], may_trade: Bool, pooling: Pooling? 
   }
 
   spec drawn = left
-  var pools = if pooling is some(terms) { pool.gather(books, left, terms) } else { Pools() }
-  transfers: List<Transfer> = if may_trade { trade(edit classes, edit left) } else { [] }
+  var pools = if sharing is :pooling(terms) { pool.gather(books, left, terms) } else { Pools() }
+  transfers: List<Transfer> = if sharing is :alone { [] } else { trade(edit classes, edit left) }
   draw_on_pools(edit classes, edit pools)
   prove every i, class in classes {
     class.transferred + class.awaited + class.short == lacking(books, choices, i)

@@ -1,7 +1,7 @@
 import ./samples { in_print, need, out_of_print, pile }
 
 fn supply_of(edition: Edition, needs: [Need], piles: [(Place, stock.Holding)]) -> Supply {
-  find(Map.of_pairs(piles), needs.map(class => Choice { need: class, edition }), may_trade: true)
+  find(Map.of_pairs(piles), needs.map(class => Choice { need: class, edition }), :trading)
 }
 
 // For each class: from its school, transferred, purchased and short.
@@ -42,7 +42,7 @@ fn pooled(
   choices: [Choice],
   piles: [(Place, stock.Holding)],
 ) -> Supply {
-  find(Map.of_pairs(piles), choices, may_trade: true, pooling: Pooling { margin_percent })
+  find(Map.of_pairs(piles), choices, :pooling(Pooling { margin_percent }))
 }
 
 fn choice(class: Int, school: Int, students: Students, edition: Edition) -> Choice {
