@@ -9,11 +9,11 @@ import server/verbs { Verbs }
 import ./access { ClassId, EditionId, Office, SchoolId, TitleId }
 import ./catalog { Title }
 import ./forecast
+import ./planning/class_needs { Edition, Need }
+import ./planning/lists { Allotment, Awaited, Purchase, Transfer }
 import ./planning/plan { Plan, Problem, Request, Totals }
 import ./planning/pool { Pool, Pooling }
-import ./planning/supply {
-  Allotment, Awaited, Edition, Need, Purchase, Transfer, cents_spent, copies_short,
-}
+import ./planning/rules { cents_spent, copies_short }
 import ./scope
 import ./values { Students, Year }
 
@@ -61,7 +61,7 @@ fn report(year: Year, problems: [(Title, Problem)]) -> Report {
     == result.titles.sum(part => cents_spent(part.purchases_alone))
   claim result.totals.savings == result.totals.cost_alone - result.totals.cost
   claim result.totals.short == result.titles.sum(part => copies_short(part.classes))
-  claim result.totals.awaited == result.titles.sum(part => supply.copies_awaited(part.classes))
+  claim result.totals.awaited == result.titles.sum(part => rules.copies_awaited(part.classes))
   claim result.totals.short_alone == result.titles.sum(part => part.totals.short_alone)
   claim if problems.all(((_, problem)) => problem.is_free_to_choose()) {
     plan.shows_no_loss(result.totals)

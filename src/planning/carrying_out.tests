@@ -1,11 +1,11 @@
 // Rule 15: carrying out one line of an assigned plan never changes another.
 import random
 import ../access { EditionId }
+import ./lists { Supply }
 import ./plan { Problem, Request }
 import ./pool { Pooling }
 import ./samples { in_print, need, out_of_print, pile }
 import ./stock { Holding, Place, Stock }
-import ./supply { Supply }
 
 // Any classes with any editions, at up to twelve schools. Some have books in hand, some copies are
 // still to come back, and the title may pool those.

@@ -2,9 +2,9 @@
 // search tries millions of choices, so this uses totals and positions where supply.stet uses lists
 // and ids. demand.tests holds the two to the same answers.
 import ../access { SchoolId }
+import ./class_needs { Edition }
 import ./pool { Pooling }
 import ./stock { Holding, Place, Stock }
-import ./supply { Edition }
 
 // The fields are in order of importance. `age` only breaks ties, in favor of newer editions, and
 // the classes' places in line come before it (line.stet).

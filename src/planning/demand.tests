@@ -1,5 +1,6 @@
+import ./class_needs { Choice }
 import ./samples { Sample }
-import ./supply { Choice, Sharing }
+import ./supply { Sharing }
 
 test "the running cost is that of the lists, and removing a class undoes adding it" (
   sample: Sample,

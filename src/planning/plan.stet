@@ -2,10 +2,13 @@
 import json { Json }
 import ../access { EditionId, SchoolId }
 import ../values { Money }
+import ./class_needs { Choice, Edition, Need }
+import ./lists { Allotment, Supply }
 import ./pool { Pooling }
+import ./rules { cents_spent, copies_short }
 import ./search { Pick }
 import ./stock { Place, Stock }
-import ./supply { Allotment, Choice, Edition, Need, Sharing, Supply, cents_spent, copies_short }
+import ./supply { Sharing }
 
 // A class, and the edition that it has to keep, if it has been given one.
 pub data Request { need: Need, edition_id: EditionId? }
@@ -25,33 +28,33 @@ pub fn make(problem: Problem) -> Plan {
   // Each class has one edition, and each of its students has a copy or is counted as short.
   claim serves(result.together, problem)
   claim every i, request in problem.requests { keeps_edition(result.together.classes[i], request) }
-  claim supply.wastes_nothing(result.together, problem.books)
+  claim rules.wastes_nothing(result.together, problem.books)
 
   // No school sends a copy to itself, or sends one that its own class then has to do without.
-  claim supply.sends_only_spares(result.together.classes, result.together.transfers)
+  claim rules.sends_only_spares(result.together.classes, result.together.transfers)
 
   // A school sends only what's on its shelf, and so nothing that's on loan.
   claim every place: Place {
-    supply.sent(result.together.transfers, place) <= stock.on_shelf(problem.books, place)
+    rules.sent(result.together.transfers, place) <= stock.on_shelf(problem.books, place)
   }
 
   // The classes await no more than the pools hold, and none buys or goes short until its own is
   // empty.
-  claim supply.keeps_to_pools(result.together.classes, problem.books, problem.pooling)
-  claim supply.empties_pools_first(result.together.classes, problem.books, problem.pooling)
-  claim supply.lists_pools(result.together, problem.books, problem.pooling)
+  claim pool.keeps_to_pools(result.together.classes, problem.books, problem.pooling)
+  claim pool.empties_pools_first(result.together.classes, problem.books, problem.pooling)
+  claim pool.lists_pools(result.together, problem.books, problem.pooling)
 
   // However the pools are worked out, the margin's share of the district's returns is never
   // awaited.
   claim every id: EditionId {
-    supply.spares_margin(result.together.classes, problem.books, problem.pooling, id)
+    pool.spares_margin(result.together.classes, problem.books, problem.pooling, id)
   } by {
-    supply.pool_spares_margin(result.together.classes, problem.books, problem.pooling, id)
+    pool.pool_spares_margin(result.together.classes, problem.books, problem.pooling, id)
   }
 
   // Alone, the schools serve the same students by the same rules, but from their own books. A class
   // that has been handed some keeps their edition.
-  claim serves(result.alone, problem) and supply.has_no_trade(result.alone)
+  claim serves(result.alone, problem) and rules.has_no_trade(result.alone)
   claim every i, request in problem.requests {
     request.need.in_hand == 0 or keeps_edition(result.alone.classes[i], request)
   }
@@ -104,12 +107,12 @@ pub spec fn is_no_worse(plan: Plan) -> Bool {
 pub spec fn serves(found: Supply, problem: Problem) -> Bool {
   found.classes.size == problem.requests.size
     and every i, class in found.classes {
-      supply.accounts_for(class, problem.requests[i].need) and any edition in problem.editions {
+      rules.accounts_for(class, problem.requests[i].need) and any edition in problem.editions {
         edition.id == class.edition_id and (class.short == 0 or not edition.in_print)
       }
     }
-    and supply.is_backed(found, problem.books)
-    and supply.uses_own_books_first(found.classes, problem.books)
+    and rules.is_backed(found, problem.books)
+    and rules.uses_own_books_first(found.classes, problem.books)
     and buys_in_print(found, problem.editions)
 }
 
@@ -119,7 +122,7 @@ spec fn keeps_edition(class: Allotment, request: Request) -> Bool {
 
 spec fn buys_in_print(found: Supply, editions: [Edition]) -> Bool {
   every purchase in found.purchases {
-    any edition in editions { supply.is_on_sale(purchase, edition) }
+    any edition in editions { rules.is_on_sale(purchase, edition) }
   }
 }
 
@@ -212,7 +215,7 @@ pub spec fn adds_up(sums: Totals, plans: [Plan]) -> Bool {
     and sums.savings.units == sums.cost_alone.units - sums.cost.units
     and sums.short == plans.sum(plan => copies_short(plan.together.classes))
     and sums.short_alone == plans.sum(plan => copies_short(plan.alone.classes))
-    and sums.awaited == plans.sum(plan => supply.copies_awaited(plan.together.classes))
+    and sums.awaited == plans.sum(plan => rules.copies_awaited(plan.together.classes))
 }
 
 pub spec fn shows_no_loss(sums: Totals) -> Bool {

@@ -1,9 +1,10 @@
 // Short ways to write the planner's inputs.
 import ../access { ClassId, EditionId, SchoolId }
 import ../values { Price, Students }
+import ./class_needs { Edition, Need }
+import ./lists
 import ./pool { Pooling }
 import ./stock { Holding, Place }
-import ./supply { Edition, Need }
 
 pub fn in_print(id: Int, price: Price = 50) -> Edition {
   Edition { id: EditionId(id), price, in_print: true }
@@ -60,7 +61,7 @@ pub fn Sample.needs(self) -> List<Need> {
 
 // The copies short, the cents spent, and the copies awaited and transferred, from a plan's own
 // lists.
-pub fn measure(found: supply.Supply) -> (Int, Int, Int, Int) {
+pub fn measure(found: lists.Supply) -> (Int, Int, Int, Int) {
   (
     found.classes.sum(class => class.short),
     found.purchases.sum(line => line.copies * line.price.units),

@@ -3,11 +3,11 @@
 // since supply.stet keeps those for any choice. The same input always gives the same answer.
 import random
 import ../access { SchoolId }
+import ./class_needs { Edition, Need }
 import ./demand { Cost, Demand }
 import ./line { Class, Line }
 import ./pool { Pooling }
 import ./stock { Stock }
-import ./supply { Edition, Need }
 
 // `edition` is a position in the list of editions.
 pub data Pick { need: Need, edition: Size, is_fixed: Bool }

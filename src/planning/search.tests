@@ -1,7 +1,8 @@
+import ./class_needs { Choice }
 import ./model { Score }
 import ./plan { Problem, Request }
 import ./samples { Sample, in_print, measure, need, out_of_print, pile }
-import ./supply { Choice, Sharing }
+import ./supply { Sharing }
 
 fn cost_of(
   picks: [Pick],

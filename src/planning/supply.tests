@@ -1,3 +1,5 @@
+import ../values { Students }
+import ./class_needs { Edition, Need }
 import ./samples { in_print, need, out_of_print, pile }
 
 fn supply_of(edition: Edition, needs: [Need], piles: [(Place, stock.Holding)]) -> Supply {
