@@ -3,6 +3,7 @@ import json { Json }
 import ../access { EditionId, SchoolId }
 import ../values { Money }
 import ./class_needs { Choice, Edition, Need }
+import ./line
 import ./lists { Allotment, Supply }
 import ./pool { Pooling }
 import ./rules { cents_spent, copies_short }
@@ -197,7 +198,7 @@ fn choose_together(problem: Problem, take picks: List<Pick>) -> List<Pick> {
 // A school alone skips the second step, since a plan doesn't show who would go short there.
 fn search_district(edit picks: [Pick], problem: Problem, pooling: Pooling?) {
   search.improve(edit picks, problem.editions, problem.books, pooling)
-  search.favor_first_in_line(edit picks, problem.editions, problem.books, pooling)
+  line.favor_first_in_line(edit picks, problem.editions, problem.books, pooling)
 }
 
 pub data Totals is Json {
@@ -244,7 +245,7 @@ pub fn totals(plans: [Plan]) -> Totals {
 fn cost_of(found: Supply) -> Money {
   claim result.units == cents_spent(found.purchases)
 
-  found.purchases.sum(line => line.price * line.copies)
+  found.purchases.sum(purchase => purchase.price * purchase.copies)
 }
 
 fn shortage_of(found: Supply) -> Int {

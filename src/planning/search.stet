@@ -5,7 +5,6 @@ import random
 import ../access { SchoolId }
 import ./class_needs { Edition, Need }
 import ./demand { Cost, Demand }
-import ./line { Class, Line }
 import ./pool { Pooling }
 import ./stock { Stock }
 
@@ -26,26 +25,9 @@ const temperatures = 50
 // Changes the editions that aren't fixed, if that lowers the cost. `editions` has the newest first.
 pub fn improve(edit picks: [Pick], editions: [Edition], books: Stock, pooling: Pooling? = none) {
   var search = Search(picks, editions, books, pooling)
-  if not search.try_everything() { search.anneal(editions) }
-  search.write_best(edit picks)
-}
-
-// Of the choices that tie with this one but for age, finds the one in which the first of `picks` is
-// short by the fewest, then the second, and so on. It goes as far as the exact search does.
-pub fn favor_first_in_line(
-  edit picks: [Pick],
-  editions: [Edition],
-  books: Stock,
-  pooling: Pooling?,
-) {
-  var search = Search(picks, editions, books, pooling)
-  if search.best_cost.short == 0 { return }
-
-  var line = Line(search.demand, search.fixed, search.classes)
-  search.best_shortages = line.shortages(search.demand, search.classes)
-  search.line = line
-  _ = search.try_everything()
-  search.write_best(edit picks)
+  var best = Cheapest(search)
+  if not search.try_everything(edit best) { search.anneal(editions, edit best) }
+  search.write(best, edit picks)
 }
 
 // The cheapest edition that's in print, or the newest if none is.
@@ -54,45 +36,45 @@ pub fn default_edition(editions: [Edition]) -> Size {
     else panic("a class can't be entered until its title has an edition")
 }
 
-// `classes` are those that are free to change, and a class's `position` is that of its Pick. Place
-// in line only counts if there's a `line`.
-type Search {
-  demand: Demand,
-  classes: List<Class>,
-  fixed: List<Class>,
-  candidates: List<Size>,
-  best: List<Size>,
-  best_cost: Cost,
-  most_steps: Int,
-  line: Line? = none,
-  best_shortages: List<Int> = [],
-}
+// A class that needs some copies. `position` is that of its Pick, and `school` and `edition` are
+// positions too, as in a Demand.
+pub data Class { position: Size, school: Size, copies: Int, edition: Size }
 
-fn Search.new(picks: [Pick], editions: [Edition], books: Stock, pooling: Pooling?) -> Search {
-  var schools = Map<SchoolId, Size>()
-  school_of = picks.map(pick => schools.get_or_insert(pick.need.school_id, schools.size))
-
-  var total = Demand(editions, schools.keys(), books, pooling)
-  var classes = List<Class>(), fixed = List<Class>()
+// Returns the schools, in the order that numbers them, and the classes that need copies. Every
+// edition costs any other class nothing, so annealing would leave it with any at all.
+pub fn number_classes(picks: [Pick]) -> (List<SchoolId>, List<Class>) {
+  var schools = Map<SchoolId, Size>(), classes = List<Class>()
   for position, pick in picks {
-    (school, copies) = (school_of[position], pick.need.students - pick.need.in_hand)
-    total.add(school, pick.edition, copies)
-
-    // Every edition costs an empty class nothing, so annealing would leave it with any at all.
-    if copies == 0 { continue }
-    class = Class { position, school, copies, edition: pick.edition }
-    if pick.is_fixed { fixed.push(class) } else { classes.push(class) }
+    school = schools.get_or_insert(pick.need.school_id, schools.size)
+    copies = pick.need.students - pick.need.in_hand
+    if copies > 0 {
+      classes.push(Class { position, school, copies, edition: pick.edition })
+    }
   }
 
-  classes.sort_by(class => -class.copies)  // The exact search then meets its dead ends sooner.
+  (schools.keys(), classes)
+}
+
+// The choice that's being tried. `demand` has every class, and `classes` has those that are free.
+pub type Search {
+  pub readonly demand: Demand,
+  pub readonly classes: List<Class>,
+  candidates: List<Size>,
+  most_steps: Int,
+}
+
+pub fn Search.new(picks: [Pick], editions: [Edition], books: Stock, pooling: Pooling?) -> Search {
+  (schools, classes) = number_classes(picks)
+  var total = Demand(editions, schools, books, pooling)
+  for class in classes { total.add(class.school, class.edition, class.copies) }
+
+  var free = classes.filter(class => not picks[class.position].is_fixed)
+  free.sort_by(class => -class.copies)  // The exact search then meets its dead ends sooner.
   Search {
-    best: classes.map(class => class.edition),
-    best_cost: total.cost,
-    most_steps: if pooling is none { exact_steps } else { pooled_exact_steps },
-    candidates: worth_trying(editions, books),
     demand: total,
-    classes,
-    fixed,
+    classes: free,
+    candidates: worth_trying(editions, books),
+    most_steps: if pooling is none { exact_steps } else { pooled_exact_steps },
   }
 }
 
@@ -106,14 +88,8 @@ fn worth_trying(editions: [Edition], books: Stock) -> List<Size> {
   positions
 }
 
-fn Search.keep_as_best(edit self) {
-  @best_cost = @demand.cost
-  for i, class in @classes { @best[i] = class.edition }
-  if edit @line is some(line) { @best_shortages = line.shortages(@demand, @classes) }
-}
-
-fn Search.write_best(self, edit picks: [Pick]) {
-  for i, class in @classes { picks[class.position].edition = @best[i] }
+pub fn Search.write(self, best: Cheapest, edit picks: [Pick]) {
+  for i, class in @classes { picks[class.position].edition = best.editions[i] }
 }
 
 // Returns the edition that the class had.
@@ -124,37 +100,52 @@ fn Search.switch(edit self, at: Size, edition: Size) -> Size {
   replace(edit class.edition, edition)
 }
 
+// ## The best choice so far
+
+// A choice of editions for the free classes, which knows what would be a better one.
+pub trait Best {
+  // `added` has the first of the free classes, which are the ones that are in `demand`.
+  is_beaten_by(self, demand: Demand, added: [Class]) -> Bool
+  keep(edit self, demand: Demand, classes: [Class])
+}
+
+pub type Cheapest { pub readonly cost: Cost, editions: List<Size> }
+
+// Starts as the choice that the search has now.
+pub fn Cheapest.new(search: Search) -> Cheapest {
+  Cheapest { cost: search.demand.cost, editions: search.classes.map(class => class.edition) }
+}
+
+pub Cheapest is Best {
+  fn is_beaten_by(self, demand: Demand, _added: [Class]) -> Bool { demand.cost < @cost }
+
+  fn keep(edit self, demand: Demand, classes: [Class]) {
+    @cost = demand.cost
+    for i, class in classes { @editions[i] = class.edition }
+  }
+}
+
 // ## The exact search
 
 // Returns false if it gave up.
-fn Search.try_everything(edit self) -> Bool {
+pub fn Search.try_everything(edit self, edit best: any Best) -> Bool {
   if @classes.size > most_exact_classes { return false }
 
   var steps_left = @most_steps
   for class in @classes { @demand.add(class.school, class.edition, -class.copies) }
-  @branch(0, edit steps_left)
+  @branch(0, edit best, edit steps_left)
   for class in @classes { @demand.add(class.school, class.edition, class.copies) }
   steps_left > 0
-}
-
-// Whether the classes before `at`, which have been added, do better than the best choice.
-fn Search.beats_best(edit self, at: Size) -> Bool {
-  if edit @line is some(line) and @demand.cost.ties_with(@best_cost) {
-    shortages = line.shortages(@demand, @classes[..at])
-    if shortages != @best_shortages { return shortages < @best_shortages }
-  }
-
-  @demand.cost < @best_cost
 }
 
 // The classes before `at` have been added. No edition is free of charge, so adding another class
 // never lowers the cost or anyone's shortage, and a branch that's already no better than the best
 // can be dropped. (One that takes its school's returns out of a pool may leave fewer awaited, but
 // then more are missing.)
-fn Search.branch(edit self, at: Size, edit steps_left: Int) {
-  if steps_left == 0 or not @beats_best(at) { return }
+fn Search.branch(edit self, at: Size, edit best: any Best, edit steps_left: Int) {
+  if steps_left == 0 or not best.is_beaten_by(@demand, @classes[..at]) { return }
   steps_left -= 1
-  if at == @classes.size { return @keep_as_best() }
+  if at == @classes.size { return best.keep(@demand, @classes) }
 
   (school, copies) = (@classes[at].school, @classes[at].copies)
   for i in 0..@candidates.size {
@@ -163,7 +154,7 @@ fn Search.branch(edit self, at: Size, edit steps_left: Int) {
     @demand.add(school, edition, copies)
 
     // allow(may-not-terminate): each level adds one class, and there are at most most_exact_classes.
-    @branch(at + 1, edit steps_left)
+    @branch(at + 1, edit best, edit steps_left)
     @demand.add(school, edition, -copies)
   }
 }
@@ -180,14 +171,14 @@ fn energy(cost: Cost, book_cents: F64) -> F64 {
     + F64(cost.age) * 0.0001
 }
 
-fn Search.anneal(edit self, editions: [Edition]) {
+fn Search.anneal(edit self, editions: [Edition], edit best: Cheapest) {
   book_cents = F64(editions[default_edition(editions)].price.units)
   steps = max(least_annealing_steps, @classes.size * annealing_steps_per_class) / temperatures
   var rng = random.new(1), temperature = 5.0, current = energy(@demand.cost, book_cents)
   for _ in 0..temperatures {
     for _ in 0..steps {
       limit = current + temperature * rng.float()
-      @try_move(edit rng, cost => {
+      @try_move(edit best, edit rng, cost => {
         tried = energy(cost, book_cents)
         if tried <= limit { current = tried }
         tried <= limit
@@ -198,15 +189,20 @@ fn Search.anneal(edit self, editions: [Edition]) {
   }
 
   // Go back to the best choice, and finish with moves that make it no worse.
-  for at in 0..@classes.size { _ = @switch(at, @best[at]) }
+  for at in 0..@classes.size { _ = @switch(at, best.editions[at]) }
   for _ in 0..steps * 5 {
-    limit = @best_cost
-    @try_move(edit rng, cost => cost <= limit)
+    limit = best.cost
+    @try_move(edit best, edit rng, cost => cost <= limit)
   }
 }
 
 // Gives one class another edition, or has two classes swap theirs.
-fn Search.try_move(edit self, edit rng: random.Rng, accepts: fn(Cost) -> Bool) {
+fn Search.try_move(
+  edit self,
+  edit best: Cheapest,
+  edit rng: random.Rng,
+  accepts: fn(Cost) -> Bool,
+) {
   (first, second) = (rng.below(@classes.size), rng.below(@classes.size))
   is_swap = rng.below(2) == 0
   edition = if is_swap {
@@ -219,7 +215,7 @@ fn Search.try_move(edit self, edit rng: random.Rng, accepts: fn(Cost) -> Bool) {
 
   previous = @switch(first, edition)
   if is_swap { _ = @switch(second, previous) }
-  if @demand.cost < @best_cost { @keep_as_best() }
+  if @demand.cost < best.cost { best.keep(@demand, @classes) }
   if accepts(@demand.cost) { return }
 
   if is_swap { _ = @switch(second, edition) }

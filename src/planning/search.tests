@@ -74,10 +74,16 @@ test "among ties for ten free classes, the first in line are short by the fewest
   expect_best_choice(if seed % 2 == 0 { model.in_spring(sample, seed) } else { sample })
 }
 
+fn is_searched_exactly(sample: Sample, pooling: Pooling?) -> Bool {
+  var search = Search(picks_of(sample), sample.editions(), sample.books(), pooling)
+  var best = Cheapest(search)
+  search.try_everything(edit best)
+}
+
 fn expect_best_choice(sample: Sample) {
   (editions, books) = (sample.editions(), sample.books())
-  var picks = picks_of(sample), search = Search(picks, editions, books, sample.pooling)
-  expect search.try_everything()  // Annealing would often find it too.
+  var picks = picks_of(sample)
+  expect is_searched_exactly(sample, sample.pooling)  // Annealing would often find it too.
 
   best = model.best_score(sample)
   improve(edit picks, editions, books, sample.pooling)
@@ -107,10 +113,7 @@ type Seed = u8 where it < 24
 test "fourteen classes that get the exact search without a pool get it with one" (seed: Seed) {
   set_time_limit(2m)
   sample = model.in_spring(model.tight_sample(seed, free: 14), seed)
-  (picks, editions, books) = (picks_of(sample), sample.editions(), sample.books())
-  var unpooled = Search(picks, editions, books, none)
-  var pooled = Search(picks, editions, books, sample.pooling)
-  expect not unpooled.try_everything() or pooled.try_everything()
+  expect not is_searched_exactly(sample, none) or is_searched_exactly(sample, sample.pooling)
 }
 
 test "annealing never ends worse than it began" (sample: Sample) {
