@@ -1,39 +1,68 @@
 # One Edition per Classroom
 
-An HTTP service on Postgres that tracks a school district's textbooks by edition and wear. From next
-year's class sizes and an estimate of the returns, it assigns one edition to each class, and lists
-the transfers and purchases, with the savings over each school buying alone.
+A school district often has enough textbooks, but they're split among several editions. This HTTP service
+tracks them by edition and wear, in Postgres. Teachers record the books that are handed out, returned, worn
+out and lost, and the office enters next year's class sizes. The service then makes a *plan*, which gives
+each class one edition. It lists the transfers and purchases that this takes, and the savings over each
+school buying alone.
 
-## Running it
+## An example
 
-Build it with `stet build`. It needs Postgres 14 or later.
+You need Stet, Postgres 14 or later, curl and jq. In a fresh checkout, this starts the server on a
+development database, and waits until it's ready.
 
-    export ADMIN_TOKEN=$(openssl rand -hex 16)
-    kit/bin/with-database tmp/main &
+    stet build
+    export ADMIN_TOKEN=a-token-only-for-this-example
+    kit/bin/with-database tmp/main 2> server.log &
+    curl -s -o /dev/null --retry 60 --retry-delay 1 --retry-connrefused 127.0.0.1:8080/healthz
+    api() { curl -sSf "127.0.0.1:8080$1" -H "Authorization: Bearer $ADMIN_TOKEN" ${2:+--json "$2"}; }
 
-That starts a development database. In production, set `DATABASE_URL` and run the program itself.
-`HOST` and `PORT` default to 127.0.0.1 and 8080, and `HOSTS` lists the names that it answers to.
-A build that has no cancellations won't start on a database that this one has used.
+North has 20 copies of an edition that's out of print, and South has 12. North hands its copies to this
+year's class, and will have a class of 30 next year.
 
-    api() { curl -s "127.0.0.1:8080$1" -H "Authorization: Bearer $ADMIN_TOKEN" ${2:+--json "$2"}; echo; }
-    api /schools '{"name":"North"}'
-    api /schools '{"name":"South"}'
-    api /titles '{"name":"Algebra"}'
-    api /editions '{"title_id":1,"number":1,"price":40,"in_print":false}'
-    api /editions '{"title_id":1,"number":2,"price":50,"in_print":true}'
-    api /schools/1/receipts '{"edition_id":1,"wear":"good","copies":20}'
-    api /schools/2/receipts '{"edition_id":1,"wear":"fair","copies":10}'
-    api /classes '{"school_id":1,"title_id":1,"year":2027,"name":"7A","students":30}'
-    api /plans/2027
+    {
+      api /schools '{"name":"North"}'
+      api /schools '{"name":"South"}'
+      api /titles '{"name":"Algebra"}'
+      api /editions '{"title_id":1,"number":1,"price":40,"in_print":false}'
+      api /editions '{"title_id":1,"number":2,"price":50,"in_print":true}'
+      api /schools/1/receipts '{"edition_id":1,"wear":"good","copies":20}'
+      api /schools/2/receipts '{"edition_id":1,"wear":"fair","copies":12}'
+      api /classes '{"school_id":1,"title_id":1,"year":2026,"name":"7A","students":20}'
+      api /classes/1/handouts '{"edition_id":1,"wear":"good","copies":20}'
+      api /classes '{"school_id":1,"title_id":1,"year":2027,"name":"7A","students":30}'
+    } > /dev/null
 
-The plan moves South's 10 copies to North, and saves the 1500.00 that North would have spent alone.
+The plan expects 18 of North's copies back, and has South send its 12. Alone, North would have bought 30 of
+the new edition. Each answer is shown after a `#`.
+
+    api /plans/2027 | jq -c '.totals, .titles[0].transfers'
+    # {"cost":0,"cost_alone":1500,"savings":1500,"short":0,"short_alone":0,"awaited":0}
+    # [{"edition_id":1,"from_school_id":2,"to_school_id":1,"copies":12}]
+
+The office accepts the plan's editions by posting the assignments. It records the transfer once the books
+have moved, and then none is left on the list.
+
+    api /plans/2027/assignments '{}' | jq -c .
+    # {"classes":1}
+    api /schools/2/transfers '{"edition_id":1,"wear":"fair","copies":12,"to_school_id":1}' | jq -c '{kind, copies}'
+    # {"kind":"transferred","copies":12}
+    api /plans/2027 | jq -c '.titles[0].transfers'
+    # []
+    kill $!
+
+## Words used here
+
+- A *record* says that some copies were received, transferred, handed out, returned or written off.
+- A class is *free* while it has no edition, so a plan may choose one. A hand-out or the office gives it one.
+- For a year's plan, the books on loan to the previous year's classes are *due*, and a *forecast* estimates
+  how many will come back. Those on loan to an earlier class are *overdue*, and aren't counted on.
+- A title may *pool* its returns, so that a class can count on books that are due at another school. Such
+  a copy is *awaited*. A *margin* of the pool is held back, in case fewer come back than expected.
+- A class is *short* by the number of its students for whom the plan has no copy.
+- Classes stand in *line* for scarce copies, by school and then by class, each in the order entered.
 
 ## Routes
-
-A receipt, transfer, hand-out, return, write-off or cancellation that its account sends again with the
-same `idempotency-key` header gets the first reply, however late. Another such request under that key
-gets 409. The keys of other writes last for a day, as do those saved by a build that had no
-cancellations, and each request for a token issues a new one.
 
 Every caller sends a bearer token. A body is a JSON object. Names in the address follow a `?`, as in
 `/classes?year=2027`, and are all optional.
@@ -74,6 +103,8 @@ Lists also take `limit` there, and `after` for the last page's `next`. Below, *b
 
 `GET /healthz` needs no token.
 
+### Cancelling a record
+
 A cancellation is a new record, of kind `cancelled`, whose `cancels_id` is the old one's id. Both stay in
 the list. The copies go back where they came from, at the wear that they had there, and rates and
 estimates are as if neither had been made. Only a whole record can be cancelled, so any body but `{}`, or
@@ -84,10 +115,14 @@ caller can't see gets 404. These get 409, with a `code` that says why, and chang
 - `other_edition`, if it would put books on loan to a class that now has another edition.
 - `other_school`, if it would put books on loan to a class that has since moved to another school.
 
+### Moving a class
+
 A class that's moved keeps its id and its edition, and takes its place in line at its new school. No books
 or records go with it. A school that doesn't exist gets 404. These get 409, and change nothing:
 - `books_on_loan`, for a move or a change of edition while the class holds books.
 - `name_taken`, for a move or a rename that would give a school two classes of one name, title and year.
+
+### Assigning and freeing editions
 
 To assign or free one title, put its `title_id` in the body, in the address, or in both if they agree.
 Only that title's classes change, and the reply counts only those. With nothing after the path, and no
@@ -99,17 +134,24 @@ body or `{}`, every title is meant. These two requests change nothing if they're
 Apart from those and cancellations, routes ignore a name in the address that they don't take, and a body
 if they take none.
 
+### Sending a request again
+
+A receipt, transfer, hand-out, return, write-off or cancellation that its account sends again with the
+same `idempotency-key` header gets the first reply, however late. Another such request under that key
+gets 409. The keys of other writes last for a day, as do those saved by a build that had no
+cancellations, and each request for a token issues a new one.
+
 ## A plan
 
 A plan is made afresh from the current counts. It aims for the fewest students without a book, then
 the least money, then the fewest copies awaited, and then the fewest transferred. Among plans that tie on
-those, the first class in line is short by as few as possible, then the second, and so on. The line goes by
-school and then by class, each in the order entered. Last, it prefers newer editions.
+those, the first class in line is short by as few as possible, then the second, and so on.
+Last, it prefers newer editions.
 
 For each class, `students` is `in_hand + from_school + transferred + awaited + purchased + short`, where
 `from_school` includes the returns that its own school expects. Once the assignments are posted, classes
 keep their editions. Recording all or part of a listed transfer or purchase then takes just those copies
-off that line, and leaves the other lines as they were.
+off that row, and leaves the other rows as they were.
 
 If a title has `pool_returns`, a class *awaits* the returns that other schools won't need, before it buys
 or goes short. A margin is held back for a poor return (NOTES.md has the rule). Nobody is asked to send
@@ -126,6 +168,12 @@ of another edition. Beyond 24, it chooses editions without regard to the line.
 
 A plan for 50,000 classes, of 10 titles with three editions in 500 schools, took 3 seconds. One for 32,000
 classes in 100 very large schools took 20. A title that pools is searched twice, so it takes longer.
+
+## Running it in production
+
+Set `DATABASE_URL`, and a secret `ADMIN_TOKEN` of at least 16 bytes, and run the program itself. `HOST` and
+`PORT` default to 127.0.0.1 and 8080, and `HOSTS` lists the names that it answers to. An older build that has
+no cancellations won't start on a database that this one has used.
 
 ## What's proved, and what's tested
 
@@ -211,11 +259,11 @@ break each.
   what the schools would do alone.
 - Who gets the copies when there are too few. Each class's shortage is compared with trying every choice,
   for up to ten free classes among up to 29 that have their editions.
-- That carrying out one line of an assigned plan changes no other (15). Drawn districts' plans are carried
-  out in any order, a part of a line at a time, with and without a pool.
+- That carrying out one row of an assigned plan changes no other (15). Drawn districts' plans are carried
+  out in any order, a part of a row at a time, with and without a pool.
 - That an estimate starts afresh once a class holds none of a wear, whatever it did before.
 - That an overdue book counts as not having come back, and that writing it off changes no rate (16).
-- That `awaited` and `pools` are in order, with no line twice.
+- That `awaited` and `pools` are in order, with no row twice.
 - That only the office changes a title's settings, and that a refused change leaves both as they were.
 - That a moved class is the same class, and is in a plan once, at its new school (14), and that a refused
   change to a class leaves all of it as it was (9). Classes also move in the list of every copy, and
