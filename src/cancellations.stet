@@ -1,10 +1,10 @@
 // Undoes a class's hand-out, return or write-off, by a new record that takes the copies back.
 import error
 import json { Json }
-import url
 import server/db { Tx }
 import server/http
 import ./access { User }
+import ./address
 import ./classes { Class }
 import ./ledger { Entry, Movement, Recorded }
 import ./recording
@@ -15,7 +15,7 @@ pub fn add_routes(edit router: http.Router<access.Bearer>) {
 
 fn cancel(user: User, edit tx: Tx, request: http.Request, id: Int, body: http.Body) -> Recorded {
   // It can't be undone, so a request that might mean less than the whole record isn't guessed at.
-  if has_names_in_address(request) or not is_empty_body(body) {
+  if address.unknown_name(request, known: []) is not none or not is_empty_body(body) {
     fail error.bad_request(
       "Only a whole record can be cancelled. Send no body, or an empty object, and no names in the address.",
       code: "whole_record_only",
@@ -41,11 +41,6 @@ fn cancel(user: User, edit tx: Tx, request: http.Request, id: Int, body: http.Bo
     from: entry.destination(),
     to: entry.source(),
   })
-}
-
-fn has_names_in_address(request: http.Request) -> Bool {
-  (_, query) = request.target().cut('?')
-  not url.parse_query(query else return false).is_empty()
 }
 
 data NoMembers is Json {}

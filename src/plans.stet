@@ -45,7 +45,7 @@ data TitleReport is Json {
 data Report is Json { year: Year, totals: Totals, titles: List<TitleReport> }
 
 fn show_plan(office: Office, request: http.Request, year: Year, filter: Filter) -> Report {
-  problems = db.snapshot(tx => read_problems(edit tx, office, year, filter))
+  problems = db.snapshot(tx => read_problems(edit tx, office, year, filter.title_id))
   request.compute(() => report(year, problems))
 }
 
@@ -112,8 +112,8 @@ fn propose(
   raw_body: http.Body,
   body: http.Later<scope.InBody>,
 ) -> Proposal {
-  filter = Filter { title_id: scope.named_title(request, address, raw_body, body) }
-  problems = db.snapshot(tx => read_problems(edit tx, office, year, filter))
+  title_id = scope.named_title(request, address, raw_body, body)
+  problems = db.snapshot(tx => read_problems(edit tx, office, year, title_id))
   request.compute(() => proposal_for(problems))
 }
 
@@ -162,8 +162,8 @@ fn release(
   raw_body: http.Body,
   body: http.Later<scope.InBody>,
 ) -> Changed {
-  filter = Filter { title_id: scope.named_title(request, address, raw_body, body) }
-  rows = classes_of(edit tx, office, year, filter)
+  title_id = scope.named_title(request, address, raw_body, body)
+  rows = classes_of(edit tx, office, year, title_id)
   classes = tx.execute_and_count("""
     update {rows} set edition_id = null where edition_id is not null
     and not exists (select 1 from {access.loans(office.user)} where loan.class_id = class.id)
@@ -177,10 +177,10 @@ fn classes_of(
   edit tx: Tx,
   office: Office,
   year: Year,
-  filter: Filter,
+  title_id: TitleId?,
 ) -> sql.Writable<access.Classes, sql.Everyone> {
   rows = access.classes(office.user).where("year = {year}")
-  title = catalog.find_title(edit tx, filter.title_id else return rows)
+  title = catalog.find_title(edit tx, title_id else return rows)
   rows.where("title_id = {title.id}")
 }
 
@@ -188,9 +188,9 @@ fn read_problems(
   edit tx: Tx,
   office: Office,
   year: Year,
-  filter: Filter,
+  title_id: TitleId?,
 ) -> List<(Title, Problem)> {
-  classes = classes_of(edit tx, office, year, filter)
+  classes = classes_of(edit tx, office, year, title_id)
   titles = tx.all<Title>(
     "select * from {access.titles()} where id in (select title_id from {classes}) order by id"
   )
