@@ -1,4 +1,4 @@
-// Recording an assigned plan's transfers and purchases, a line at a time.
+// Recording an assigned plan's transfers and purchases, a row at a time.
 import keys
 import server/scenarios
 import ./scene { admin, books, get_plan, receive, with_server }
@@ -18,11 +18,11 @@ fn set_up(in_print: Bool, copies_at_b: Int) {
   expect admin().post("/plans/2027/assignments", "").int_at("classes") == 3
 }
 
-data Line { from: Int, to: Int, copies: Int }
+data Row { from: Int, to: Int, copies: Int }
 
-fn transfers() -> List<Line> {
+fn transfers() -> List<Row> {
   plan = get_plan()
-  List.filled_by(plan.int_at("titles.0.transfers.size"), i => Line {
+  List.filled_by(plan.int_at("titles.0.transfers.size"), i => Row {
     from: plan.int_at("titles.0.transfers.{i}.from_school_id"),
     to: plan.int_at("titles.0.transfers.{i}.to_school_id"),
     copies: plan.int_at("titles.0.transfers.{i}.copies"),
@@ -31,25 +31,25 @@ fn transfers() -> List<Line> {
 
 fn purchases() -> Text { get_plan().json_at("titles.0.purchases") }
 
-// Records some of a line's copies, and takes them off `lines`, which the next plan has to match.
-fn send(edit lines: List<Line>, at: Int, copies: Int) {
-  body = books(1, copies, more: "\"to_school_id\":{lines[at].to}")
-  expect admin().post("/schools/{lines[at].from}/transfers", body).status() == 201
-  lines[at].copies -= copies
-  lines.retain(line => line.copies > 0)
-  expect transfers() == lines
+// Records some of a row's copies, and takes them off `rows`, which the next plan has to match.
+fn send(edit rows: List<Row>, at: Int, copies: Int) {
+  body = books(1, copies, more: "\"to_school_id\":{rows[at].to}")
+  expect admin().post("/schools/{rows[at].from}/transfers", body).status() == 201
+  rows[at].copies -= copies
+  rows.retain(row => row.copies > 0)
+  expect transfers() == rows
 }
 
 test "recording a transfer, or one copy of it, leaves the others as they were" {
   (first, is_one_copy_first) = (each(0..4), each(false, true))
   with_server(() => {
     set_up(in_print: false, copies_at_b: 40)
-    var lines = transfers()
-    expect lines.sum(line => line.copies) == 90
-    while not lines.is_empty() {
-      at = first % lines.size
-      if is_one_copy_first { send(edit lines, at, 1) }
-      send(edit lines, at, lines[at].copies)
+    var rows = transfers()
+    expect rows.sum(row => row.copies) == 90
+    while not rows.is_empty() {
+      at = first % rows.size
+      if is_one_copy_first { send(edit rows, at, 1) }
+      send(edit rows, at, rows[at].copies)
     }
   })
 }
@@ -58,14 +58,14 @@ test "a transfer leaves a purchase as it was, and a delivery leaves the transfer
   first = each(0..4)
   with_server(() => {
     set_up(in_print: true, copies_at_b: 25)
-    var lines = transfers()
+    var rows = transfers()
     to_buy = `[{"school_id":5,"edition_id":1,"price":50.00,"copies":15}]`
-    expect lines.sum(line => line.copies) == 75 and purchases() == to_buy
+    expect rows.sum(row => row.copies) == 75 and purchases() == to_buy
     expect get_plan().json_at("totals.cost") == "750.00"
 
-    send(edit lines, first, lines[first].copies)
+    send(edit rows, first, rows[first].copies)
     expect purchases() == to_buy
     receive(school_z, 1, 15, "new")
-    expect purchases() == "[]" and transfers() == lines
+    expect purchases() == "[]" and transfers() == rows
   })
 }

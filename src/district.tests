@@ -201,7 +201,7 @@ fn Model.still_expected(self, class: Class, wear: Wear) -> Int {
 
 // For each school and edition that has books: those on the shelf, on loan and expected back.
 fn Model.stock(self, title: Int) -> List<List<Int>> {
-  var lines = List<List<Int>>()
+  var rows = List<List<Int>>()
   for school in [1, 2] {
     for edition in [2 * title - 1, 2 * title] {
       here = @books.filter(book => book.school == school and book.edition == edition)
@@ -212,12 +212,12 @@ fn Model.stock(self, title: Int) -> List<List<Int>> {
       shelved = here.count(book => book.class is none)
       expected = due.sum(class => Wear.all.sum(wear => @still_expected(class, wear))) / 1000
       if not here.is_empty() {
-        lines.push([school, edition, shelved, here.size - shelved, expected])
+        rows.push([school, edition, shelved, here.size - shelved, expected])
       }
     }
   }
 
-  lines
+  rows
 }
 
 fn numbers(reply: Reply, list: Str, fields: [Str]) -> List<List<Int>> {
@@ -229,7 +229,7 @@ fn numbers(reply: Reply, list: Str, fields: [Str]) -> List<List<Int>> {
 
 fn rates(title: Int, year: Int) -> List<Int> {
   forecast = admin().get("/titles/{title}/forecasts/{year}")
-  numbers(forecast, "return_rates", ["usable_per_thousand"]).map(line => line[0])
+  numbers(forecast, "return_rates", ["usable_per_thousand"]).map(row => row[0])
 }
 
 fn Model.check_title(self, title: Int) {
@@ -264,9 +264,9 @@ fn Model.check_title(self, title: Int) {
   }
 
   transfers = numbers(plan, "titles.0.transfers", ["from_school_id", "edition_id", "copies"])
-  for line in transfers {
-    shelved = @books.count(it => [it.school, it.edition] == line[..2] and it.class is none)
-    expect line[2] <= shelved
+  for row in transfers {
+    shelved = @books.count(it => [it.school, it.edition] == row[..2] and it.class is none)
+    expect row[2] <= shelved
   }
 }
 
@@ -283,8 +283,8 @@ fn Model.check_pools(self, title: Int, percent: Int) {
   for edition in [2 * title - 1, 2 * title] {
     var expected = 0, spare = 0, lacking = 0, shelved = 0
     for school in [1, 2] {
-      line = @stock(title).first_where(it => it[..2] == [school, edition])
-      (on_shelf, due) = if line is some(it) { (it[2], it[4]) } else { (0, 0) }
+      row = @stock(title).first_where(it => it[..2] == [school, edition])
+      (on_shelf, due) = if row is some(it) { (it[2], it[4]) } else { (0, 0) }
       needed = planned.filter(it => it[..2] == [school, edition]).sum(it => it[2] - it[3])
       expected += due
       spare += max(due - needed, 0)

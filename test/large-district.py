@@ -78,23 +78,23 @@ def enter_district():
     return {edition["id"]: edition for edition in editions}, shelves
 
 
-def lines(plan, name):
-    return [line for title in plan["titles"] for line in title[name]]
+def rows(plan, name):
+    return [row for title in plan["titles"] for row in title[name]]
 
 
 def check_rules(plan, editions, shelves):
-    classes = lines(plan, "classes")
+    classes = rows(plan, "classes")
     assert len(classes) == len({it["class_id"] for it in classes}) == SCHOOLS * TITLES * CLASSES
     for it in classes:
         sources = ("in_hand", "from_school", "transferred", "awaited", "purchased", "short")
         assert sum(it[source] for source in sources) == it["students"]
 
     sent = collections.Counter()
-    for it in lines(plan, "transfers"):
+    for it in rows(plan, "transfers"):
         sent[it["from_school_id"], it["edition_id"]] += it["copies"]
     assert all(copies <= shelves[place] for place, copies in sent.items())
 
-    bought = [(editions[it["edition_id"]], it["copies"]) for it in lines(plan, "purchases")]
+    bought = [(editions[it["edition_id"]], it["copies"]) for it in rows(plan, "purchases")]
     assert all(edition["in_print"] for edition, _ in bought)
     assert plan["totals"]["cost"] == sum(edition["price"] * copies for edition, copies in bought)
     assert plan["totals"]["savings"] > 0
@@ -133,20 +133,20 @@ def carry_out(plan):
                  for it in transfers)
 
     timed("POST", "/plans/2027/assignments")
-    transfers = lines(plan, "transfers")
+    transfers = rows(plan, "transfers")
     send(transfers[::2])
     halfway = timed("GET", "/plans/2027")
-    assert lines(halfway, "transfers") == transfers[1::2]
-    assert lines(halfway, "purchases") == lines(plan, "purchases")
+    assert rows(halfway, "transfers") == transfers[1::2]
+    assert rows(halfway, "purchases") == rows(plan, "purchases")
 
     send(transfers[1::2])
     post_all((f"/schools/{it['school_id']}/receipts", books(it["edition_id"], it["copies"]))
-             for it in lines(plan, "purchases"))
+             for it in rows(plan, "purchases"))
 
     after = timed("GET", "/plans/2027")
-    assert lines(after, "transfers") == lines(after, "purchases") == []
+    assert rows(after, "transfers") == rows(after, "purchases") == []
     assert after["totals"]["short"] == plan["totals"]["short"]
-    assert lines(after, "awaited") == lines(plan, "awaited")
+    assert rows(after, "awaited") == rows(plan, "awaited")
 
 
 def free_and_assign_again(title_id):
@@ -158,7 +158,7 @@ def free_and_assign_again(title_id):
 
 def close_a_school(plan):
     """Moves the year's classes from one school to another."""
-    school_of = {it["class_id"]: it["school_id"] for it in lines(plan, "classes")}
+    school_of = {it["class_id"]: it["school_id"] for it in rows(plan, "classes")}
     closed, host = min(school_of.values()), max(school_of.values())
     movers = [id for id, school in school_of.items() if school == closed]
     began = time.monotonic()
@@ -168,7 +168,7 @@ def close_a_school(plan):
     print(f"{len(movers)} moves took {time.monotonic() - began:.2f} s")
 
     school_of.update((id, host) for id in movers)
-    after = lines(timed("GET", "/plans/2027"), "classes")
+    after = rows(timed("GET", "/plans/2027"), "classes")
     assert sorted((it["class_id"], it["school_id"]) for it in after) == sorted(school_of.items())
 
 

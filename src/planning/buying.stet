@@ -47,11 +47,11 @@ fn add_purchase(edit purchases: List<Purchase>, new: Purchase) {
   }
 
   claim cents_spent(purchases) == cents_spent(old purchases) + new.price.units * new.copies
-  claim every line in purchases {
-    (old purchases).has(line) or (line.edition_id == new.edition_id and line.price == new.price)
+  claim every row in purchases {
+    (old purchases).has(row) or (row.edition_id == new.edition_id and row.price == new.price)
   }
 
-  match purchases.find_where(line => line.place() == new.place() and line.price == new.price) {
+  match purchases.find_where(row => row.place() == new.place() and row.price == new.price) {
     some(at) => purchases[at].copies += new.copies
     none => purchases.push(new)
   }

@@ -1,4 +1,4 @@
-// Rule 15: carrying out one line of an assigned plan never changes another.
+// Rule 15: carrying out one row of an assigned plan never changes another.
 import random
 import ../access { EditionId }
 import ./lists { Supply }
@@ -41,47 +41,47 @@ fn assigned_district(edit rng: random.Rng) -> Problem {
 }
 
 // A transfer, or a purchase if it's from nowhere.
-data Line { from: Place?, to: Place }
+data Row { from: Place?, to: Place }
 
-fn lines_of(found: Supply) -> Map<Line, Int> {
-  var lines = Map<Line, Int>()
+fn rows_of(found: Supply) -> Map<Row, Int> {
+  var rows = Map<Row, Int>()
   for it in found.transfers {
-    lines.get_or_insert(Line { from: it.from(), to: it.to() }, 0) += it.copies
+    rows.get_or_insert(Row { from: it.from(), to: it.to() }, 0) += it.copies
   }
 
   for it in found.purchases {
-    lines.get_or_insert(Line { from: none, to: it.place() }, 0) += it.copies
+    rows.get_or_insert(Row { from: none, to: it.place() }, 0) += it.copies
   }
 
-  lines
+  rows
 }
 
 // The piles are also shuffled, since a record can change the order in which they're read.
-fn record(edit books: Stock, line: Line, copies: Int, edit rng: random.Rng) {
-  if line.from is some(place) { books.get_or_insert(place, Holding {}).on_shelf -= copies }
-  books.get_or_insert(line.to, Holding {}).on_shelf += copies
+fn record(edit books: Stock, row: Row, copies: Int, edit rng: random.Rng) {
+  if row.from is some(place) { books.get_or_insert(place, Holding {}).on_shelf -= copies }
+  books.get_or_insert(row.to, Holding {}).on_shelf += copies
 
   var piles = books.entry_list().filter(it => it.value != Holding {})
   rng.shuffle(edit piles)
   books = Map.of(piles, it => (it.key, it.value))
 }
 
-test "recording all or part of any line takes those copies off it, and changes nothing else" (
+test "recording all or part of any row takes those copies off it, and changes nothing else" (
   seed: u64,
 ) {
   var rng = random.new(seed), problem = assigned_district(edit rng)
   first = plan.make(problem).together
-  var lines = lines_of(first)
-  while not lines.is_empty() {
-    line = lines.keys()[rng.below(lines.size)]
-    listed = lines.get(line) else panic("it's one of the keys")
+  var rows = rows_of(first)
+  while not rows.is_empty() {
+    row = rows.keys()[rng.below(rows.size)]
+    listed = rows.get(row) else panic("it's one of the keys")
     copies = if rng.below(2) == 0 { listed } else { rng.between(1, listed) }
-    record(edit problem.books, line, copies, edit rng)
-    lines[line] = listed - copies
-    lines.retain((_, left) => left > 0)
+    record(edit problem.books, row, copies, edit rng)
+    rows[row] = listed - copies
+    rows.retain((_, left) => left > 0)
 
     next = plan.make(problem).together
-    expect lines_of(next) == lines and next.awaited == first.awaited
+    expect rows_of(next) == rows and next.awaited == first.awaited
     expect next.classes.map(class => class.short) == first.classes.map(class => class.short)
   }
 }

@@ -18,7 +18,7 @@ test "the running cost is that of the lists, and removing a class undoes adding 
   found = supply.find(sample.books(), choices, Sharing.across_district(sample.pooling))
   Cost { short, cents, awaited, transferred, .. } = demand.cost
   expect samples.measure(found) == (short, cents, awaited, transferred)
-  expect found.transfers.all(line => line.copies > 0 and line.from_school_id != line.to_school_id)
+  expect found.transfers.all(row => row.copies > 0 and row.from_school_id != row.to_school_id)
 
   for i, class in sample.classes {
     demand.add(class.school, class.edition, needs[i].in_hand - needs[i].students)

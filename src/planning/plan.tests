@@ -20,7 +20,7 @@ fn split_district(editions: [Edition]) -> Problem {
 test "two schools swap their smaller piles, and buy nothing" {
   plan = make(split_district([in_print(2), out_of_print(1)]))
   expect plan.together.classes.map(class => class.edition_id.value) == [1, 2]
-  expect plan.together.transfers.map(line => line.copies) == [10, 10]
+  expect plan.together.transfers.map(row => row.copies) == [10, 10]
   expect totals([plan])
     == Totals { cost: 0, cost_alone: 1500, savings: 1500, short: 0, short_alone: 0, awaited: 0 }
 }

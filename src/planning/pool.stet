@@ -82,22 +82,22 @@ pub fn draw_on_pools(edit classes: List<Allotment>, edit pools: Pools) {
 pub fn list_awaited(classes: [Allotment]) -> List<Awaited> {
   claim every place: Place { listed(result, place) == promised_awaited(classes, place) }
 
-  var lines = List<Awaited>()
+  var rows = List<Awaited>()
   for class in classes {
     if class.awaited == 0 { continue }
     Allotment { school_id, edition_id, awaited, .. } = class
-    match lines.find_where(line => line.place() == class.place()) {
-      some(at) => lines[at].copies += awaited
-      none => lines.push(Awaited { school_id, edition_id, copies: awaited })
+    match rows.find_where(row => row.place() == class.place()) {
+      some(at) => rows[at].copies += awaited
+      none => rows.push(Awaited { school_id, edition_id, copies: awaited })
     }
   }
 
-  lines.sorted_by(line => (line.school_id.value, line.edition_id.value))
+  rows.sorted_by(row => (row.school_id.value, row.edition_id.value))
 }
 
 pub fn in_order(pools: Pools) -> List<Pool> {
   proved require every id, pool in pools { pool.edition_id == id }
-  claim every line in result { pools.get(line.edition_id) == line }
+  claim every row in result { pools.get(row.edition_id) == row }
   claim every _, pool in pools { result.has(pool) }
 
   pools.values().sorted_by(pool => pool.edition_id.value)
@@ -142,17 +142,17 @@ pub spec fn empties_pools_first(classes: [Allotment], books: Stock, pooling: Poo
   }
 }
 
-// Each edition that has any expected back has a line with its figures, if the title pools.
+// Each edition that has any expected back has a row with its figures, if the title pools.
 pub spec fn lists_pools(supply: Supply, books: Stock, pooling: Pooling?) -> Bool {
   terms = pooling else return supply.pools.is_empty()
-  every line in supply.pools {
-    line.expected_back == expected_in_district(books, line.edition_id) > 0
-      and line.spare == spare_returns(supply.classes, books, line.edition_id)
-      and line.margin == margin_of(terms, line.expected_back)
-      and line.awaited == awaited_of(supply.classes, line.edition_id)
+  every row in supply.pools {
+    row.expected_back == expected_in_district(books, row.edition_id) > 0
+      and row.spare == spare_returns(supply.classes, books, row.edition_id)
+      and row.margin == margin_of(terms, row.expected_back)
+      and row.awaited == awaited_of(supply.classes, row.edition_id)
   }
     and every id: EditionId {
-      expected_in_district(books, id) == 0 or any line in supply.pools { line.edition_id == id }
+      expected_in_district(books, id) == 0 or any row in supply.pools { row.edition_id == id }
     }
 }
 

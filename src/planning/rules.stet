@@ -91,7 +91,7 @@ pub spec fn received(transfers: [Transfer], place: Place) -> Int {
 }
 
 pub spec fn listed(awaited: [Awaited], place: Place) -> Int {
-  awaited.sum(line => if line.place() == place { line.copies } else { 0 })
+  awaited.sum(row => if row.place() == place { row.copies } else { 0 })
 }
 
 pub spec fn ordered(purchases: [Purchase], place: Place) -> Int {

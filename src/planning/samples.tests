@@ -64,8 +64,8 @@ pub fn Sample.needs(self) -> List<Need> {
 pub fn measure(found: lists.Supply) -> (Int, Int, Int, Int) {
   (
     found.classes.sum(class => class.short),
-    found.purchases.sum(line => line.copies * line.price.units),
-    found.awaited.sum(line => line.copies),
-    found.transfers.sum(line => line.copies),
+    found.purchases.sum(row => row.copies * row.price.units),
+    found.awaited.sum(row => row.copies),
+    found.transfers.sum(row => row.copies),
   )
 }

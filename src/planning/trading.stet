@@ -8,7 +8,7 @@ import ./stock { Place, Stock, on_shelf }
 
 // The first sender fills the first classes in line, and the next takes over where it runs out. No
 // count affects either order. So when copies come off both ends of one transfer, the others still
-// pair up as they did. Taking the largest piles first would need fewer lines, but reroute them.
+// pair up as they did. Taking the largest piles first would need fewer rows, but reroute them.
 pub fn trade(edit classes: List<Allotment>, edit left: Stock) -> List<Transfer> {
   proved require has_only_spares(left, classes)
   claim is_traded(classes, left, result, old classes, old left)
@@ -74,12 +74,12 @@ fn add_transfer(edit transfers: List<Transfer>, new: Transfer) {
       and received(transfers, place) == received(old transfers, place) + received([new], place)
   }
 
-  claim every line in transfers {
-    (old transfers).has(line)
-      or (line.from() == new.from() and line.to() == new.to() and line.copies >= new.copies)
+  claim every row in transfers {
+    (old transfers).has(row)
+      or (row.from() == new.from() and row.to() == new.to() and row.copies >= new.copies)
   }
 
-  match transfers.find_where(line => line.from() == new.from() and line.to() == new.to()) {
+  match transfers.find_where(row => row.from() == new.from() and row.to() == new.to()) {
     some(at) => transfers[at].copies += new.copies
     none => transfers.push(new)
   }
@@ -119,10 +119,8 @@ spec fn only_gained_transfers(class: Allotment, was: Allotment) -> Bool {
 
 // Each transfer takes some copies to another school, from a shelf that had some.
 spec fn leave_shelves(transfers: [Transfer], shelves: Stock) -> Bool {
-  every line in transfers {
-    line.copies > 0
-      and line.from_school_id != line.to_school_id
-      and on_shelf(shelves, line.from()) > 0
+  every row in transfers {
+    row.copies > 0 and row.from_school_id != row.to_school_id and on_shelf(shelves, row.from()) > 0
   }
 }
 
